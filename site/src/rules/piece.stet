@@ -1,0 +1,67 @@
+// How a piece grows, a round at a time.
+import ./pattern { Pattern }
+
+pub const ring_stitches = 6
+
+// An increase is two stitches worked into one, so it adds one stitch to its round.
+pub data Round { stitches: Int, increases: Int }
+
+// `rounds[0]` is the ring that the piece starts from, so round n is `rounds[n]`.
+pub type Piece {
+  pub readonly pattern: Pattern,
+  pub readonly rounds: List<Round>,
+  pub readonly total_stitches: Int,
+}
+  claim @rounds.size > 0 and @rounds[0] == Round { stitches: ring_stitches, increases: 0 }
+  // Each round has exactly the previous round's stitches plus its increases.
+  claim every n in 1..@rounds.size {
+    @rounds[n].stitches == @rounds[n - 1].stitches + @rounds[n].increases
+  }
+  // The edge never shrinks, and no stitch is worked into more than twice.
+  claim every n in 1..@rounds.size { 0 <= @rounds[n].increases <= @rounds[n - 1].stitches }
+  claim @total_stitches == @rounds.sum(round => round.stitches)
+  claim ring_stitches <= @rounds[@rounds.size - 1].stitches <= @total_stitches
+  // Of all the stitches that have been worked into, one in every `spacing` got an increase.
+  claim @rounds[@rounds.size - 1].stitches - ring_stitches
+    == (@total_stitches - @rounds[@rounds.size - 1].stitches) / @pattern.spacing
+
+pub fn Piece.new(pattern: Pattern) -> Piece {
+  claim result.pattern == pattern and result.round_count() == 0
+
+  ring = Round { stitches: ring_stitches, increases: 0 }
+  Piece { pattern, rounds: [ring], total_stitches: ring_stitches }
+}
+
+// The piece that a pattern makes in this many rounds.
+pub fn Piece.grown(pattern: Pattern, round_count: Int) -> Piece {
+  var piece = Piece(pattern)
+  for _ in 0..round_count { piece.grow() }
+  piece
+}
+
+pub fn Piece.round_count(self) -> Int { @rounds.size - 1 }
+
+// How many stitches there are around the outside.
+pub fn Piece.edge(self) -> Int { @rounds[@rounds.size - 1].stitches }
+
+// The count toward the next increase carries on from one round into the next, as it does in a
+// crocheter's head. If it started over, a ring of six would never reach its eighth stitch.
+pub fn Piece.next_round(self) -> Round {
+  claim result.stitches == @edge() + result.increases
+  claim 0 <= result.increases <= @edge()
+
+  // The edge grows by the pattern's proportion, to within one stitch.
+  claim (result.increases * @pattern.spacing - @edge()).abs() < @pattern.spacing
+
+  counted = (@total_stitches - @edge()) % @pattern.spacing
+  increases = (counted + @edge()) / @pattern.spacing
+  Round { stitches: @edge() + increases, increases }
+}
+
+pub fn Piece.grow(edit self) {
+  claim @rounds == old @rounds + [old @next_round()] and @pattern == old @pattern
+
+  round = @next_round()
+  @rounds.push(round)
+  @total_stitches += round.stitches
+}
