@@ -1,0 +1,128 @@
+// What buttons can buy, and how fast it makes the work go. Speeds are in tenths of a stitch a
+// second, so that they can be whole numbers.
+
+pub const own_speed = 20
+pub const most_of_a_helper = 40
+pub const otter_price = 150
+
+// A hook speeds up everyone, to `percent` of their plain speed.
+pub table Hook | title: Str       | percent: Int | price: Int {
+  driftwood    | "Driftwood hook" | 100          | 0
+  bamboo       | "Bamboo hook"    | 150          | 30
+  shell        | "Shell hook"     | 220          | 300
+  steel        | "Steel hook"     | 330          | 4_000
+  sea_glass    | "Sea glass hook" | 500          | 60_000
+  narwhal      | "Narwhal hook"   | 750          | 1_500_000
+  trident      | "Trident"        | 1100         | 50_000_000
+}
+
+// A finer fiber multiplies a round's pay by its `worth`, and costs more by the meter.
+pub table Fiber | title: Str  | worth: Int | meter_price: Int | price: Int {
+  cotton        | "Cotton"    | 1          | 2                | 0
+  wool          | "Wool"      | 2          | 4                | 500
+  alpaca        | "Alpaca"    | 4          | 10               | 15_000
+  silk          | "Silk"      | 8          | 24               | 500_000
+  moonlight     | "Moonlight" | 16         | 60               | 20_000_000
+}
+
+pub table Helper | title: Str | speed: Int | first_price: Int {
+  shrimp         | "Shrimp"   | 10         | 10
+  crab           | "Crab"     | 50         | 110
+  seahorse       | "Seahorse" | 250        | 1_400
+  squid          | "Squid"    | 1200       | 20_000
+  octopus        | "Octopus"  | 6000       | 350_000
+}
+
+// The otter doesn't stitch. It fetches yarn from the shop when the helpers run short.
+pub type Item = next_hook | next_fiber | helper(Helper) | otter
+
+pub type Percent = Int where it >= 0
+
+// What the reef adds to a piece that's begun beside it.
+pub data Bonuses {
+  speed: Percent = 0,
+  pay: Percent = 0,
+  helper_speed: Percent = 0,
+  tap: Percent = 0,
+  helper_bargain: Percent = 0,
+  tool_bargain: Percent = 0,
+}
+
+pub type Headcount = Int where 0 <= it <= most_of_a_helper
+
+pub data Kit {
+  hook: Hook = :driftwood,
+  fiber: Fiber = :cotton,
+  helpers: Map<Helper, Headcount> = Map(),
+  has_otter: Bool = false,
+  bonuses: Bonuses = Bonuses {},
+}
+
+pub fn Hook.next(self) -> Hook? { Hook.all.get(Int(self) + 1) }
+
+pub fn Fiber.next(self) -> Fiber? { Fiber.all.get(Int(self) + 1) }
+
+pub fn Kit.count(self, helper: Helper) -> Headcount { @helpers.get(helper) else 0 }
+
+pub fn Kit.has_helpers(self) -> Bool { Helper.all.any(helper => @count(helper) > 0) }
+
+// How fast one such helper works with this kit.
+pub fn Kit.speed_of(self, helper: Helper) -> Int {
+  claim result > 0
+
+  raised(@with_hook(helper.speed), @bonuses.helper_speed)
+}
+
+// How fast the player and all the helpers work together.
+pub fn Kit.speed(self) -> Int {
+  claim result > 0
+
+  var speed = @with_hook(own_speed)
+  for helper in Helper.all { speed += @count(helper) * @speed_of(helper) }
+  speed
+}
+
+fn Kit.with_hook(self, speed: Int) -> Int { raised(speed * @hook.percent / 100, @bonuses.speed) }
+
+// This is none if there's no more of the item to be had.
+pub fn Kit.price(self, item: Item) -> Int? {
+  claim if result is some(price) { price > 0 }
+
+  match item {
+    :next_hook => bargained((try @hook.next()).price, @bonuses.tool_bargain)
+    :next_fiber => bargained((try @fiber.next()).price, @bonuses.tool_bargain)
+    :helper(helper) if @count(helper) < most_of_a_helper =>
+      bargained(wage(helper, @count(helper)), @bonuses.helper_bargain)
+    :otter if not @has_otter => bargained(otter_price, @bonuses.helper_bargain)
+    else => none
+  }
+}
+
+pub fn Kit.add(edit self, item: Item) {
+  require @price(item) is not none
+
+  match item {
+    :next_hook => @hook = @hook.next() else panic("there's no better hook")
+    :next_fiber => @fiber = @fiber.next() else panic("there's no finer fiber")
+    :helper(helper) => @helpers[helper] = @count(helper) + 1
+    :otter => @has_otter = true
+  }
+}
+
+// Each helper asks a quarter more than the last of its kind.
+fn wage(helper: Helper, already_hired: Int) -> Int {
+  claim result > 0
+
+  var price = helper.first_price
+  for _ in 0..already_hired { price += price.ceil_div(4) }
+  price
+}
+
+pub fn raised(amount: Int, bonus: Percent) -> Int {
+  claim if amount >= 0 { result >= amount }
+
+  amount + amount * bonus / 100
+}
+
+// A bargain of 100% makes a button go twice as far. However large it is, nothing becomes free.
+fn bargained(price: Int, bargain: Percent) -> Int { (price * 100).ceil_div(100 + bargain) }

@@ -1,0 +1,41 @@
+fn kit_with(items: [Item], bonuses: Bonuses = Bonuses {}) -> Kit {
+  var kit = Kit { bonuses }
+  for item in items { kit.add(item) }
+  kit
+}
+
+expect Kit {}.speed() == 20
+expect not kit_with([:otter, :next_hook]).has_helpers()
+expect kit_with([:helper(:crab)]).has_helpers()
+
+test "a hook speeds up the player and every helper" {
+  crew: List<Item> = [:helper(:shrimp), :helper(:shrimp), :helper(:crab)]
+  expect kit_with(crew).speed() == 20 + 10 + 10 + 50
+  expect kit_with(crew + [:next_hook]).speed() == 135
+}
+
+test "the reef's speed is for everyone, and its helper speed only for helpers" {
+  kit = kit_with([:helper(:crab)], bonuses: Bonuses { speed: 50, helper_speed: 100 })
+  expect kit.speed() == 30 + 150
+}
+
+test "each helper asks a quarter more than the last of its kind" {
+  kit = kit_with([:helper(:shrimp), :helper(:shrimp)])
+  expect kit.price(:helper(:shrimp)) == 17
+  expect kit.price(:helper(:crab)) == 110
+}
+
+test "a bargain lowers only its own prices, and never to nothing" {
+  kit = Kit { bonuses: Bonuses { tool_bargain: 50 } }
+  expect kit.price(:next_hook) == 20 and kit.price(:next_fiber) == 334
+  expect kit.price(:helper(:shrimp)) == 10 and kit.price(:otter) == 150
+  expect Kit { bonuses: Bonuses { helper_bargain: 9999 } }.price(:helper(:shrimp)) == 1
+}
+
+test "the shop runs out of each thing in the end" {
+  (item, stock) =
+    each((Item.next_hook, 6), (Item.next_fiber, 4), (Item.helper(:octopus), 40), (Item.otter, 1))
+  var kit = Kit {}
+  for _ in 0..stock { kit.add(item) }
+  expect kit.price(item) is none
+}
