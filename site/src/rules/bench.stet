@@ -1,0 +1,141 @@
+// One piece in the making, with the buttons, the yarn and the kit that go with it.
+import ./kit { Item, Kit, raised }
+import ./pattern { Pattern }
+import ./piece { Piece, ring_stitches }
+import ./quote { Quote, work_per_stitch, yarn_per_stitch }
+
+pub const starting_yarn = 500
+
+// A tap is worth one stitch, and this long of everyone's work besides.
+const tap_ms = 150
+
+pub data Underway { quote: Quote, work_done: Int = 0 }
+
+pub type Stage = between | working(Underway)
+
+pub type Bench {
+  pub readonly piece: Piece,
+  pub readonly kit: Kit,
+  pub readonly stage: Stage = :between,
+  pub readonly buttons: Int = 0,
+  // This is the yarn on hand. A round's yarn is set aside as it begins.
+  pub readonly yarn: Int = starting_yarn,
+  yarn_received: Int = starting_yarn,
+  pub readonly elapsed_ms: Int = 0,
+}
+  claim @buttons >= 0 and @yarn >= 0 and @elapsed_ms >= 0
+  claim if @stage is :working(underway) {
+    underway.quote.kind == :ruffle
+      and underway.quote.follows(@piece)
+      and 0 <= underway.work_done < underway.quote.work()
+  }
+  // No stitch is made of thin air, no round can run out halfway, and no yarn goes missing.
+  claim @yarn_received
+    == @yarn + @stage.yarn_set_aside() + (@piece.total_stitches - ring_stitches) * yarn_per_stitch
+
+fn Stage.yarn_set_aside(self) -> Int {
+  if self is :working(underway) { underway.quote.yarn() } else { 0 }
+}
+
+pub fn Bench.new(pattern: Pattern, take kit: Kit) -> Bench { Bench { piece: Piece(pattern), kit } }
+
+// The piece as it will be once the round that's underway has closed.
+pub fn Bench.piece_ahead(self) -> Piece {
+  var piece = @piece
+  if @stage is :working(_) { piece.grow() }
+  piece
+}
+
+// The round that will begin next.
+pub fn Bench.next_quote(self) -> Quote { Quote(:ruffle, @piece_ahead(), @kit) }
+
+// How much more yarn the next round needs than there is on hand.
+pub fn Bench.shortfall(self) -> Int { max(@next_quote().yarn() - @yarn, 0) }
+
+pub fn Underway.ms_left(self, kit: Kit) -> Int {
+  (@quote.work() - @work_done).ceil_div(kit.speed())
+}
+
+pub fn Underway.stitches_done(self) -> Int { @work_done / (@quote.work() / @quote.round.stitches) }
+
+// Returns false, and changes nothing, if the item is sold out or costs too much.
+pub fn Bench.buy(edit self, item: Item) -> Bool {
+  spec price = old @kit.price(item)
+  claim result == (price is some(asked) and asked <= old @buttons)
+  claim if result { price == old @buttons - @buttons } else { identical(self, old self) }
+
+  asked = @kit.price(item) else return false
+  if asked > @buttons { return false }
+  @buttons -= asked
+  @kit.add(item)
+  true
+}
+
+pub fn Bench.yarn_price(self, meters: Int) -> Int { meters * @kit.fiber.meter_price }
+
+pub fn Bench.buy_yarn(edit self, meters: Int) -> Bool {
+  claim result == (meters > 0 and old @yarn_price(meters) <= old @buttons)
+  claim if result {
+    @yarn == old @yarn + meters * 100 and @buttons == old @buttons - old @yarn_price(meters)
+  } else {
+    identical(self, old self)
+  }
+
+  if meters <= 0 or @yarn_price(meters) > @buttons { return false }
+  @buttons -= @yarn_price(meters)
+  @receive_yarn(meters * 100)
+  true
+}
+
+fn Bench.receive_yarn(edit self, length: Int) {
+  require length >= 0
+
+  @yarn += length
+  @yarn_received += length
+}
+
+// The player lends a hand with whatever there is to do.
+pub fn Bench.tap(edit self) {
+  work = raised(work_per_stitch + tap_ms * @kit.speed(), @kit.bonuses.tap)
+  if @stage is :working(_) { @stitch(work) } else if @shortfall() == 0 { @begin_round() }
+}
+
+pub fn Bench.pass_time(edit self, ms: Int) {
+  require ms >= 0
+
+  if @stage is :working(underway) { @stitch(min(ms, underway.ms_left(@kit)) * @kit.speed()) }
+  @elapsed_ms += ms
+}
+
+// Every round begins here, and each caller has to prove that the yarn is on hand.
+fn Bench.begin_round(edit self) {
+  proved require @stage is :between and @next_quote().yarn() <= @yarn
+  claim @stage == :working(Underway { quote: old @next_quote() })
+  claim @yarn == old @yarn - old @next_quote().yarn()
+
+  quote = @next_quote()
+  @yarn -= quote.yarn()
+  @stage = :working(Underway { quote })
+}
+
+// A round pays what it was quoted when it closes, and nothing before then.
+fn Bench.stitch(edit self, work: Int) {
+  require work >= 0
+  claim if old @stage is :working(underway) {
+    if underway.work_done + work < underway.quote.work() {
+      @buttons == old @buttons and identical(@piece, old @piece)
+    } else {
+      @buttons == old @buttons + underway.quote.pay and @stage is not :working(_)
+    }
+  }
+
+  :working(Underway { quote, work_done }) = @stage else return
+  if work_done + work < quote.work() {
+    @stage = :working(Underway { quote, work_done: work_done + work })
+    return
+  }
+
+  @buttons += quote.pay
+  @piece.grow()
+  @stage = :between
+}
