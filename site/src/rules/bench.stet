@@ -9,21 +9,30 @@ pub const starting_yarn = 500
 // A tap is worth one stitch, and this long of everyone's work besides.
 const tap_ms = 150
 
+// Helpers rest this long before each round, so that its quote can be read however fast they are.
+pub const pause_ms = 1000
+
+// Finding a stitch's worth of yarn on the beach takes as long as working three stitches.
+const work_per_scrap = 3 * work_per_stitch
+
 pub data Underway { quote: Quote, work_done: Int = 0 }
 
-pub type Stage = between | working(Underway)
+pub type Stage = between(pause_left: Int) | working(Underway)
 
 pub type Bench {
   pub readonly piece: Piece,
   pub readonly kit: Kit,
-  pub readonly stage: Stage = :between,
+  pub readonly stage: Stage = :between(pause_ms),
   pub readonly buttons: Int = 0,
   // This is the yarn on hand. A round's yarn is set aside as it begins.
   pub readonly yarn: Int = starting_yarn,
   yarn_received: Int = starting_yarn,
+  // This is the work that has gone into finding the next scrap.
+  combed: Int = 0,
   pub readonly elapsed_ms: Int = 0,
 }
-  claim @buttons >= 0 and @yarn >= 0 and @elapsed_ms >= 0
+  claim @buttons >= 0 and @yarn >= 0 and @elapsed_ms >= 0 and 0 <= @combed < work_per_scrap
+  claim if @stage is :between(pause_left) { 0 <= pause_left <= pause_ms }
   claim if @stage is :working(underway) {
     underway.quote.kind == :ruffle
       and underway.quote.follows(@piece)
@@ -97,19 +106,98 @@ fn Bench.receive_yarn(edit self, length: Int) {
 // The player lends a hand with whatever there is to do.
 pub fn Bench.tap(edit self) {
   work = raised(work_per_stitch + tap_ms * @kit.speed(), @kit.bonuses.tap)
-  if @stage is :working(_) { @stitch(work) } else if @shortfall() == 0 { @begin_round() }
+  if @stage is :working(_) { return @stitch(work) }
+  @send_otter()
+  if @shortfall() == 0 { @begin_round() } else { @comb_beach(work) }
 }
 
+// Time is taken an event at a time, so a night away costs no more to work out than its rounds do.
 pub fn Bench.pass_time(edit self, ms: Int) {
   require ms >= 0
 
-  if @stage is :working(underway) { @stitch(min(ms, underway.ms_left(@kit)) * @kit.speed()) }
-  @elapsed_ms += ms
+  var left = ms
+  while left > 0 {
+    used = @step(left)
+    @elapsed_ms += used
+    left -= used
+  }
+}
+
+// Goes as far as the next thing that happens, or for `ms` at most, and returns how long that was.
+fn Bench.step(edit self, ms: Int) -> Int {
+  require ms > 0
+  claim 0 <= result <= ms
+
+  // A round closes at the very moment that its time says, and not before.
+  claim if old @stage is :working(underway) {
+    result == min(ms, underway.ms_left(old @kit))
+      and (@stage is :working(_)) == (ms < underway.ms_left(old @kit))
+  }
+
+  // Nothing begins by itself during the pause, or without helpers.
+  claim if old @stage is :between(pause_left) and @stage is :working(_) {
+    pause_left == 0 and old @kit.has_helpers()
+  }
+
+  match @stage {
+    :working(underway) => {
+      used = min(ms, underway.ms_left(@kit))
+      @stitch(used * @kit.speed())
+      used
+    }
+    :between(0) => @get_going(ms)
+    :between(pause_left) => {
+      used = min(ms, pause_left)
+      @stage = :between(pause_left - used)
+      used
+    }
+  }
+}
+
+fn Bench.get_going(edit self, ms: Int) -> Int {
+  require ms > 0 and @stage is :between(_)
+
+  @send_otter()
+  if @shortfall() > 0 {
+    used = min(ms, @combing_ms())
+    @comb_beach(used * @kit.speed())
+    return used
+  }
+
+  if not @kit.has_helpers() { return ms }
+  @begin_round()
+  0
+}
+
+// The otter buys what the next round lacks, or as much of that as there are buttons for.
+fn Bench.send_otter(edit self) {
+  if not @kit.has_otter { return }
+  _ = @buy_yarn(min(@meters_short(), @meters_affordable()))
+}
+
+pub fn Bench.meters_short(self) -> Int { @shortfall().ceil_div(100) }
+
+pub fn Bench.meters_affordable(self) -> Int { @buttons / @kit.fiber.meter_price }
+
+// How long it would take to find the rest of the next round's yarn on the beach.
+pub fn Bench.combing_ms(self) -> Int {
+  scraps = @shortfall().ceil_div(yarn_per_stitch)
+  max(scraps * work_per_scrap - @combed, 0).ceil_div(@kit.speed())
+}
+
+// Scraps are slow but free, so someone who has spent every button is never stuck.
+fn Bench.comb_beach(edit self, work: Int) {
+  require work >= 0
+  claim if work >= old @combing_ms() * old @kit.speed() { @yarn >= old @yarn + old @shortfall() }
+
+  total = @combed + work
+  @combed = total % work_per_scrap
+  @receive_yarn(total / work_per_scrap * yarn_per_stitch)
 }
 
 // Every round begins here, and each caller has to prove that the yarn is on hand.
 fn Bench.begin_round(edit self) {
-  proved require @stage is :between and @next_quote().yarn() <= @yarn
+  proved require @stage is :between(_) and @next_quote().yarn() <= @yarn
   claim @stage == :working(Underway { quote: old @next_quote() })
   claim @yarn == old @yarn - old @next_quote().yarn()
 
@@ -125,7 +213,7 @@ fn Bench.stitch(edit self, work: Int) {
     if underway.work_done + work < underway.quote.work() {
       @buttons == old @buttons and identical(@piece, old @piece)
     } else {
-      @buttons == old @buttons + underway.quote.pay and @stage is not :working(_)
+      @buttons == old @buttons + underway.quote.pay and @stage == :between(pause_ms)
     }
   }
 
@@ -137,5 +225,5 @@ fn Bench.stitch(edit self, work: Int) {
 
   @buttons += quote.pay
   @piece.grow()
-  @stage = :between
+  @stage = :between(pause_ms)
 }

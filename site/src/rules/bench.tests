@@ -13,7 +13,7 @@ test "a round takes the yarn and the time that were quoted, and pays only as it 
   bench.pass_time(4499)
   expect bench.buttons == 0 and bench.piece.edge() == 6
   bench.pass_time(1)
-  expect bench.buttons == 4 and bench.piece.edge() == 9 and bench.stage is :between
+  expect bench.buttons == 4 and bench.piece.edge() == 9 and bench.stage is :between(_)
 }
 
 test "a tap is worth a stitch and a little more" {
@@ -35,7 +35,7 @@ test "a round can't begin until its yarn has been bought" {
   for _ in 0..3 { work_a_round(edit bench) }
   expect bench.yarn == 80 and bench.shortfall() == 220 and bench.buttons == 4 + 8 + 12
   bench.tap()
-  expect bench.stage is :between
+  expect bench.stage is :between(_) and bench.yarn == 80
   expect not bench.buy_yarn(13) and not bench.buy_yarn(0) and not bench.buy_yarn(-1)
   expect bench.buy_yarn(3) and bench.buttons == 18
   bench.tap()
@@ -50,4 +50,63 @@ test "something bought halfway speeds up the rest of the round" {
   bench.pass_time(4000)
   expect bench.buy(:helper(:shrimp)) and bench.buttons == 2
   expect bench.stage is :working(underway) and underway.ms_left(bench.kit) == 4000
+}
+
+// With one shrimp, the work goes at three stitches a second.
+fn bench_with_shrimp(has_otter: Bool = false) -> Bench {
+  var kit = Kit { has_otter }
+  kit.add(:helper(:shrimp))
+  Bench(:brain, kit)
+}
+
+test "without helpers, no round begins by itself" {
+  var bench = new_bench()
+  bench.pass_time(3_600_000)
+  expect bench.stage is :between(_) and bench.yarn == 500 and bench.piece.round_count() == 0
+}
+
+test "helpers begin each round after a second's pause" {
+  var bench = bench_with_shrimp()
+  bench.pass_time(1000)
+  expect bench.stage is :between(_)
+  bench.pass_time(4000)
+  expect bench.piece.edge() == 12
+  bench.pass_time(1000)
+  expect bench.stage is :between(_)
+  bench.pass_time(1)
+  expect bench.stage is :working(_)
+}
+
+test "helpers who are short of yarn comb the beach, and begin only once they have it all" {
+  var bench = bench_with_shrimp()
+  bench.pass_time(15_000)
+
+  // Two rounds have left yarn for 14 stitches, the next has 48, and a scrap turns up each second.
+  expect bench.piece.edge() == 24 and bench.shortfall() == 340 and bench.combing_ms() == 34_000
+  bench.pass_time(33_999)
+  expect bench.stage is :between(_) and bench.yarn == 470
+  bench.pass_time(2)
+  expect bench.stage is :working(_) and bench.yarn == 0 and bench.buttons == 7 + 18
+}
+
+test "the otter buys just what the next round lacks" {
+  var bench = bench_with_shrimp(has_otter: true)
+  bench.pass_time(15_001)
+  expect bench.stage is :working(_) and bench.buttons == 25 - 8 and bench.yarn == 60
+}
+
+test "an otter with too few buttons buys what it can, and the rest is combed for" {
+  var bench = bench_with_shrimp(has_otter: true)
+  bench.pass_time(14_000)
+  expect bench.piece.edge() == 24
+  bench.buttons = 5
+  bench.pass_time(1001)
+  expect bench.stage is :between(_) and bench.buttons == 1 and bench.shortfall() == 140
+}
+
+test "time has the same effect however it's cut up" (waits: List<u16>, has_otter: Bool) {
+  var in_steps = bench_with_shrimp(has_otter: has_otter), at_once = copy in_steps
+  for wait in waits { in_steps.pass_time(wait) }
+  at_once.pass_time(waits.sum(wait => Int(wait)))
+  expect in_steps == at_once
 }
