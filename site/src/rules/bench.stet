@@ -1,8 +1,8 @@
 // One piece in the making, with the buttons, the yarn and the kit that go with it.
 import ./kit { Item, Kit, raised }
 import ./pattern { Pattern }
-import ./piece { Piece, ring_stitches }
-import ./quote { Quote, work_per_stitch, yarn_per_stitch }
+import ./piece { Piece, pearls_for, ring_stitches }
+import ./quote { Kind, Quote, work_per_stitch, yarn_per_stitch }
 
 pub const starting_yarn = 500
 
@@ -17,12 +17,14 @@ const work_per_scrap = 3 * work_per_stitch
 
 pub data Underway { quote: Quote, work_done: Int = 0 }
 
-pub type Stage = between(pause_left: Int) | working(Underway)
+pub type Stage = between(pause_left: Int) | working(Underway) | finished
 
 pub type Bench {
   pub readonly piece: Piece,
   pub readonly kit: Kit,
   pub readonly stage: Stage = :between(pause_ms),
+  // Once this is set, the next round to begin is the edging.
+  pub readonly is_finishing: Bool = false,
   pub readonly buttons: Int = 0,
   // This is the yarn on hand. A round's yarn is set aside as it begins.
   pub readonly yarn: Int = starting_yarn,
@@ -34,13 +36,24 @@ pub type Bench {
   claim @buttons >= 0 and @yarn >= 0 and @elapsed_ms >= 0 and 0 <= @combed < work_per_scrap
   claim if @stage is :between(pause_left) { 0 <= pause_left <= pause_ms }
   claim if @stage is :working(underway) {
-    underway.quote.kind == :ruffle
-      and underway.quote.follows(@piece)
-      and 0 <= underway.work_done < underway.quote.work()
+    underway.quote.follows(@piece) and 0 <= underway.work_done < underway.quote.work()
+  }
+  // No piece is finished unless the player asked for that, and none is finished for nothing.
+  claim if @stage.is_working_on(:edging) or @stage is :finished {
+    @is_finishing and @piece.pearls() > 0
+  }
+  claim if @is_finishing and @stage is :between(_) { @piece.pearls() > 0 }
+  claim if @is_finishing and @stage is :working(underway) and underway.quote.kind == :ruffle {
+    pearls_for(@piece.total_stitches + underway.quote.round.stitches) > 0
   }
   // No stitch is made of thin air, no round can run out halfway, and no yarn goes missing.
-  claim @yarn_received
-    == @yarn + @stage.yarn_set_aside() + (@piece.total_stitches - ring_stitches) * yarn_per_stitch
+  claim @stage is :finished
+    or @yarn_received
+      == @yarn + @stage.yarn_set_aside() + (@piece.total_stitches - ring_stitches) * yarn_per_stitch
+
+pub fn Stage.is_working_on(self, kind: Kind) -> Bool {
+  self is :working(underway) and underway.quote.kind == kind
+}
 
 fn Stage.yarn_set_aside(self) -> Int {
   if self is :working(underway) { underway.quote.yarn() } else { 0 }
@@ -51,12 +64,15 @@ pub fn Bench.new(pattern: Pattern, take kit: Kit) -> Bench { Bench { piece: Piec
 // The piece as it will be once the round that's underway has closed.
 pub fn Bench.piece_ahead(self) -> Piece {
   var piece = @piece
-  if @stage is :working(_) { piece.grow() }
+  if @stage.is_working_on(:ruffle) { piece.grow() }
   piece
 }
 
-// The round that will begin next.
-pub fn Bench.next_quote(self) -> Quote { Quote(:ruffle, @piece_ahead(), @kit) }
+// The round that will begin next. After the edging has begun there isn't one, and this is the
+// edging.
+pub fn Bench.next_quote(self) -> Quote {
+  Quote(if @is_finishing { :edging } else { :ruffle }, @piece_ahead(), @kit)
+}
 
 // How much more yarn the next round needs than there is on hand.
 pub fn Bench.shortfall(self) -> Int { max(@next_quote().yarn() - @yarn, 0) }
@@ -103,12 +119,49 @@ fn Bench.receive_yarn(edit self, length: Int) {
   @yarn_received += length
 }
 
+// Makes the edging the next round, unless the piece would be too small to earn a pearl.
+pub fn Bench.finish(edit self) {
+  if @is_finishing or @piece_ahead().pearls() == 0 { return }
+  @is_finishing = true
+  if @stage is :between(_) { @stage = :between(pause_ms) }
+}
+
+// Gives up on a round that has turned out too long, and goes straight to the edging.
+pub fn Bench.unravel_and_finish(edit self) {
+  claim identical(@piece, old @piece) and @buttons == old @buttons
+
+  if not @stage.is_working_on(:ruffle) or @piece.pearls() == 0 { return }
+  @unravel()
+  @is_finishing = true
+}
+
+pub fn Bench.keep_growing(edit self) {
+  claim identical(@piece, old @piece) and @buttons == old @buttons
+
+  if not @is_finishing or @stage is :finished { return }
+  if not @stage.is_working_on(:ruffle) { @unravel() }
+  @is_finishing = false
+}
+
+// The time that went into the round is lost, but its yarn comes back.
+fn Bench.unravel(edit self) {
+  proved require @stage is not :finished and @piece.pearls() > 0
+
+  @yarn += @stage.yarn_set_aside()
+  @stage = :between(pause_ms)
+}
+
 // The player lends a hand with whatever there is to do.
 pub fn Bench.tap(edit self) {
   work = raised(work_per_stitch + tap_ms * @kit.speed(), @kit.bonuses.tap)
-  if @stage is :working(_) { return @stitch(work) }
-  @send_otter()
-  if @shortfall() == 0 { @begin_round() } else { @comb_beach(work) }
+  match @stage {
+    :working(_) => @stitch(work)
+    :between(_) => {
+      @send_otter()
+      if @shortfall() == 0 { @begin_round() } else { @comb_beach(work) }
+    }
+    :finished => {}
+  }
 }
 
 // Time is taken an event at a time, so a night away costs no more to work out than its rounds do.
@@ -116,7 +169,7 @@ pub fn Bench.pass_time(edit self, ms: Int) {
   require ms >= 0
 
   var left = ms
-  while left > 0 {
+  while left > 0 and @stage is not :finished {
     used = @step(left)
     @elapsed_ms += used
     left -= used
@@ -151,6 +204,7 @@ fn Bench.step(edit self, ms: Int) -> Int {
       @stage = :between(pause_left - used)
       used
     }
+    :finished => ms
   }
 }
 
@@ -213,7 +267,7 @@ fn Bench.stitch(edit self, work: Int) {
     if underway.work_done + work < underway.quote.work() {
       @buttons == old @buttons and identical(@piece, old @piece)
     } else {
-      @buttons == old @buttons + underway.quote.pay and @stage == :between(pause_ms)
+      @buttons == old @buttons + underway.quote.pay and @stage is not :working(_)
     }
   }
 
@@ -224,6 +278,11 @@ fn Bench.stitch(edit self, work: Int) {
   }
 
   @buttons += quote.pay
-  @piece.grow()
-  @stage = :between(pause_ms)
+  match quote.kind {
+    :ruffle => {
+      @piece.grow()
+      @stage = :between(pause_ms)
+    }
+    :edging => @stage = :finished
+  }
 }

@@ -110,3 +110,52 @@ test "time has the same effect however it's cut up" (waits: List<u16>, has_otter
   at_once.pass_time(waits.sum(wait => Int(wait)))
   expect in_steps == at_once
 }
+
+// Three rounds have closed, of 12, 24 and 48 stitches. The fourth has just begun, with 10 m to
+// spare.
+fn bench_in_fourth_round() -> Bench {
+  var bench = bench_with_shrimp()
+  bench.receive_yarn(2300)
+  bench.pass_time(32_001)
+  expect bench.piece.edge() == 48 and bench.stage is :working(_) and bench.yarn == 1000
+  bench
+}
+
+test "a piece that wouldn't earn a pearl can't be finished" {
+  var bench = bench_with_shrimp()
+  bench.tap()
+  bench.finish()
+  bench.unravel_and_finish()
+  expect not bench.is_finishing and bench.stage is :working(_)
+}
+
+test "finishing lets the round close and pay, and then works the edging" {
+  var bench = bench_in_fourth_round()
+  bench.receive_yarn(1880)
+  bench.finish()
+  expect bench.next_quote().kind == :edging and bench.next_quote().yarn() == 2880
+  bench.pass_time(31_999 + 1000 + 95_999)
+  expect bench.stage.is_working_on(:edging) and bench.buttons == 7 + 18 + 42 + 96
+  bench.pass_time(50_000)
+  expect bench.stage is :finished and bench.piece.edge() == 96 and bench.elapsed_ms == 161_000
+}
+
+test "unraveling gives back the round's yarn, and the edging goes around the smaller edge" {
+  var bench = bench_in_fourth_round()
+  bench.unravel_and_finish()
+  bench.unravel_and_finish()
+  expect bench.yarn == 1960 and bench.next_quote().yarn() == 1440
+}
+
+test "the player can change their mind at any time before the edging closes" {
+  var bench = bench_in_fourth_round()
+  bench.finish()
+  bench.keep_growing()
+  expect bench.stage.is_working_on(:ruffle) and bench.next_quote().kind == :ruffle
+
+  bench.unravel_and_finish()
+  bench.pass_time(10_000)
+  expect bench.stage.is_working_on(:edging)
+  bench.keep_growing()
+  expect bench.stage == :between(1000) and bench.yarn == 1960 and bench.next_quote().kind == :ruffle
+}

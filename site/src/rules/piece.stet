@@ -65,3 +65,13 @@ pub fn Piece.grow(edit self) {
   @rounds.push(round)
   @total_stitches += round.stitches
 }
+
+pub fn Piece.pearls(self) -> Int { pearls_for(@total_stitches) }
+
+// Twice the pearls take about four times the stitches, so there's always a time to stop.
+pub fn pearls_for(total_stitches: Int) -> Int {
+  require total_stitches >= 0
+  claim result >= 0
+
+  max((total_stitches / 10).isqrt() - 2, 0)
+}

@@ -28,3 +28,5 @@ test "a piece has the rounds that someone would get by counting stitch by stitch
     expect piece.edge() == edge
   }
 }
+
+expect [6, 89, 90, 159, 160, 10_000].map(total => pearls_for(total)) == [0, 0, 1, 1, 2, 29]
