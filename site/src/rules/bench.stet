@@ -99,14 +99,14 @@ pub fn Bench.buy(edit self, item: Item) -> Bool {
 pub fn Bench.yarn_price(self, meters: Int) -> Int { meters * @kit.fiber.meter_price }
 
 pub fn Bench.buy_yarn(edit self, meters: Int) -> Bool {
-  claim result == (meters > 0 and old @yarn_price(meters) <= old @buttons)
+  claim result == (meters > 0 and meters * old @kit.fiber.meter_price <= old @buttons)
   claim if result {
     @yarn == old @yarn + meters * 100 and @buttons == old @buttons - old @yarn_price(meters)
   } else {
     identical(self, old self)
   }
 
-  if meters <= 0 or @yarn_price(meters) > @buttons { return false }
+  if meters <= 0 or meters > @meters_affordable() { return false }
   @buttons -= @yarn_price(meters)
   @receive_yarn(meters * 100)
   true

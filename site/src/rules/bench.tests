@@ -37,6 +37,7 @@ test "a round can't begin until its yarn has been bought" {
   bench.tap()
   expect bench.stage is :between(_) and bench.yarn == 80
   expect not bench.buy_yarn(13) and not bench.buy_yarn(0) and not bench.buy_yarn(-1)
+  expect not bench.buy_yarn(Int.max_value())
   expect bench.buy_yarn(3) and bench.buttons == 18
   bench.tap()
   expect bench.stage is :working(_) and bench.yarn == 80
@@ -111,13 +112,12 @@ test "time has the same effect however it's cut up" (waits: List<u16>, has_otter
   expect in_steps == at_once
 }
 
-// Three rounds have closed, of 12, 24 and 48 stitches. The fourth has just begun, with 10 m to
-// spare.
-fn bench_in_fourth_round() -> Bench {
+// Four rounds have closed, of 12 to 96 stitches. The fifth has just begun, with 20 m to spare.
+fn bench_in_fifth_round() -> Bench {
   var bench = bench_with_shrimp()
-  bench.receive_yarn(2300)
-  bench.pass_time(32_001)
-  expect bench.piece.edge() == 48 and bench.stage is :working(_) and bench.yarn == 1000
+  bench.receive_yarn(5220)
+  bench.pass_time(65_001)
+  expect bench.piece.edge() == 96 and bench.stage is :working(_) and bench.yarn == 2000
   bench
 }
 
@@ -130,25 +130,25 @@ test "a piece that wouldn't earn a pearl can't be finished" {
 }
 
 test "finishing lets the round close and pay, and then works the edging" {
-  var bench = bench_in_fourth_round()
-  bench.receive_yarn(1880)
+  var bench = bench_in_fifth_round()
+  bench.receive_yarn(3760)
   bench.finish()
-  expect bench.next_quote().kind == :edging and bench.next_quote().yarn() == 2880
-  bench.pass_time(31_999 + 1000 + 95_999)
-  expect bench.stage.is_working_on(:edging) and bench.buttons == 7 + 18 + 42 + 96
+  expect bench.next_quote().kind == :edging and bench.next_quote().yarn() == 5760
+  bench.pass_time(63_999 + 1000 + 191_999)
+  expect bench.stage.is_working_on(:edging) and bench.buttons == 7 + 18 + 42 + 96 + 216
   bench.pass_time(50_000)
-  expect bench.stage is :finished and bench.piece.edge() == 96 and bench.elapsed_ms == 161_000
+  expect bench.stage is :finished and bench.piece.edge() == 192 and bench.elapsed_ms == 322_000
 }
 
 test "unraveling gives back the round's yarn, and the edging goes around the smaller edge" {
-  var bench = bench_in_fourth_round()
+  var bench = bench_in_fifth_round()
   bench.unravel_and_finish()
   bench.unravel_and_finish()
-  expect bench.yarn == 1960 and bench.next_quote().yarn() == 1440
+  expect bench.yarn == 3920 and bench.next_quote().yarn() == 2880
 }
 
 test "the player can change their mind at any time before the edging closes" {
-  var bench = bench_in_fourth_round()
+  var bench = bench_in_fifth_round()
   bench.finish()
   bench.keep_growing()
   expect bench.stage.is_working_on(:ruffle) and bench.next_quote().kind == :ruffle
@@ -157,5 +157,5 @@ test "the player can change their mind at any time before the edging closes" {
   bench.pass_time(10_000)
   expect bench.stage.is_working_on(:edging)
   bench.keep_growing()
-  expect bench.stage == :between(1000) and bench.yarn == 1960 and bench.next_quote().kind == :ruffle
+  expect bench.stage == :between(1000) and bench.yarn == 3920 and bench.next_quote().kind == :ruffle
 }

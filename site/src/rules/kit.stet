@@ -1,36 +1,36 @@
 // What buttons can buy, and how fast it makes the work go. Speeds are in tenths of a stitch a
-// second, so that they can be whole numbers.
+// second, so that they can be whole numbers. The shop starts with shelf 0, and the reef opens more.
 
 pub const own_speed = 20
 pub const most_of_a_helper = 40
-pub const otter_price = 150
+pub const otter_price = 100
 
 // A hook speeds up everyone, to `percent` of their plain speed.
-pub table Hook | title: Str       | percent: Int | price: Int {
-  driftwood    | "Driftwood hook" | 100          | 0
-  bamboo       | "Bamboo hook"    | 150          | 30
-  shell        | "Shell hook"     | 220          | 300
-  steel        | "Steel hook"     | 330          | 4_000
-  sea_glass    | "Sea glass hook" | 500          | 60_000
-  narwhal      | "Narwhal hook"   | 750          | 1_500_000
-  trident      | "Trident"        | 1100         | 50_000_000
+pub table Hook | title: Str       | percent: Int | price: Int    | shelf: Int {
+  driftwood    | "Driftwood hook" | 100          | 0             | 0
+  bamboo       | "Bamboo hook"    | 150          | 30            | 0
+  shell        | "Shell hook"     | 200          | 500           | 0
+  steel        | "Steel hook"     | 260          | 12_000        | 1
+  sea_glass    | "Sea glass hook" | 340          | 250_000       | 2
+  narwhal      | "Narwhal hook"   | 450          | 60_000_000    | 4
+  trident      | "Trident"        | 600          | 1_000_000_000 | 5
 }
 
-// A finer fiber multiplies a round's pay by its `worth`, and costs more by the meter.
-pub table Fiber | title: Str  | worth: Int | meter_price: Int | price: Int {
-  cotton        | "Cotton"    | 1          | 2                | 0
-  wool          | "Wool"      | 2          | 4                | 500
-  alpaca        | "Alpaca"    | 4          | 10               | 15_000
-  silk          | "Silk"      | 8          | 24               | 500_000
-  moonlight     | "Moonlight" | 16         | 60               | 20_000_000
+// A finer fiber raises a round's pay to `percent` of cotton's, and costs more by the meter.
+pub table Fiber | title: Str  | percent: Int | meter_price: Int | price: Int  | shelf: Int {
+  cotton        | "Cotton"    | 100          | 2                | 0           | 0
+  wool          | "Wool"      | 150          | 3                | 1_000       | 0
+  alpaca        | "Alpaca"    | 225          | 5                | 70_000      | 2
+  silk          | "Silk"      | 350          | 9                | 2_500_000   | 3
+  moonlight     | "Moonlight" | 500          | 15               | 200_000_000 | 4
 }
 
-pub table Helper | title: Str | speed: Int | first_price: Int {
-  shrimp         | "Shrimp"   | 10         | 10
-  crab           | "Crab"     | 50         | 110
-  seahorse       | "Seahorse" | 250        | 1_400
-  squid          | "Squid"    | 1200       | 20_000
-  octopus        | "Octopus"  | 6000       | 350_000
+pub table Helper | title: Str | speed: Int | first_price: Int | shelf: Int {
+  shrimp         | "Shrimp"   | 10         | 10               | 0
+  crab           | "Crab"     | 40         | 150              | 0
+  seahorse       | "Seahorse" | 160        | 4_000            | 1
+  squid          | "Squid"    | 640        | 300_000          | 3
+  octopus        | "Octopus"  | 2560       | 15_000_000       | 4
 }
 
 // The otter doesn't stitch. It fetches yarn from the shop when the helpers run short.
@@ -46,6 +46,7 @@ pub data Bonuses {
   tap: Percent = 0,
   helper_bargain: Percent = 0,
   tool_bargain: Percent = 0,
+  top_shelf: Int = 0,
 }
 
 pub type Headcount = Int where 0 <= it <= most_of_a_helper
@@ -84,17 +85,27 @@ pub fn Kit.speed(self) -> Int {
 
 fn Kit.with_hook(self, speed: Int) -> Int { raised(speed * @hook.percent / 100, @bonuses.speed) }
 
-// This is none if there's no more of the item to be had.
+// Where the shop keeps the item. This is none if there's no more of it to be had.
+pub fn Kit.shelf(self, item: Item) -> Int? {
+  match item {
+    :next_hook => @hook.next()?.shelf
+    :next_fiber => @fiber.next()?.shelf
+    :helper(helper) if @count(helper) < most_of_a_helper => helper.shelf
+    :otter if not @has_otter => 0
+    else => none
+  }
+}
+
+// This is none if the item is sold out, or on a shelf that isn't open yet.
 pub fn Kit.price(self, item: Item) -> Int? {
   claim if result is some(price) { price > 0 }
 
+  if (try @shelf(item)) > @bonuses.top_shelf { return none }
   match item {
     :next_hook => bargained((try @hook.next()).price, @bonuses.tool_bargain)
     :next_fiber => bargained((try @fiber.next()).price, @bonuses.tool_bargain)
-    :helper(helper) if @count(helper) < most_of_a_helper =>
-      bargained(wage(helper, @count(helper)), @bonuses.helper_bargain)
-    :otter if not @has_otter => bargained(otter_price, @bonuses.helper_bargain)
-    else => none
+    :helper(helper) => bargained(wage(helper, @count(helper)), @bonuses.helper_bargain)
+    :otter => bargained(otter_price, @bonuses.helper_bargain)
   }
 }
 
@@ -109,12 +120,12 @@ pub fn Kit.add(edit self, item: Item) {
   }
 }
 
-// Each helper asks a quarter more than the last of its kind.
+// Each helper asks a third more than the last of its kind.
 fn wage(helper: Helper, already_hired: Int) -> Int {
   claim result > 0
 
   var price = helper.first_price
-  for _ in 0..already_hired { price += price.ceil_div(4) }
+  for _ in 0..already_hired { price += price.ceil_div(3) }
   price
 }
 

@@ -68,10 +68,20 @@ pub fn Piece.grow(edit self) {
 
 pub fn Piece.pearls(self) -> Int { pearls_for(@total_stitches) }
 
-// Twice the pearls take about four times the stitches, so there's always a time to stop.
+// Twice the pearls take about eight times the stitches, so there's always a time to stop.
 pub fn pearls_for(total_stitches: Int) -> Int {
-  require total_stitches >= 0
   claim result >= 0
 
-  max((total_stitches / 10).isqrt() - 2, 0)
+  max(cube_root(total_stitches) - 4, 0)
+}
+
+// This rounds down. No Int's cube root is as large as 2^21.
+fn cube_root(number: Int) -> Int {
+  var root = 0
+  for bit in reverse 0..21 {
+    guess = root + (1 << bit)
+    if guess * guess * guess <= number { root = guess }
+  }
+
+  root
 }

@@ -29,4 +29,4 @@ test "a piece has the rounds that someone would get by counting stitch by stitch
   }
 }
 
-expect [6, 89, 90, 159, 160, 10_000].map(total => pearls_for(total)) == [0, 0, 1, 1, 2, 29]
+expect [6, 124, 125, 215, 216, 1_000_000].map(total => pearls_for(total)) == [0, 0, 1, 1, 2, 96]

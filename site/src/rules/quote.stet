@@ -79,5 +79,5 @@ fn pay_for(stitches: Int, kit: Kit) -> Int {
   require stitches >= 0
   claim result >= 0
 
-  raised(stitches * (4 + folds(stitches)) * kit.fiber.worth, kit.bonuses.pay) / 8
+  raised(stitches * (4 + folds(stitches)) * kit.fiber.percent / 100, kit.bonuses.pay) / 8
 }

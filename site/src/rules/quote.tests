@@ -13,7 +13,7 @@ test "folds, fiber and the reef all raise the pay" {
   kit = Kit { fiber: :alpaca, bonuses: Bonuses { pay: 50 } }
 
   // That's 96 stitches with four folds, at a button each before the fiber and the bonus.
-  expect Quote(:ruffle, Piece.grown(:brain, 3), kit).pay == 96 * 4 * 3 / 2
+  expect Quote(:ruffle, Piece.grown(:brain, 3), kit).pay == 96 * 225 / 100 * 150 / 100
 }
 
 test "an edging goes once around the edge, at three times the yarn and time, for no pay" {

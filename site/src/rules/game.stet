@@ -1,0 +1,81 @@
+// The whole game: the reef, which lasts, and the bench, which starts over with each piece.
+import ./bench { Bench }
+import ./colorway { Colorway }
+import ./kit { Item }
+import ./pattern { Pattern }
+import ./reef { Coral, Reef }
+
+// Everything that a player can do. A move that isn't possible at the time does nothing.
+pub type Move =
+  | cast_on(Pattern)
+  | dye(Colorway)
+  | tap
+  | buy(Item)
+  | buy_yarn(meters: Int)
+  | finish
+  | unravel_and_finish
+  | keep_growing
+
+// There's no bench while the player is choosing the next pattern.
+pub type Game {
+  pub readonly reef: Reef = Reef {},
+  pub readonly bench: Bench? = none,
+  pub readonly colorway: Colorway = :coral,
+}
+  // A finished piece is never left lying on the bench.
+  claim if @bench is some(bench) { bench.stage is not :finished }
+
+pub fn Game.new() -> Game { Game {} }
+
+pub fn Game.play(edit self, move: Move) {
+  claim is_kept(old @reef, @reef)
+
+  match move {
+    :cast_on(pattern) => if @bench is none { @bench = Bench(pattern, @reef.starting_kit()) }
+    :dye(colorway) => @colorway = colorway
+    :tap => @use_bench(bench => bench.tap())
+    :buy(item) => @use_bench(bench => { _ = bench.buy(item) })
+    :buy_yarn(meters) => @use_bench(bench => { _ = bench.buy_yarn(meters) })
+    :finish => @use_bench(bench => bench.finish())
+    :unravel_and_finish => @use_bench(bench => bench.unravel_and_finish())
+    :keep_growing => @use_bench(bench => bench.keep_growing())
+  }
+}
+
+pub fn Game.pass_time(edit self, ms: Int) {
+  require ms >= 0
+  claim is_kept(old @reef, @reef)
+
+  @use_bench(bench => bench.pass_time(ms))
+}
+
+// Changes the bench, and moves its piece to the reef if that finished it.
+fn Game.use_bench(edit self, change: fn(edit Bench)) {
+  var bench = @bench.take() else return
+  change(edit bench)
+  if bench.stage is :finished {
+    @reef.corals.push(coral_from(bench, @colorway))
+    @colorway = @colorway.next()
+  } else {
+    @bench = bench
+  }
+}
+
+fn coral_from(bench: Bench, colorway: Colorway) -> Coral {
+  proved require bench.stage is :finished
+
+  Coral {
+    pattern: bench.piece.pattern,
+    colorway,
+    round_count: bench.piece.round_count(),
+    stitches: bench.piece.total_stitches,
+    pearls: bench.piece.pearls(),
+    elapsed_ms: bench.elapsed_ms,
+  }
+}
+
+// The reef is permanent. It has all the corals that it had, and one more at most.
+spec fn is_kept(earlier: Reef, later: Reef) -> Bool {
+  earlier.corals.size <= later.corals.size <= earlier.corals.size + 1
+    and later.corals[..earlier.corals.size] == earlier.corals
+}

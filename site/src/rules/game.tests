@@ -1,0 +1,89 @@
+import ./kit { Helper }
+
+// Plays for a second as a keen beginner would: yarn first, then the dearest thing in the shop, and
+// two taps.
+fn play_a_second(edit game: Game) {
+  bench = copy (game.bench else return)
+  if bench.stage is :between(_) and bench.shortfall() > 0 {
+    game.play(:buy_yarn(min(bench.meters_short(), bench.meters_affordable())))
+  } else {
+    var items: List<Item> = [:next_hook, :next_fiber, :otter]
+    for helper in Helper.all { items.push(:helper(helper)) }
+    for item in items.sorted_by(item => -(bench.kit.price(item) else 0)) { game.play(:buy(item)) }
+  }
+
+  for _ in 0..2 { game.play(:tap) }
+  game.pass_time(1000)
+}
+
+// Makes a piece with at least this many rounds, and returns it.
+pub fn make_piece(edit game: Game, pattern: Pattern, round_count: Int) -> Coral {
+  game.play(:cast_on(pattern))
+  while game.bench is some(bench) {
+    if bench.piece_ahead().round_count() >= round_count { game.play(:finish) }
+    play_a_second(edit game)
+  }
+
+  game.reef.corals.last() else panic("the piece didn't reach the reef")
+}
+
+fn pearls_a_minute(pattern: Pattern, round_count: Int) -> F64 {
+  var game = Game()
+  coral = make_piece(edit game, pattern, round_count)
+  F64(coral.pearls) * 60_000.0 / F64(coral.elapsed_ms)
+}
+
+test "a finished piece goes to the reef, and the next starts afresh with its bonuses" {
+  var game = Game()
+  game.play(:dye(:kelp))
+  coral = make_piece(edit game, :brain, 10)
+  expect coral
+    is Coral { pattern: :brain, colorway: :kelp, round_count: 10, stitches: 12_282, pearls: 19, .. }
+  expect game.reef.corals.size == 1 and game.colorway == :urchin
+
+  game.play(:cast_on(:trumpet))
+  expect game.bench is some(bench)
+    and bench.buttons == 0
+    and bench.kit.hook == :driftwood
+    and bench.kit.bonuses.speed == 19
+    and bench.kit.count(:shrimp) == 1
+}
+
+test "casting on again doesn't replace the piece on the bench" {
+  var game = Game()
+  game.play(:cast_on(:brain))
+  game.play(:cast_on(:trumpet))
+  expect game.bench?.piece.pattern == :brain
+}
+
+test "in every pattern, it's possible to stop too soon and too late" {
+  (pattern, early, best, late) = each(
+    (Pattern.brain, 5, 10, 14),
+    (Pattern.cauliflower, 8, 16, 24),
+    (Pattern.lettuce, 10, 22, 34),
+    (Pattern.carnation, 12, 34, 52),
+    (Pattern.trumpet, 17, 48, 78),
+  )
+  expect pearls_a_minute(pattern, best) > 1.4 * pearls_a_minute(pattern, early)
+  expect pearls_a_minute(pattern, best) > 1.4 * pearls_a_minute(pattern, late)
+}
+
+test "whatever the player has done, tapping alone can still finish the piece" (
+  pattern: Pattern,
+  moves: List<(Move, u16)>,
+) {
+  var game = Game()
+  game.play(:cast_on(pattern))
+  for (move, wait) in moves {
+    game.play(move)
+    game.pass_time(wait)
+  }
+
+  while game.bench is not none {
+    game.play(:finish)
+    game.play(:tap)
+    game.pass_time(10_000)
+  }
+
+  expect game.reef.pearls() > 0
+}

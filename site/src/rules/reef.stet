@@ -1,0 +1,69 @@
+// The finished pieces, and what they give to every later one.
+import ./colorway { Colorway }
+import ./kit { Bonuses, Kit }
+import ./pattern { Pattern }
+
+pub data Coral {
+  pattern: Pattern,
+  colorway: Colorway,
+  round_count: Int,
+  stitches: Int,
+  pearls: Int,
+  elapsed_ms: Int,
+} where round_count >= 0 and pearls > 0
+
+// A visitor moves in once the reef has this many pearls, and opens the shop's next shelf.
+pub table Visitor | title: Str  | pearls: Int {
+  clownfish       | "Clownfish" | 15
+  jellyfish       | "Jellyfish" | 80
+  turtle          | "Turtle"    | 300
+  manta           | "Manta ray" | 1000
+  whale           | "Whale"     | 3000
+}
+
+pub data Reef { corals: List<Coral> = [] }
+
+pub fn Reef.pearls(self) -> Int { @corals.sum(coral => coral.pearls) }
+
+pub fn Reef.pearls_of(self, pattern: Pattern) -> Int {
+  @corals.sum(coral => if coral.pattern == pattern { coral.pearls } else { 0 })
+}
+
+pub fn Reef.has(self, visitor: Visitor) -> Bool { @pearls() >= visitor.pearls }
+
+pub fn Reef.next_visitor(self) -> Visitor? { Visitor.all.first_where(it => not @has(it)) }
+
+// Each kind of coral has a gift of its own, in percent. It grows only as the square root of that
+// kind's pearls, so a mixed reef does better than a reef of one kind.
+pub fn Reef.gift(self, pattern: Pattern) -> Int { (25 * @pearls_of(pattern)).isqrt() }
+
+// Every pearl makes all the work one percent faster.
+pub fn Reef.bonuses(self) -> Bonuses {
+  Bonuses {
+    speed: @pearls(),
+    pay: @gift(:brain),
+    helper_bargain: @gift(:cauliflower),
+    tool_bargain: @gift(:lettuce),
+    tap: @gift(:carnation),
+    helper_speed: @gift(:trumpet),
+    top_shelf: Visitor.all.count(visitor => @has(visitor)),
+  }
+}
+
+pub fn Reef.starting_kit(self) -> Kit {
+  claim result.bonuses == @bonuses()
+
+  var kit = Kit { bonuses: @bonuses(), has_otter: @has(:jellyfish) }
+  if @has(:clownfish) { kit.helpers[:shrimp] = 1 }
+  kit
+}
+
+// Adding a coral never takes away any of a bonus, or drives off a visitor.
+pub proof fn a_coral_does_no_harm(before: Reef, coral: Coral, after: Reef) {
+  require after.corals == before.corals + [coral]
+  claim after.pearls() > before.pearls()
+  claim every pattern: Pattern { after.gift(pattern) >= before.gift(pattern) }
+  claim every visitor: Visitor {
+    if before.has(visitor) { after.has(visitor) }
+  }
+}

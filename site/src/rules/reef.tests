@@ -1,0 +1,42 @@
+pub fn reef_of(finds: [(Pattern, Int)]) -> Reef {
+  corals = finds.map(((pattern, pearls)) => Coral {
+    pattern,
+    colorway: :coral,
+    round_count: 8,
+    stitches: 900,
+    pearls,
+    elapsed_ms: 60_000,
+  })
+
+  Reef { corals }
+}
+
+expect Reef {}.starting_kit() == Kit {}
+
+test "every pearl adds speed, and each kind of coral has its own gift" {
+  reef = reef_of([
+    (:brain, 1), (:cauliflower, 4), (:lettuce, 9), (:carnation, 16), (:trumpet, 20), (:trumpet, 5),
+  ])
+  expect reef.bonuses() == Bonuses {
+    speed: 55,
+    pay: 5,
+    helper_bargain: 10,
+    tool_bargain: 15,
+    tap: 20,
+    helper_speed: 25,
+    top_shelf: 1,
+  }
+}
+
+test "a visitor comes at exactly its number of pearls, and opens its shelf" {
+  visitor = each(Visitor.all)
+  expect reef_of([(:brain, visitor.pearls - 1)]).next_visitor() == visitor
+  expect reef_of([(:brain, visitor.pearls)]).bonuses().top_shelf == Int(visitor) + 1
+}
+
+test "the clownfish brings a shrimp to each piece, and the jellyfish an otter" {
+  expect reef_of([(:brain, 14)]).starting_kit().count(:shrimp) == 0
+  expect reef_of([(:brain, 15)]).starting_kit().count(:shrimp) == 1
+  expect not reef_of([(:brain, 79)]).starting_kit().has_otter
+  expect reef_of([(:brain, 80)]).starting_kit().has_otter
+}
