@@ -38,7 +38,7 @@ pub type Bench {
   claim if @stage is :working(underway) {
     underway.quote.follows(@piece) and 0 <= underway.work_done < underway.quote.work()
   }
-  // No piece is finished unless the player asked for that, and none is finished for nothing.
+  // An edging is worked only on a piece that is being finished, and that will earn a pearl.
   claim if @stage.is_working_on(:edging) or @stage is :finished {
     @is_finishing and @piece.pearls() > 0
   }
@@ -138,7 +138,7 @@ pub fn Bench.unravel_and_finish(edit self) {
 pub fn Bench.keep_growing(edit self) {
   claim identical(@piece, old @piece) and @buttons == old @buttons
 
-  if not @is_finishing or @stage is :finished { return }
+  if not @is_finishing or @stage is :finished or @piece.fills_the_sea() { return }
   if not @stage.is_working_on(:ruffle) { @unravel() }
   @is_finishing = false
 }
@@ -282,6 +282,7 @@ fn Bench.stitch(edit self, work: Int) {
     :ruffle => {
       @piece.grow()
       @stage = :between(pause_ms)
+      if @piece.fills_the_sea() { @finish() }
     }
     :edging => @stage = :finished
   }

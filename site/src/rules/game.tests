@@ -1,4 +1,5 @@
 import ./kit { Helper }
+import ./piece { widest_edge }
 
 // Plays for a second as a keen beginner would: yarn first, then the dearest thing in the shop, and
 // two taps.
@@ -86,4 +87,29 @@ test "whatever the player has done, tapping alone can still finish the piece" (
   }
 
   expect game.reef.pearls() > 0
+}
+
+const ten_years_ms = 10 * 365 * 86_400_000
+
+test "the richest reef can be played flat out or left for years, and its piece is edged in the end" {
+  corals = Pattern.all.map(pattern => Coral {
+    pattern,
+    colorway: :coral,
+    round_count: 9,
+    stitches: 900,
+    pearls: 5_000_000,
+    elapsed_ms: 1,
+  })
+
+  var game = Game { reef: Reef { corals } }
+  game.play(:cast_on(each(Pattern.all)))
+  is_watched = each(true, false)
+  while is_watched and game.bench is some(bench) {
+    game.play(:keep_growing)
+    play_a_second(edit game)
+  }
+
+  game.pass_time(ten_years_ms)
+  expect game.bench is none and game.reef.corals.size == 6
+  expect widest_edge < game.reef.corals[5].stitches < 11 * widest_edge
 }

@@ -3,6 +3,10 @@ import ./pattern { Pattern }
 
 pub const ring_stitches = 6
 
+// An edge of this many stitches fills the sea. It takes weeks to get there, but an idle game may be
+// left for years, and its sums have to fit in an Int.
+pub const widest_edge = 100_000_000_000
+
 // An increase is two stitches worked into one, so it adds one stitch to its round.
 pub data Round { stitches: Int, increases: Int }
 
@@ -43,6 +47,8 @@ pub fn Piece.round_count(self) -> Int { @rounds.size - 1 }
 
 // How many stitches there are around the outside.
 pub fn Piece.edge(self) -> Int { @rounds[@rounds.size - 1].stitches }
+
+pub fn Piece.fills_the_sea(self) -> Bool { @edge() >= widest_edge }
 
 // The count toward the next increase carries on from one round into the next, as it does in a
 // crocheter's head. If it started over, a ring of six would never reach its eighth stitch.

@@ -3,6 +3,9 @@ import ./colorway { Colorway }
 import ./kit { Bonuses, Kit }
 import ./pattern { Pattern }
 
+// Pearls beyond this many add nothing to a bonus, so that no speed outgrows an Int.
+pub const most_pearls_counted = 1_000_000
+
 pub data Coral {
   pattern: Pattern,
   colorway: Colorway,
@@ -35,12 +38,14 @@ pub fn Reef.next_visitor(self) -> Visitor? { Visitor.all.first_where(it => not @
 
 // Each kind of coral has a gift of its own, in percent. It grows only as the square root of that
 // kind's pearls, so a mixed reef does better than a reef of one kind.
-pub fn Reef.gift(self, pattern: Pattern) -> Int { (25 * @pearls_of(pattern)).isqrt() }
+pub fn Reef.gift(self, pattern: Pattern) -> Int {
+  (25 * min(@pearls_of(pattern), most_pearls_counted)).isqrt()
+}
 
 // Every pearl makes all the work one percent faster.
 pub fn Reef.bonuses(self) -> Bonuses {
   Bonuses {
-    speed: @pearls(),
+    speed: min(@pearls(), most_pearls_counted),
     pay: @gift(:brain),
     helper_bargain: @gift(:cauliflower),
     tool_bargain: @gift(:lettuce),
