@@ -16,7 +16,7 @@ data Habit { tightest: F64, climb: F64, lumps: F64 }
 
 table habit_of(pattern: Pattern) -> Habit {
   :brain       => Habit { tightest: 80.0, climb: 0.0, lumps: 0.03 }
-  :cauliflower => Habit { tightest: 72.0, climb: 0.05, lumps: 0.16 }
+  :cauliflower => Habit { tightest: 72.0, climb: 0.05, lumps: 0.12 }
   :lettuce     => Habit { tightest: 48.0, climb: 0.0, lumps: 0.1 }
   :carnation   => Habit { tightest: 50.0, climb: 0.5, lumps: 0.07 }
   :trumpet     => Habit { tightest: 27.0, climb: 0.55, lumps: 0.08 }
@@ -114,7 +114,7 @@ fn stitches_between(inner: Hoop, outer: Hoop, gauge: F64, folds: Folds) -> List<
 
 fn Hoop.at(self, along: F64, folds: Folds) -> Point {
   way = folds.at(@length, along)
-  bulge = (5.0 * way.x + 1.0).sin() * (5.0 * way.z).cos() + 0.5 * (6.0 * way.y).sin()
+  bulge = (6.0 * way.x + 2.0 * way.y).sin() * (7.0 * way.z + 1.0).cos() + 0.5 * (6.0 * way.y).sin()
   way * (@radius * (1.0 + @lumps * bulge)) + Point { y: @height }
 }
 
