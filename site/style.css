@@ -12,6 +12,7 @@
   --ink: #33281f;
   --faded-ink: #6d5c4a;
   --sea: #0d4560;
+  --twist: repeating-linear-gradient(120deg, #e9736d 0 5px, #c8434f 5px 7px);
 }
 
 body, .game { background: var(--linen); color: var(--ink) }
@@ -83,3 +84,32 @@ h1 { margin: 0; font-size: 1.5rem; font-style: italic; color: inherit }
 }
 
 .colorways [aria-pressed="true"] { box-shadow: 0 0 0 2px var(--linen), 0 0 0 4px var(--ink) }
+
+/* The purse */
+
+.purse { display: flex; gap: 22px; margin: 0; padding: 7px 16px; border-radius: 12px; background: rgb(6 34 52 / 0.55) }
+.purse dt { display: flex; align-items: center; gap: 5px; font-size: 0.78rem; color: #c4e4ea; white-space: nowrap }
+.purse dd { margin: 0; font-size: 1.35rem; font-weight: 700; line-height: 1.2; white-space: nowrap }
+.button-icon { width: 1.05em; height: 1.05em; flex: none }
+
+/* The cards on the workbench. They keep their height, so that no button moves from under a finger. */
+
+.cards { display: grid; grid-template-columns: repeat(3, minmax(0, 1fr)); gap: 10px }
+.cards section { display: flex; flex-direction: column; gap: 5px; height: 196px; padding: 14px 16px }
+.cards h2 { display: flex; align-items: baseline; justify-content: space-between; margin: 0; font-size: 1.2rem }
+.cards h2 small { font: 0.9rem var(--font-sans); letter-spacing: 0 }
+.cards p { margin: 0; font-size: 0.92rem; line-height: 1.3 }
+.cards .note { font-size: 0.85rem; color: var(--faded-ink) }
+.cards section > button { min-height: 44px; margin-top: auto; white-space: normal; line-height: 1.15; touch-action: manipulation }
+.cards .wanted { border-color: #a8701a; background: #ffdf94; color: var(--ink) }
+#work { font-size: 1.05rem }
+
+.cards progress { flex: none; width: 100%; height: 12px; margin: 5px 0 3px; border-radius: 6px; background: var(--linen) }
+.cards progress::-webkit-progress-bar { background: var(--linen) }
+.cards progress::-webkit-progress-value { background: var(--twist); transition: none }
+.cards progress::-moz-progress-bar { background: var(--twist) }
+
+.terms { display: flex; justify-content: space-between; gap: 8px; margin: 2px 0 0 }
+.terms dt { font-size: 0.78rem; color: var(--faded-ink) }
+.terms dd { margin: 0; font-weight: 700; white-space: nowrap }
+.terms .short :is(dt, dd) { color: #b3261e }

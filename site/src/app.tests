@@ -1,9 +1,10 @@
-import test_tabs { css, open_tab, role, wait }
+import test_tabs { css, role, wait }
+import ./helpers { open_game }
 
 with test_tabs
 
 test "each pattern says how it grows, and the one that's chosen is the one that's cast on" {
-  tab = open_tab("/")
+  tab = open_game()
   expect tab.texts(css(".pattern small")) == [
     "Doubles each round, to 6,144 by round 10",
     "Grows by a half each round, to 340 by round 10",

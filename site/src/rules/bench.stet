@@ -157,7 +157,7 @@ pub fn Bench.tap(edit self) {
   match @stage {
     :working(_) => @stitch(work)
     :between(_) => {
-      @send_otter()
+      if @kit.has_otter { @buy_whats_short() }
       if @shortfall() == 0 { @begin_round() } else { @comb_beach(work) }
     }
     :finished => {}
@@ -211,7 +211,7 @@ fn Bench.step(edit self, ms: Int) -> Int {
 fn Bench.get_going(edit self, ms: Int) -> Int {
   require ms > 0 and @stage is :between(_)
 
-  @send_otter()
+  if @kit.has_otter { @buy_whats_short() }
   if @shortfall() > 0 {
     used = min(ms, @combing_ms())
     @comb_beach(used * @kit.speed())
@@ -223,10 +223,14 @@ fn Bench.get_going(edit self, ms: Int) -> Int {
   0
 }
 
-// The otter buys what the next round lacks, or as much of that as there are buttons for.
-fn Bench.send_otter(edit self) {
-  if not @kit.has_otter { return }
+// Buys what the next round lacks, or as much of that as there are buttons for.
+pub fn Bench.buy_whats_short(edit self) {
   _ = @buy_yarn(min(@meters_short(), @meters_affordable()))
+}
+
+// Whether the next round's yarn is on hand, or will be once the otter has been to the shop.
+pub fn Bench.can_begin(self) -> Bool {
+  @shortfall() == 0 or (@kit.has_otter and @meters_short() <= @meters_affordable())
 }
 
 pub fn Bench.meters_short(self) -> Int { @shortfall().ceil_div(100) }

@@ -12,6 +12,7 @@ pub type Move =
   | tap
   | buy(Item)
   | buy_yarn(meters: Int)
+  | buy_whats_short
   | finish
   | unravel_and_finish
   | keep_growing
@@ -36,6 +37,7 @@ pub fn Game.play(edit self, move: Move) {
     :tap => @use_bench(bench => bench.tap())
     :buy(item) => @use_bench(bench => { _ = bench.buy(item) })
     :buy_yarn(meters) => @use_bench(bench => { _ = bench.buy_yarn(meters) })
+    :buy_whats_short => @use_bench(bench => bench.buy_whats_short())
     :finish => @use_bench(bench => bench.finish())
     :unravel_and_finish => @use_bench(bench => bench.unravel_and_finish())
     :keep_growing => @use_bench(bench => bench.keep_growing())

@@ -6,7 +6,7 @@ import ./piece { widest_edge }
 fn play_a_second(edit game: Game) {
   bench = copy (game.bench else return)
   if bench.stage is :between(_) and bench.shortfall() > 0 {
-    game.play(:buy_yarn(min(bench.meters_short(), bench.meters_affordable())))
+    game.play(:buy_whats_short)
   } else {
     var items: List<Item> = [:next_hook, :next_fiber, :otter]
     for helper in Helper.all { items.push(:helper(helper)) }

@@ -1,0 +1,122 @@
+// The cards for the round that's underway and for the one that comes next.
+import ../rules/bench { Bench, Underway }
+import ../rules/quote { Quote }
+import ../session
+import ../words
+
+fn name_of(quote: Quote) -> Text {
+  if quote.kind == :edging { "the edging" } else { "round {quote.number}" }
+}
+
+// This is what a tap would do now.
+fn tap_label(bench: Bench) -> Text {
+  if bench.stage is :working(_) { return "Stitch" }
+  if bench.can_begin() {
+    "Begin {name_of(bench.next_quote())}"
+  } else {
+    "Comb the beach for scraps"
+  }
+}
+
+pub view ThisRound(bench: Bench) {
+  <section id="this-round" class="patch" aria-label="This round">
+    if bench.stage is :working(underway) {
+      <Working underway={underway} bench={bench}/>
+    } else {
+      <Waiting bench={bench}/>
+    }
+    <button class="primary" id="work" autofocus on.click={session.play(:tap)}>
+      {tap_label(bench)}
+    </button>
+  </section>
+}
+
+view Working(underway: Underway, bench: Bench) {
+  quote = underway.quote
+
+  <h2>
+    if quote.kind == :edging { "The edging" } else { "Round {quote.number}" }
+    <small>" {words.time(underway.ms_left(bench.kit))} left"</small>
+  </h2>
+  <progress
+    aria-label="This round"
+    max="1"
+    value={F64(underway.work_done) / F64(quote.work())}
+  ></progress>
+  <p>"{words.count(underway.stitches_done())} of {words.count(quote.round.stitches)} stitches"</p>
+  <p class="note">
+    if quote.kind == :edging {
+      "The piece joins the reef when this closes."
+    } else {
+      "Pays {words.counted(quote.pay, "button")} when it closes."
+    }
+  </p>
+}
+
+view Waiting(bench: Bench) {
+  closed = bench.piece.round_count()
+
+  <h2>
+    if closed == 0 { "A ring of six" } else { "Round {closed} is closed" }
+  </h2>
+  <progress aria-label="This round" max="1" value="0"></progress>
+  <p>"{words.count(bench.piece.edge())} stitches around the edge"</p>
+  <p class="note">
+    if not bench.can_begin() {
+      "Buy yarn, or wait {words.time(bench.combing_ms())} for scraps."
+    } else if bench.kit.has_helpers() {
+      "The helpers are about to begin."
+    } else {
+      "With no helpers, you begin each round."
+    }
+  </p>
+}
+
+pub view NextRound(bench: Bench) {
+  <section id="next-round" class="patch" aria-label="Next round">
+    if bench.stage.is_working_on(:edging) {
+      <h2>"Next: the reef"</h2>
+      <p class="note">"The edging is the last round. After it, you'll choose a new pattern."</p>
+    } else {
+      <Terms quote={bench.next_quote()} bench={bench}/>
+      <BuyWhatsShort bench={bench}/>
+    }
+  </section>
+}
+
+view Terms(quote: Quote, bench: Bench) {
+  (stitches, increases) = (quote.round.stitches, quote.round.increases)
+
+  <h2>"Next: {name_of(quote)}"</h2>
+  <p class="sum">
+    "{(stitches - increases).with_commas()} + {increases.with_noun("increase")} = "
+    <strong>"{stitches.with_commas()} stitches"</strong>
+  </p>
+  <dl class="terms">
+    <div class.short={bench.shortfall() > 0}>
+      <dt>"Yarn"</dt><dd>{words.length(quote.yarn())}</dd>
+    </div>
+    <div><dt>"Time"</dt><dd>{words.time(quote.ms(bench.kit))}</dd></div>
+    <div><dt>"Pays"</dt><dd>{words.count(quote.pay)}</dd></div>
+  </dl>
+}
+
+// This offers the yarn that the next round lacks, or as much of that as the player can pay for.
+view BuyWhatsShort(bench: Bench) {
+  meters = min(bench.meters_short(), bench.meters_affordable())
+
+  <button
+    id="buy-short"
+    class.wanted={meters > 0 and bench.stage is :between(_) and not bench.kit.has_otter}
+    disabled={meters == 0}
+    on.click={session.play(:buy_whats_short)}
+  >
+    if bench.shortfall() == 0 {
+      "Its yarn is on hand"
+    } else if meters == 0 {
+      "{words.length(bench.shortfall())} short, with too few buttons"
+    } else {
+      "Buy {words.length(100 * meters)} for {words.counted(bench.yarn_price(meters), "button")}"
+    }
+  </button>
+}

@@ -1,0 +1,65 @@
+import test_tabs { BrowserTab, css, wait }
+import ../helpers { card, cast_on, purse }
+
+with test_tabs
+
+test "a round's stitches, yarn, time and pay are shown before it begins, and are what it takes" {
+  tab = cast_on("Cauliflower coral")
+  wait(3s)
+  expect card(tab, "next-round")
+    == ["Next: round 1", "6 + 3 increases = 9 stitches", "0.9 m", "4.5 s", "4"]
+  expect purse(tab) == ["0", "5 m", "2"]
+
+  tab.click("Begin round 1")
+  expect card(tab, "this-round")
+    == ["Round 1 4.5 s left", "0 of 9 stitches", "Pays 4 buttons when it closes."]
+  expect card(tab, "next-round")
+    == ["Next: round 2", "9 + 4 increases = 13 stitches", "1.3 m", "6.5 s", "8"]
+  wait(4400ms)
+  expect purse(tab) == ["0", "4.1 m", "2"] and tab.is_visible("8 of 9 stitches")
+  wait(200ms)
+  expect purse(tab) == ["4", "4.1 m", "2"]
+  expect card(tab, "this-round")
+    == ["Round 1 is closed", "9 stitches around the edge", "With no helpers, you begin each round."]
+}
+
+test "the button and the picture both stitch, but dragging the picture doesn't" {
+  tab = cast_on("Brain coral")
+  tab.click("Begin round 1")
+  tab.click("Stitch")
+  tab.click(css("canvas"))
+  expect tab.is_visible("2 of 12 stitches")
+
+  tab.point_at(css("canvas"), 200.0, 200.0)
+  tab.pointer_down()
+  tab.point_at(css("canvas"), 300.0, 220.0)
+  tab.pointer_up()
+  tab.finger_down(css("canvas"), 200.0, 200.0)
+  tab.cancel_touch()
+  expect tab.is_visible("2 of 12 stitches")
+}
+
+// Two rounds of brain coral leave 25 buttons and 1.4 m of yarn, and the third needs 4.8 m.
+fn run_out_of_yarn() -> BrowserTab {
+  tab = cast_on("Brain coral")
+  tab.click("Begin round 1")
+  wait(6100ms)
+  tab.click("Begin round 2")
+  wait(12_100ms)
+  tab
+}
+
+test "someone who is short of yarn is offered just what they lack" {
+  tab = run_out_of_yarn()
+  expect tab.is_visible("Buy yarn, or wait 51 s for scraps.")
+  tab.double_click("Buy 4 m for 8 buttons")
+  expect purse(tab) == ["17", "5.4 m", "2"] and tab.is_disabled("Its yarn is on hand")
+  tab.click("Begin round 3")
+  expect purse(tab) == ["17", "0.6 m", "2"]
+}
+
+test "combing the beach finds yarn for nothing" {
+  tab = run_out_of_yarn()
+  for _ in 0..5 { tab.click("Comb the beach for scraps") }
+  expect purse(tab) == ["25", "1.6 m", "2"]
+}
