@@ -1,3 +1,4 @@
+import widgets/toasts
 import ./session
 import ./views/patterns { PatternPicker }
 import ./views/purse { Purse }
@@ -20,5 +21,6 @@ view Page() {
         <PatternPicker/>
       }
     </div>
+    <toasts.ToastList/>
   </main>
 }

@@ -1,5 +1,12 @@
 // What the page tests share.
+import json
 import test_tabs { BrowserTab, css, open_blank_tab }
+import ./rules/bench
+import ./rules/game { Game }
+import ./rules/kit { Kit }
+import ./rules/pattern { Pattern }
+import ./rules/reef { Reef }
+import ./rules/save { Save }
 
 // The canvas is slow to paint without a GPU, so these tabs get just one frame a second.
 pub fn open_game() -> BrowserTab {
@@ -21,3 +28,33 @@ pub fn purse(tab: BrowserTab) -> List<Text> { tab.texts(css(".purse dd")) }
 
 // A card's heading, its lines and its figures.
 pub fn card(tab: BrowserTab, id: Str) -> List<Text> { tab.texts(css("#{id} :is(h2, p, dd)")) }
+
+// Opens a game that was saved with this date, which is far enough ahead that none of its time has
+// gone.
+pub fn open_saved(game: Game) -> BrowserTab {
+  tab = open_blank_tab()
+  tab.set_frame_rate(1)
+  tab.store(:local, "ruffle", json.encode(Save {
+    game,
+    played_until: Moment.from_ms(4_000_000_000_000),
+  }))
+
+  tab.visit("/")
+  tab
+}
+
+// A game in which a piece has just been cast on, with this kit and these buttons.
+pub fn game_with(
+  pattern: Pattern,
+  kit: Kit = Kit {},
+  buttons: Int = 0,
+  reef: Reef = Reef {},
+) -> Game {
+  game.game_of(reef, bench.stocked_bench(pattern, kit, buttons))
+}
+
+pub fn kit_with_shrimp(has_otter: Bool = false) -> Kit {
+  var kit = Kit { has_otter }
+  kit.add(:helper(:shrimp))
+  kit
+}

@@ -1,31 +1,78 @@
-// The game that's being played, and the clock that drives it.
+// The game that's being played, the clock that drives it, and its place in the browser's storage.
+import storage
+import widgets/toasts
 import ./rules/game { Game, Move }
 import ./rules/pattern { Pattern }
+import ./rules/save { Save }
+import ./words
 
-pub var game = Game()
+const no_save = Save { game: Game(), played_until: Moment.from_ms(0) }
+
+live saved = storage.slot("ruffle", no_save, on.outside_change: load())
+
+// This runs ahead of what's saved between one move or round and the next.
+var current = @saved.value
+
+pub live game = @current.game
 
 // This is the pattern that's being looked at while there's nothing on the bench.
 pub var chosen_pattern = Pattern.cauliflower
 
-var played_until = Clock.now()
-
 pub fn choose(pattern: Pattern) { @chosen_pattern = pattern }
 
+// A move is made on the newest save, so that it can't undo what another tab has done.
 pub fn play(move: Move) {
-  catch_up()
-  @game.play(move)
+  now = Clock.now()
+  @saved.change(it => {
+    it.catch_up(now)
+    it.game.play(move)
+  })
+
+  load()
 }
 
-task keep_time {
-  loop {
-    await sleep(100ms)
-    catch_up()
-  }
+fn load() {
+  var save = @saved.value
+  save.catch_up(Clock.now())
+  @current = save
 }
 
 // A hidden tab's timers are slowed, so the game goes by the clock and not by counting ticks.
-fn catch_up() {
-  now = Clock.now()
-  @game.pass_time(max((now - @played_until).ms(), 0))
-  @played_until = now
+task keep_time {
+  load()
+  welcome_back()
+  loop {
+    await sleep(100ms)
+    tick(Clock.now())
+  }
+}
+
+fn tick(now: Moment) {
+  was_put_back = now < @current.played_until
+  rounds_before = rounds_closed(@game)
+  @current.catch_up(now)
+  if was_put_back {
+    @saved.set(@current)
+  } else if rounds_closed(@game) != rounds_before {
+    @saved.change(it => it.catch_up(now))
+  }
+}
+
+fn rounds_closed(state: Game) -> Int? { state.bench?.piece.round_count() }
+
+fn welcome_back() {
+  if @saved.is_unreadable {
+    toasts.show(
+      "Your saved game couldn't be read, so this is a new one.",
+      kind: :error,
+      duration: 0s,
+    )
+  }
+
+  closed = (rounds_closed(@game) else 0) - (rounds_closed(@saved.value.game) else 0)
+  if closed > 0 {
+    toasts.show("{words.counted(closed, "round")} closed while you were away.", duration: 8s)
+  }
+
+  if @saved.found is not none { @saved.set(@current) }
 }

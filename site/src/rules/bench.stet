@@ -1,4 +1,5 @@
 // One piece in the making, with the buttons, the yarn and the kit that go with it.
+import json { Json }
 import ./kit { Item, Kit, raised }
 import ./pattern { Pattern }
 import ./piece { Piece, pearls_for, ring_stitches }
@@ -16,8 +17,10 @@ pub const pause_ms = 1000
 const work_per_scrap = 3 * work_per_stitch
 
 pub data Underway { quote: Quote, work_done: Int = 0 }
+pub Underway is Json
 
 pub type Stage = between(pause_left: Int) | working(Underway) | finished
+pub Stage is Json
 
 pub type Bench {
   pub readonly piece: Piece,
@@ -50,6 +53,8 @@ pub type Bench {
   claim @stage is :finished
     or @yarn_received
       == @yarn + @stage.yarn_set_aside() + (@piece.total_stitches - ring_stitches) * yarn_per_stitch
+
+pub Bench is Json
 
 pub fn Stage.is_working_on(self, kind: Kind) -> Bool {
   self is :working(underway) and underway.quote.kind == kind

@@ -159,3 +159,8 @@ test "the player can change their mind at any time before the edging closes" {
   bench.keep_growing()
   expect bench.stage == :between(1000) and bench.yarn == 3920 and bench.next_quote().kind == :ruffle
 }
+
+// The page tests start from these.
+pub fn stocked_bench(pattern: Pattern, kit: Kit, buttons: Int) -> Bench {
+  Bench { piece: Piece(pattern), kit, buttons }
+}

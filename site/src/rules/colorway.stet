@@ -1,4 +1,5 @@
 // The yarn's colors. They change nothing but how a piece looks.
+import json { Json }
 
 // A colorway shades from one hue at the heart of a piece to another at its edge, and has a third
 // for the edging. Hues are degrees around the OKLCH color wheel.
@@ -10,5 +11,7 @@ pub table Colorway | title: Str | heart_hue: F64 | edge_hue: F64 | edging_hue: F
   kelp             | "Kelp"     | 175.0          | 125.0         | 20.0
   urchin           | "Urchin"   | 310.0          | 265.0         | 70.0
 }
+
+pub Colorway is Json
 
 pub fn Colorway.next(self) -> Colorway { Colorway.all[(Int(self) + 1) % Colorway.all.size] }

@@ -1,4 +1,5 @@
 // The whole game: the reef, which lasts, and the bench, which starts over with each piece.
+import json { Json }
 import ./bench { Bench }
 import ./colorway { Colorway }
 import ./kit { Item }
@@ -25,6 +26,8 @@ pub type Game {
 }
   // A finished piece is never left lying on the bench.
   claim if @bench is some(bench) { bench.stage is not :finished }
+
+pub Game is Json
 
 pub fn Game.new() -> Game { Game {} }
 

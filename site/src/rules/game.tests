@@ -113,3 +113,6 @@ test "the richest reef can be played flat out or left for years, and its piece i
   expect game.bench is none and game.reef.corals.size == 6
   expect widest_edge < game.reef.corals[5].stitches < 11 * widest_edge
 }
+
+// The page tests start from these.
+pub fn game_of(reef: Reef, bench: Bench?) -> Game { Game { reef, bench } }

@@ -1,5 +1,6 @@
 // What buttons can buy, and how fast it makes the work go. Speeds are in tenths of a stitch a
 // second, so that they can be whole numbers. The shop starts with shelf 0, and the reef opens more.
+import json { Json }
 
 pub const own_speed = 20
 pub const most_of_a_helper = 40
@@ -16,6 +17,8 @@ pub table Hook | title: Str       | percent: Int | price: Int    | shelf: Int {
   trident      | "Trident"        | 600          | 1_000_000_000 | 5
 }
 
+pub Hook is Json
+
 // A finer fiber raises a round's pay to `percent` of cotton's, and costs more by the meter.
 pub table Fiber | title: Str  | percent: Int | meter_price: Int | price: Int  | shelf: Int {
   cotton        | "Cotton"    | 100          | 2                | 0           | 0
@@ -25,6 +28,8 @@ pub table Fiber | title: Str  | percent: Int | meter_price: Int | price: Int  | 
   moonlight     | "Moonlight" | 500          | 15               | 200_000_000 | 4
 }
 
+pub Fiber is Json
+
 pub table Helper | title: Str | speed: Int | first_price: Int | shelf: Int {
   shrimp         | "Shrimp"   | 10         | 10               | 0
   crab           | "Crab"     | 40         | 150              | 0
@@ -32,6 +37,8 @@ pub table Helper | title: Str | speed: Int | first_price: Int | shelf: Int {
   squid          | "Squid"    | 640        | 300_000          | 3
   octopus        | "Octopus"  | 2560       | 15_000_000       | 4
 }
+
+pub Helper is Json
 
 // The otter doesn't stitch. It fetches yarn from the shop when the helpers run short.
 pub type Item = next_hook | next_fiber | helper(Helper) | otter
@@ -49,6 +56,8 @@ pub data Bonuses {
   top_shelf: Int = 0,
 }
 
+pub Bonuses is Json
+
 pub type Headcount = Int where 0 <= it <= most_of_a_helper
 
 pub data Kit {
@@ -58,6 +67,8 @@ pub data Kit {
   has_otter: Bool = false,
   bonuses: Bonuses = Bonuses {},
 }
+
+pub Kit is Json
 
 pub fn Hook.next(self) -> Hook? { Hook.all.get(Int(self) + 1) }
 

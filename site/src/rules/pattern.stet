@@ -1,4 +1,5 @@
 // The patterns that a piece can follow.
+import json { Json }
 
 // A pattern works two stitches into one, once in every `spacing` stitches.
 pub table Pattern | spacing: Int | title: Str {
@@ -8,3 +9,5 @@ pub table Pattern | spacing: Int | title: Str {
   carnation       | 5            | "Carnation coral"
   trumpet         | 8            | "Trumpet coral"
 }
+
+pub Pattern is Json

@@ -1,4 +1,5 @@
 // How a piece grows, a round at a time.
+import json { Json }
 import ./pattern { Pattern }
 
 pub const ring_stitches = 6
@@ -9,6 +10,7 @@ pub const widest_edge = 100_000_000_000
 
 // An increase is two stitches worked into one, so it adds one stitch to its round.
 pub data Round { stitches: Int, increases: Int }
+pub Round is Json
 
 // `rounds[0]` is the ring that the piece starts from, so round n is `rounds[n]`.
 pub type Piece {
@@ -28,6 +30,8 @@ pub type Piece {
   // Of all the stitches that have been worked into, one in every `spacing` got an increase.
   claim @rounds[@rounds.size - 1].stitches - ring_stitches
     == (@total_stitches - @rounds[@rounds.size - 1].stitches) / @pattern.spacing
+
+pub Piece is Json
 
 pub fn Piece.new(pattern: Pattern) -> Piece {
   claim result.pattern == pattern and result.round_count() == 0

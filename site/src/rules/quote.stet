@@ -1,4 +1,5 @@
 // What a round takes and what it pays, which is known before it begins. Yarn is in centimeters.
+import json { Json }
 import ./kit { Kit, raised }
 import ./piece { Piece, Round, ring_stitches }
 
@@ -12,8 +13,10 @@ pub const stitches_per_picot = 3
 
 // An edging is the last round of a piece. It has no increases, and it pays no buttons.
 pub type Kind = ruffle | edging
+pub Kind is Json
 
 pub data Quote { kind: Kind, number: Int, round: Round, pay: Int }
+pub Quote is Json
 
 pub fn Quote.new(kind: Kind, piece: Piece, kit: Kit) -> Quote {
   claim result.kind == kind and result.follows(piece)

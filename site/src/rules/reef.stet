@@ -1,4 +1,5 @@
 // The finished pieces, and what they give to every later one.
+import json { Json }
 import ./colorway { Colorway }
 import ./kit { Bonuses, Kit }
 import ./pattern { Pattern }
@@ -15,6 +16,8 @@ pub data Coral {
   elapsed_ms: Int,
 } where round_count >= 0 and pearls > 0
 
+pub Coral is Json
+
 // A visitor moves in once the reef has this many pearls, and opens the shop's next shelf.
 pub table Visitor | title: Str  | pearls: Int {
   clownfish       | "Clownfish" | 15
@@ -25,6 +28,7 @@ pub table Visitor | title: Str  | pearls: Int {
 }
 
 pub data Reef { corals: List<Coral> = [] }
+pub Reef is Json
 
 pub fn Reef.pearls(self) -> Int { @corals.sum(coral => coral.pearls) }
 

@@ -1,0 +1,55 @@
+import test_tabs { wait }
+import ./helpers { card, cast_on, game_with, kit_with_shrimp, open_game, open_saved, purse }
+
+with test_tabs
+
+test "a reload in the middle of a round loses nothing" {
+  tab = cast_on("Brain coral")
+  tab.click("Begin round 1")
+  wait(2100ms)
+  tab.reload()
+  expect tab.is_visible("4 of 12 stitches") and purse(tab) == ["0", "3.8 m", "2"]
+}
+
+test "helpers keep going while the page is closed" {
+  tab = open_saved(game_with(:brain, kit: kit_with_shrimp(has_otter: true)))
+  wait(5500ms)
+  tab.close()
+
+  // At three stitches a second with pauses, round 5 closes at 129 s and round 6 at 258 s.
+  wait(195s)
+  later = open_game()
+  expect later.is_visible("4 rounds closed while you were away.")
+  expect later.is_visible("211 of 384 stitches")
+  later.reload()
+  expect not later.is_visible("4 rounds closed while you were away.")
+}
+
+test "two tabs play one game, and a round pays only once" {
+  first = cast_on("Brain coral")
+  second = open_game()
+  first.click("Begin round 1")
+  second.click("Stitch")
+  first.click("Stitch")
+  expect first.is_visible("2 of 12 stitches") and second.is_visible("2 of 12 stitches")
+  wait(10s)
+  expect purse(first) == ["7", "3.8 m", "2"] and purse(second) == purse(first)
+}
+
+test "a save that breaks the rules is set aside, and the player is told" {
+  tab = cast_on("Brain coral")
+  text = tab.stored(:local, "ruffle") else panic("nothing was saved")
+  tab.store(:local, "ruffle", text.replace(`"stitches":6`, `"stitches":7`), is_heard: false)
+  tab.reload()
+  expect tab.is_visible("Your saved game couldn't be read, so this is a new one.")
+  expect tab.is_visible("Cast on six stitches")
+}
+
+test "the game can still be played when nothing more can be saved" {
+  tab = cast_on("Brain coral")
+  tab.set_storage_full(true)
+  tab.click("Begin round 1")
+  wait(7s)
+  tab.click("Begin round 2")
+  expect purse(tab) == ["7", "1.4 m", "2"] and card(tab, "this-round")[1] == "0 of 24 stitches"
+}
