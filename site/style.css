@@ -113,3 +113,13 @@ h1 { margin: 0; font-size: 1.5rem; font-style: italic; color: inherit }
 .terms dt { font-size: 0.78rem; color: var(--faded-ink) }
 .terms dd { margin: 0; font-weight: 700; white-space: nowrap }
 .terms .short :is(dt, dd) { color: #b3261e }
+
+.choices { display: flex; gap: 6px; margin-top: auto }
+.choices button { min-height: 44px; padding-inline: 10px; white-space: normal; line-height: 1.15 }
+.choices button:first-child { flex: 1 }
+.cards .chosen { outline-color: var(--primary) }
+.terms [data-tip] dt { text-decoration: underline dotted; cursor: help }
+
+.announcement { padding: 10px 16px; border-radius: 12px; background: rgb(6 34 52 / 0.6) }
+.announcement h2 { margin: 0; font-size: 1.2rem; color: #ffdf94 }
+.announcement p { margin: 0 }

@@ -1,9 +1,15 @@
+import widgets/dialog
 import widgets/toasts
+import widgets/tooltips
 import ./session
+import ./views/finishing { Announcement, Finishing }
+import ./views/painting { Painted, Painting }
 import ./views/patterns { PatternPicker }
 import ./views/purse { Purse }
 import ./views/rounds { NextRound, ThisRound }
 import ./views/tank { Tank }
+
+with Painting = Painted {}
 
 view Page() {
   <main class="game light">
@@ -11,16 +17,20 @@ view Page() {
       <Tank/>
       <header>
         <h1>"The Ever Wider Ruffle"</h1>
-        if session.game.bench is some(bench) { <Purse bench={bench}/> }
+        if session.game.bench is some(bench) { <Purse bench={bench}/> } else { <Announcement/> }
       </header>
     </div>
     <div class="workbench">
       if session.game.bench is some(bench) {
-        <div class="cards"><ThisRound bench={bench}/><NextRound bench={bench}/></div>
+        <div class="cards">
+          <ThisRound bench={bench}/><NextRound bench={bench}/><Finishing bench={bench}/>
+        </div>
       } else {
         <PatternPicker/>
       }
     </div>
     <toasts.ToastList/>
+    <dialog.ConfirmDialog/>
+    <tooltips.Tooltips/>
   </main>
 }

@@ -1,10 +1,10 @@
-import test_tabs { css, role, wait }
-import ./helpers { open_game }
+import test_tabs { open_tab, css, role, wait }
+import ./views/painting { Painting, Unpainted }
 
-with test_tabs
+with test_tabs, Painting = Unpainted {}
 
 test "each pattern says how it grows, and the one that's chosen is the one that's cast on" {
-  tab = open_game()
+  tab = open_tab("/")
   expect tab.texts(css(".pattern small")) == [
     "Doubles each round, to 6,144 by round 10",
     "Grows by a half each round, to 340 by round 10",

@@ -1,6 +1,6 @@
 // What the page tests share.
 import json
-import test_tabs { BrowserTab, css, open_blank_tab }
+import test_tabs { BrowserTab, css, open_blank_tab, open_tab }
 import ./rules/bench
 import ./rules/game { Game }
 import ./rules/kit { Kit }
@@ -8,16 +8,8 @@ import ./rules/pattern { Pattern }
 import ./rules/reef { Reef }
 import ./rules/save { Save }
 
-// The canvas is slow to paint without a GPU, so these tabs get just one frame a second.
-pub fn open_game() -> BrowserTab {
-  tab = open_blank_tab()
-  tab.set_frame_rate(1)
-  tab.visit("/")
-  tab
-}
-
 pub fn cast_on(pattern: Str) -> BrowserTab {
-  tab = open_game()
+  tab = open_tab("/")
   tab.click(pattern)
   tab.click("Cast on six stitches")
   tab
@@ -33,7 +25,6 @@ pub fn card(tab: BrowserTab, id: Str) -> List<Text> { tab.texts(css("#{id} :is(h
 // gone.
 pub fn open_saved(game: Game) -> BrowserTab {
   tab = open_blank_tab()
-  tab.set_frame_rate(1)
   tab.store(:local, "ruffle", json.encode(Save {
     game,
     played_until: Moment.from_ms(4_000_000_000_000),

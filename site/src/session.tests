@@ -1,7 +1,8 @@
-import test_tabs { wait }
-import ./helpers { card, cast_on, game_with, kit_with_shrimp, open_game, open_saved, purse }
+import test_tabs { open_tab, wait }
+import ./helpers { card, cast_on, game_with, kit_with_shrimp, open_saved, purse }
+import ./views/painting { Painting, Unpainted }
 
-with test_tabs
+with test_tabs, Painting = Unpainted {}
 
 test "a reload in the middle of a round loses nothing" {
   tab = cast_on("Brain coral")
@@ -18,7 +19,7 @@ test "helpers keep going while the page is closed" {
 
   // At three stitches a second with pauses, round 5 closes at 129 s and round 6 at 258 s.
   wait(195s)
-  later = open_game()
+  later = open_tab("/")
   expect later.is_visible("4 rounds closed while you were away.")
   expect later.is_visible("211 of 384 stitches")
   later.reload()
@@ -27,7 +28,7 @@ test "helpers keep going while the page is closed" {
 
 test "two tabs play one game, and a round pays only once" {
   first = cast_on("Brain coral")
-  second = open_game()
+  second = open_tab("/")
   first.click("Begin round 1")
   second.click("Stitch")
   first.click("Stitch")

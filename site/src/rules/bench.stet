@@ -79,6 +79,19 @@ pub fn Bench.next_quote(self) -> Quote {
   Quote(if @is_finishing { :edging } else { :ruffle }, @piece_ahead(), @kit)
 }
 
+pub fn Bench.edging_quote(self) -> Quote { Quote(:edging, @piece_ahead(), @kit) }
+
+// How long until the piece is on the reef, if the edging comes next and doesn't wait for yarn.
+pub fn Bench.ms_to_finish(self) -> Int {
+  edging_ms = @edging_quote().ms(@kit)
+  match @stage {
+    :working(underway) if underway.quote.kind == :edging => underway.ms_left(@kit)
+    :working(underway) => underway.ms_left(@kit) + pause_ms + edging_ms
+    :between(pause_left) => pause_left + edging_ms
+    :finished => 0
+  }
+}
+
 // How much more yarn the next round needs than there is on hand.
 pub fn Bench.shortfall(self) -> Int { max(@next_quote().yarn() - @yarn, 0) }
 
@@ -135,7 +148,8 @@ pub fn Bench.finish(edit self) {
 pub fn Bench.unravel_and_finish(edit self) {
   claim identical(@piece, old @piece) and @buttons == old @buttons
 
-  if not @stage.is_working_on(:ruffle) or @piece.pearls() == 0 { return }
+  if not @stage.is_working_on(:ruffle) { return @finish() }
+  if @piece.pearls() == 0 { return }
   @unravel()
   @is_finishing = true
 }

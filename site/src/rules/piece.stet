@@ -3,6 +3,7 @@ import json { Json }
 import ./pattern { Pattern }
 
 pub const ring_stitches = 6
+pub const stitches_for_a_pearl = 125
 
 // An edge of this many stitches fills the sea. It takes weeks to get there, but an idle game may be
 // left for years, and its sums have to fit in an Int.

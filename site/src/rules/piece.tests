@@ -30,3 +30,4 @@ test "a piece has the rounds that someone would get by counting stitch by stitch
 }
 
 expect [6, 124, 125, 215, 216, 1_000_000].map(total => pearls_for(total)) == [0, 0, 1, 1, 2, 96]
+expect pearls_for(stitches_for_a_pearl - 1) == 0 and pearls_for(stitches_for_a_pearl) == 1

@@ -40,6 +40,12 @@ pub fn Reef.has(self, visitor: Visitor) -> Bool { @pearls() >= visitor.pearls }
 
 pub fn Reef.next_visitor(self) -> Visitor? { Visitor.all.first_where(it => not @has(it)) }
 
+// The visitors that the latest coral brought.
+pub fn Reef.newcomers(self) -> List<Visitor> {
+  before = @pearls() - (@corals.last()?.pearls else 0)
+  Visitor.all.filter(visitor => before < visitor.pearls <= @pearls())
+}
+
 // Each kind of coral has a gift of its own, in percent. It grows only as the square root of that
 // kind's pearls, so a mixed reef does better than a reef of one kind.
 pub fn Reef.gift(self, pattern: Pattern) -> Int {

@@ -40,3 +40,6 @@ test "the clownfish brings a shrimp to each piece, and the jellyfish an otter" {
   expect not reef_of([(:brain, 79)]).starting_kit().has_otter
   expect reef_of([(:brain, 80)]).starting_kit().has_otter
 }
+
+expect reef_of([(:brain, 15), (:brain, 290)]).newcomers() == [:jellyfish, :turtle]
+expect reef_of([(:brain, 15), (:brain, 1)]).newcomers().is_empty()

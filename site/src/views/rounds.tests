@@ -1,7 +1,8 @@
 import test_tabs { BrowserTab, css, wait }
 import ../helpers { card, cast_on, purse }
+import ./painting { Painting, Unpainted }
 
-with test_tabs
+with test_tabs, Painting = Unpainted {}
 
 test "a round's stitches, yarn, time and pay are shown before it begins, and are what it takes" {
   tab = cast_on("Cauliflower coral")

@@ -8,6 +8,7 @@ import ../picture/sea { Frame }
 import ../picture/subject
 import ../picture/yarn { pen_of }
 import ../session
+import ./painting { Painting }
 
 const turn_per_second = 0.1
 const turn_per_pixel = 0.008
@@ -75,7 +76,7 @@ pub view Tank() {
   <canvas
     role="img"
     aria-label={@description}
-    on.mount={await animate(element)}
+    on.mount={if Painting.is_on() { await animate(element) }}
     on.pointerdown={if event.button == 0 { @pointers.press(event) }}
     on.pointermove={if @pointers.move(event) is some(motion) { turn(motion) }}
     on.pointerup={if @pointers.lift(event) { session.play(:tap) }}

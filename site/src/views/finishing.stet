@@ -1,0 +1,101 @@
+// The card on which the player decides when to stop.
+import widgets/dialog
+import ../rules/bench { Bench }
+import ../rules/piece { stitches_for_a_pearl }
+import ../session
+import ../words
+
+pub view Finishing(bench: Bench) {
+  pearls = bench.piece_ahead().pearls()
+
+  <section id="finishing" class="patch" class.chosen={bench.is_finishing} aria-label="Finishing">
+    if pearls == 0 {
+      <h2>"Finishing"</h2>
+      <p class="note">
+        "A finished piece joins your reef for good. It needs {stitches_for_a_pearl} stitches in all to earn a pearl, and this has {bench.piece.total_stitches}."
+      </p>
+    } else {
+      <Offer bench={bench} pearls={pearls}/>
+      <div class="choices"><FinishButton bench={bench}/><UnravelButton bench={bench}/></div>
+    }
+  </section>
+}
+
+view Offer(bench: Bench, pearls: Int) {
+  edging = bench.edging_quote()
+  rate = F64(pearls) * 60_000.0 / F64(bench.elapsed_ms + bench.ms_to_finish())
+
+  <h2>
+    if bench.is_finishing { "Finishing" } else { "Finish" } " for {words.counted(pearls, "pearl")}"
+  </h2>
+  <p>"An edging goes around all {words.count(edging.round.stitches)} stitches."</p>
+  <dl class="terms">
+    <div><dt>"Yarn"</dt><dd>{words.length(edging.yarn())}</dd></div>
+    <div><dt>"Time"</dt><dd>{words.time(edging.ms(bench.kit))}</dd></div>
+    <div
+      tabindex="0"
+      data-tip="The pearls, over all the time that this piece will have taken. When it starts to fall, it's time to stop."
+    >
+      <dt>"Pearls a minute"</dt>
+      <dd>{rate.to_fixed(1)}</dd>
+    </div>
+  </dl>
+}
+
+view FinishButton(bench: Bench) {
+  // The second click of a double click would undo the first.
+  <button
+    disabled={bench.piece.fills_the_sea()}
+    on.click={
+      if event.click_count < 2 {
+        session.play(if bench.is_finishing { :keep_growing } else { :finish })
+      }
+    }
+  >
+    if bench.piece.fills_the_sea() {
+      "The sea is full"
+    } else if bench.is_finishing {
+      "Keep growing"
+    } else if bench.stage is :working(_) {
+      "Finish after this round"
+    } else {
+      "Finish now"
+    }
+  </button>
+}
+
+view UnravelButton(bench: Bench) {
+  <button
+    disabled={not bench.stage.is_working_on(:ruffle) or bench.piece.pearls() == 0}
+    on.click={ask_to_unravel(bench.piece.pearls())}
+  >
+    "Unravel…"
+  </button>
+}
+
+action ask_to_unravel(pearls: Int) {
+  skip if running
+
+  detail = "You'll get this round's yarn back, but not its time or its pay. The edging comes next, for {words.counted(pearls, "pearl")}."
+  if await dialog.confirm(
+    "Unravel this round and finish?",
+    detail: detail,
+    accept: "Unravel and finish",
+  ) {
+    session.play(:unravel_and_finish)
+  }
+}
+
+// This hangs in the water from when a piece is finished until the next is cast on.
+pub view Announcement() {
+  reef = session.game.reef
+  coral = reef.corals.last() else return
+
+  <div class="announcement" role="status">
+    <h2>"{coral.pattern.title} joins the reef"</h2>
+    <p>
+      "{words.counted(coral.pearls, "pearl")} for {words.count(coral.stitches)} stitches, in {words.time(coral.elapsed_ms)}."
+    </p>
+    for visitor in reef.newcomers() { <p>"The {visitor.title.lower_ascii()} has moved in."</p> }
+  </div>
+}

@@ -1,0 +1,74 @@
+import test_tabs { BrowserTab, css, wait }
+import ../helpers { card, cast_on, game_with, open_saved, purse }
+import ../rules/kit { Kit }
+import ./painting { Painting, Unpainted }
+
+with test_tabs, Painting = Unpainted {}
+
+// A seahorse and the player work 18 stitches a second. After five rounds of brain coral and their
+// pauses, which take 25.668 s, and one more pause, the sixth is 1.332 s in.
+fn open_in_sixth_round() -> BrowserTab {
+  var kit = Kit {}
+  kit.helpers[:seahorse] = 1
+  var game = game_with(:brain, kit: kit, buttons: 1000)
+  game.play(:buy_yarn(295))
+  game.pass_time(28_000)
+  open_saved(game)
+}
+
+test "a new piece says what it needs before it can be finished" {
+  tab = cast_on("Brain coral")
+  expect tab.has_text(
+    css("#finishing"),
+    "It needs 125 stitches in all to earn a pearl, and this has 6.",
+  )
+  expect tab.count(css("#finishing button")) == 0
+}
+
+test "finishing waits for the round, works the edging, and gives the pearls that it offered" {
+  tab = open_in_sixth_round()
+
+  // 762 stitches earn 9 - 4 pearls, and the piece will have taken 28 + 20 + 1 + 64 seconds.
+  expect card(tab, "finishing") == [
+    "Finish for 5 pearls",
+    "An edging goes around all 384 stitches.",
+    "115 m",
+    "1 min 4 s",
+    "2.7",
+  ]
+  tab.double_click("Finish after this round")
+  expect card(tab, "next-round")
+    == ["Next: the edging", "384 + 0 increases = 384 stitches", "115 m", "1 min 4 s", "0"]
+  wait(53_600ms)
+  expect tab.is_visible("195 of 384 stitches") and card(tab, "finishing")[4] == "2.7"
+  wait(32s)
+  expect tab.texts(css(".announcement > *"))
+    == ["Brain coral joins the reef", "5 pearls for 762 stitches, in 1 min 54 s."]
+  tab.click("Cast on six stitches")
+  expect purse(tab) == ["0", "5 m", "2.1"] and tab.count(css(".announcement")) == 0
+}
+
+test "unraveling asks first, and then gives the round's yarn back" {
+  tab = open_in_sixth_round()
+  expect purse(tab)[1] == "224 m"
+  tab.click("Unravel…")
+  tab.click("Cancel")
+  expect purse(tab)[1] == "224 m"
+  tab.click("Unravel…")
+  expect tab.has_text(css("dialog"), "The edging comes next, for 3 pearls.")
+  tab.click("Unravel and finish")
+  expect purse(tab)[1] == "262 m" and card(tab, "finishing")[0] == "Finishing for 3 pearls"
+
+  wait(2s)
+  expect tab.is_disabled("Unravel…") and tab.is_visible("Next: the reef")
+  tab.click("Keep growing")
+  expect purse(tab)[1] == "262 m" and tab.is_visible("Next: round 6")
+}
+
+test "if the round closes while the question is open, it's kept and the piece is still finished" {
+  tab = open_in_sixth_round()
+  tab.click("Unravel…")
+  wait(20_500ms)
+  tab.click("Unravel and finish")
+  expect card(tab, "finishing")[0] == "Finishing for 5 pearls"
+}
