@@ -32,7 +32,7 @@ small { color: var(--faded-ink) }
 
 .game {
   display: grid;
-  grid-template: "tank" minmax(300px, 1fr) "workbench" auto / minmax(0, 1fr);
+  grid-template: "tank side" minmax(300px, 1fr) "workbench side" auto / minmax(0, 1fr) 370px;
   height: 100dvh;
   font-variant-numeric: tabular-nums;
 }
@@ -123,3 +123,25 @@ h1 { margin: 0; font-size: 1.5rem; font-style: italic; color: inherit }
 .announcement { padding: 10px 16px; border-radius: 12px; background: rgb(6 34 52 / 0.6) }
 .announcement h2 { margin: 0; font-size: 1.2rem; color: #ffdf94 }
 .announcement p { margin: 0 }
+
+/* The side panel */
+
+.side { grid-area: side; display: flex; flex-direction: column; min-height: 0; border-left: 2px dashed var(--thread) }
+.panel { flex: 1; min-height: 0; overflow-y: auto; padding: 10px 14px 14px }
+.panel h2 { margin: 6px 2px 0; font-size: 1.05rem }
+
+.toy { width: 46px; height: 46px; flex: none; stroke-linecap: round; stroke-linejoin: round }
+.toy .seam { fill: none; stroke: rgb(255 255 255 / 0.75); stroke-width: 1.8; stroke-dasharray: 3 4 }
+.locked .toy { filter: brightness(0); opacity: 0.16 }
+
+.shop { display: grid; gap: 6px }
+
+.ware { display: flex; align-items: center; gap: 10px; width: 100%; min-height: 64px; padding: 7px 14px 7px 11px; text-align: start; white-space: normal; touch-action: manipulation }
+.ware > span:first-of-type { display: grid; flex: 1; line-height: 1.25 }
+.ware small { font-size: 0.8rem; font-weight: 400 }
+.ware .owned { color: var(--primary-text) }
+.ware:enabled { outline-color: var(--primary); cursor: pointer }
+.ware:enabled:hover { background: white }
+.ware:focus-visible { box-shadow: 0 0 0 3px var(--ink) }
+.ware:disabled { opacity: 1; background: #f8f0df; color: var(--faded-ink); box-shadow: none }
+.price { display: flex; align-items: center; gap: 4px; font-weight: 700; white-space: nowrap }

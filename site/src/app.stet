@@ -7,6 +7,7 @@ import ./views/painting { Painted, Painting }
 import ./views/patterns { PatternPicker }
 import ./views/purse { Purse }
 import ./views/rounds { NextRound, ThisRound }
+import ./views/side { Side }
 import ./views/tank { Tank }
 
 with Painting = Painted {}
@@ -29,6 +30,7 @@ view Page() {
         <PatternPicker/>
       }
     </div>
+    <Side/>
     <toasts.ToastList/>
     <dialog.ConfirmDialog/>
     <tooltips.Tooltips/>
