@@ -145,3 +145,10 @@ h1 { margin: 0; font-size: 1.5rem; font-style: italic; color: inherit }
 .ware:focus-visible { box-shadow: 0 0 0 3px var(--ink) }
 .ware:disabled { opacity: 1; background: #f8f0df; color: var(--faded-ink); box-shadow: none }
 .price { display: flex; align-items: center; gap: 4px; font-weight: 700; white-space: nowrap }
+
+.side [role="tablist"] { flex: none; padding: 4px 14px 0 }
+.side [role="tab"] { flex: 1; justify-content: center; font-family: var(--font-heading); font-size: 1.05rem; font-weight: 700 }
+.panel p { margin: 6px 2px }
+
+.ahead table { font-size: 0.82rem }
+.ahead :is(th, td) { padding: 7px 5px; white-space: nowrap }

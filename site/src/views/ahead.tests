@@ -1,0 +1,25 @@
+import test_tabs { css, open_tab, role }
+import ../helpers { cast_on }
+import ./painting { Painting, Unpainted }
+
+with test_tabs, Painting = Unpainted {}
+
+expect [6, 19, 20, 5_000_000_000].map(edge => could_go_around(edge))
+  == ["a button", "a button", "a teacup", "the Earth"]
+
+test "the table starts after the round that's underway, and goes twelve rounds on" {
+  tab = cast_on("Brain coral")
+  tab.click("Begin round 1")
+  tab.click(role(:tab, "Ahead"))
+  rows = tab.texts(css("tbody tr"))
+  expect rows.size == 12 and rows[0] == "2 24 2.4 m 12 s 0" and rows[2] == "4 96 9.6 m 48 s 1"
+  expect rows[11] == "13 49,152 4,915 m 6 h 50 min 42"
+}
+
+test "before casting on, the table follows the pattern that's being looked at" {
+  tab = open_tab("/")
+  tab.click(role(:tab, "Ahead"))
+  tab.click("Lettuce coral")
+  expect tab.is_visible("Lettuce coral: two into every 3rd stitch")
+  expect tab.texts(css("tbody tr"))[9] == "10 102 10.2 m 51 s 3"
+}
