@@ -157,7 +157,7 @@ pub fn Bench.unravel_and_finish(edit self) {
 pub fn Bench.keep_growing(edit self) {
   claim identical(@piece, old @piece) and @buttons == old @buttons
 
-  if not @is_finishing or @stage is :finished or @piece.fills_the_sea() { return }
+  if not @is_finishing or @stage is :finished or @piece_ahead().fills_the_sea() { return }
   if not @stage.is_working_on(:ruffle) { @unravel() }
   @is_finishing = false
 }
@@ -281,6 +281,7 @@ fn Bench.begin_round(edit self) {
   quote = @next_quote()
   @yarn -= quote.yarn()
   @stage = :working(Underway { quote })
+  if @piece_ahead().fills_the_sea() { @finish() }
 }
 
 // A round pays what it was quoted when it closes, and nothing before then.
@@ -305,7 +306,6 @@ fn Bench.stitch(edit self, work: Int) {
     :ruffle => {
       @piece.grow()
       @stage = :between(pause_ms)
-      if @piece.fills_the_sea() { @finish() }
     }
     :edging => @stage = :finished
   }

@@ -50,10 +50,11 @@ pub fn Quote.work(self) -> Int { @plain_stitches() * work_per_stitch }
 // How long the round takes if nobody taps or buys anything meanwhile.
 pub fn Quote.ms(self, kit: Kit) -> Int { @work().ceil_div(kit.speed()) }
 
-// The next ruffle rounds of a piece.
+// The next ruffle rounds of a piece, or as many of them as the sea has room for.
 pub fn forecast(take piece: Piece, kit: Kit, count: Int) -> List<Quote> {
   var quotes = List<Quote>()
   for _ in 0..count {
+    if piece.fills_the_sea() { break }
     quotes.push(Quote(:ruffle, piece, kit))
     piece.grow()
   }

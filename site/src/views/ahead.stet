@@ -54,7 +54,12 @@ pub view Ahead(bench: Bench) {
   <div class="ahead">
     <h2>"{bench.piece.pattern.title}: two into {instruction(bench.piece.pattern)}"</h2>
     <p>"Unruffled, its edge would go around {could_go_around(bench.piece.edge())}."</p>
-    <data_table.Table table={@table} label="The rounds ahead" cards={false}/>
+    <data_table.Table
+      table={@table}
+      label="The rounds ahead"
+      empty="The sea has no room for another round."
+      cards={false}
+    />
     <p>
       <small>
         "Times are at your present speed. Pearls are what you'd get by finishing after that round."

@@ -1,5 +1,5 @@
 import test_tabs { css, open_tab, role }
-import ../helpers { cast_on }
+import ../helpers { cast_on, game_with, kit_with_shrimp, open_saved }
 import ./painting { Painting, Unpainted }
 
 with test_tabs, Painting = Unpainted {}
@@ -22,4 +22,14 @@ test "before casting on, the table follows the pattern that's being looked at" {
   tab.click("Lettuce coral")
   expect tab.is_visible("Lettuce coral: two into every 3rd stitch")
   expect tab.texts(css("tbody tr"))[9] == "10 102 10.2 m 51 s 3"
+}
+
+test "in the round that fills the sea, only the edging is on offer" {
+  var game = game_with(:brain, kit: kit_with_shrimp(has_otter: true))
+  while game.bench is some(bench) and not bench.is_finishing { game.pass_time(1_000_000_000) }
+  tab = open_saved(game)
+  expect tab.is_visible("Next: the edging") and tab.is_disabled("The sea is full")
+  expect tab.is_visible("Enough for the edging.")
+  tab.click(role(:tab, "Ahead"))
+  expect tab.is_visible("The sea has no room for another round.")
 }

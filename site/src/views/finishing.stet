@@ -45,14 +45,14 @@ view Offer(bench: Bench, pearls: Int) {
 view FinishButton(bench: Bench) {
   // The second click of a double click would undo the first.
   <button
-    disabled={bench.piece.fills_the_sea()}
+    disabled={bench.piece_ahead().fills_the_sea()}
     on.click={
       if event.click_count < 2 {
         session.play(if bench.is_finishing { :keep_growing } else { :finish })
       }
     }
   >
-    if bench.piece.fills_the_sea() {
+    if bench.piece_ahead().fills_the_sea() {
       "The sea is full"
     } else if bench.is_finishing {
       "Keep growing"

@@ -69,9 +69,19 @@ fn helper_benefit(kit: Kit, helper: Helper) -> Text {
 }
 
 view BallOfYarn(bench: Bench) {
-  meters = forecast(bench.piece_ahead(), bench.kit, rounds_in_a_ball)
-    .sum(quote => quote.yarn())
-    .ceil_div(100)
+  quotes = if bench.is_finishing {
+    List.filled(1, bench.edging_quote())
+  } else {
+    forecast(bench.piece_ahead(), bench.kit, rounds_in_a_ball)
+  }
+
+  purpose = if bench.is_finishing {
+    "the edging"
+  } else {
+    "the next {words.counted(quotes.size, "round")}"
+  }
+
+  meters = quotes.sum(quote => quote.yarn()).ceil_div(100)
   price = bench.yarn_price(meters)
 
   <button
@@ -82,7 +92,7 @@ view BallOfYarn(bench: Bench) {
     <Toy parts={toys.ball}/>
     <span>
       <strong>"{words.length(100 * meters)} of {bench.kit.fiber.title.lower_ascii()}"</strong> " "
-      <small>"Enough for the next {rounds_in_a_ball} rounds."</small>
+      <small>"Enough for {purpose}."</small>
     </span>
     <Price price={price}/>
   </button>
