@@ -66,6 +66,7 @@ h1 { margin: 0; font-size: 1.5rem; font-style: italic; color: inherit }
 .patterns legend { margin-bottom: 8px; padding: 0; font-size: 1.15rem; font-weight: 700 }
 
 .patterns .pattern { position: relative; display: flex; flex-direction: column; align-items: start; gap: 2px; padding: 12px 14px; font-size: 0.85rem; font-weight: 400; cursor: pointer }
+.pattern .gift { margin-top: auto; color: #17626f }
 .pattern strong { font-family: var(--font-heading); font-size: 1.05rem }
 .pattern input { position: absolute; inset: 0; width: 100%; height: 100%; margin: 0; opacity: 0; cursor: pointer }
 .pattern:has(:checked) { outline-color: var(--primary); box-shadow: 0 0 0 2px var(--primary) }
@@ -104,10 +105,10 @@ h1 { margin: 0; font-size: 1.5rem; font-style: italic; color: inherit }
 .cards .wanted { border-color: #a8701a; background: #ffdf94; color: var(--ink) }
 #work { font-size: 1.05rem }
 
-.cards progress { flex: none; width: 100%; height: 12px; margin: 5px 0 3px; border-radius: 6px; background: var(--linen) }
-.cards progress::-webkit-progress-bar { background: var(--linen) }
-.cards progress::-webkit-progress-value { background: var(--twist); transition: none }
-.cards progress::-moz-progress-bar { background: var(--twist) }
+progress { flex: none; width: 100%; height: 12px; margin: 5px 0 3px; border-radius: 6px; background: var(--linen) }
+progress::-webkit-progress-bar { background: var(--linen) }
+progress::-webkit-progress-value { background: var(--twist); transition: none }
+progress::-moz-progress-bar { background: var(--twist) }
 
 .terms { display: flex; justify-content: space-between; gap: 8px; margin: 2px 0 0 }
 .terms dt { font-size: 0.78rem; color: var(--faded-ink) }
@@ -150,5 +151,15 @@ h1 { margin: 0; font-size: 1.5rem; font-style: italic; color: inherit }
 .side [role="tab"] { flex: 1; justify-content: center; font-family: var(--font-heading); font-size: 1.05rem; font-weight: 700 }
 .panel p { margin: 6px 2px }
 
-.ahead table { font-size: 0.82rem }
-.ahead :is(th, td) { padding: 7px 5px; white-space: nowrap }
+.panel table { font-size: 0.82rem }
+.panel :is(th, td) { padding: 7px 5px; white-space: nowrap }
+
+.reef { display: grid; gap: 6px }
+.reef > * { min-width: 0 }
+.gifts { margin: 0 2px; font-size: 0.85rem }
+.gifts div { display: flex; justify-content: space-between; gap: 8px; padding-block: 2px }
+.gifts dd { margin: 0; text-align: end }
+.gifts .unearned { color: var(--faded-ink) }
+.visitors { display: grid; gap: 6px; margin: 0; padding: 0 }
+.visitors .price { font-size: 0.82rem }
+.visitors progress { height: 7px }

@@ -3,6 +3,8 @@ import ../rules/colorway { Colorway }
 import ../rules/pattern { Pattern }
 import ../rules/piece { Piece }
 import ../session
+import ./reef_panel { gift_name }
+import ./side
 
 pub table instruction(pattern: Pattern) -> Str {
   :brain       => "every stitch"
@@ -40,6 +42,7 @@ view PatternChoice(pattern: Pattern) {
       name="pattern"
       aria-label={pattern.title}
       checked={session.chosen_pattern == pattern}
+      on.click={side.leave_reef()}
       on.change={session.choose(pattern)}
     />
     <strong>{pattern.title}</strong>
@@ -47,6 +50,7 @@ view PatternChoice(pattern: Pattern) {
     <small>
       "{growth(pattern)} each round, to {Piece.grown(pattern, 10).edge().with_commas()} by round 10"
     </small>
+    <span class="gift">"Reef gift: more {gift_name(pattern)}"</span>
   </label>
 }
 

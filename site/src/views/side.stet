@@ -3,14 +3,34 @@ import widgets/tabs
 import ../rules/bench { Bench }
 import ../session
 import ./ahead { Ahead }
+import ./reef_panel { ReefPanel }
 import ./shop { Shop }
 
 pub table Panel | title: Str {
   shop          | "Shop"
   ahead         | "Ahead"
+  reef          | "Reef"
 }
 
 pub var panel = Panel.shop
+
+live is_crocheting = session.game.bench is not none
+
+// The reef comes into view when a piece is finished, and the shop when the next is cast on.
+task follow_the_game {
+  restart on @is_crocheting
+
+  if @is_crocheting {
+    @panel = :shop
+  } else if not session.game.reef.corals.is_empty() {
+    @panel = :reef
+  }
+}
+
+// The sea shows the reef while its panel is open, which would hide the pattern's sample.
+pub fn leave_reef() {
+  if @panel == :reef { @panel = :ahead }
+}
 
 // Before a piece is cast on, the panels show what it would start with.
 live bench_in_view =
@@ -31,6 +51,7 @@ pub view Side() {
       match @panel {
         :shop => <Shop bench={@bench_in_view}/>
         :ahead => <Ahead bench={@bench_in_view}/>
+        :reef => <ReefPanel reef={session.game.reef}/>
       }
     </tabs.Panel>
   </aside>
