@@ -91,6 +91,7 @@ h1 { margin: 0; font-size: 1.5rem; font-style: italic; color: inherit }
 .purse { display: flex; gap: 22px; margin: 0; padding: 7px 16px; border-radius: 12px; background: rgb(6 34 52 / 0.55) }
 .purse dt { display: flex; align-items: center; gap: 5px; font-size: 0.78rem; color: #c4e4ea; white-space: nowrap }
 .purse dd { margin: 0; font-size: 1.35rem; font-weight: 700; line-height: 1.2; white-space: nowrap }
+.purse .toy { width: 1.3em; height: 1.3em }
 .button-icon { width: 1.05em; height: 1.05em; flex: none }
 
 /* The cards on the workbench. They keep their height, so that no button moves from under a finger. */
@@ -102,12 +103,14 @@ h1 { margin: 0; font-size: 1.5rem; font-style: italic; color: inherit }
 .cards p { margin: 0; font-size: 0.92rem; line-height: 1.3 }
 .cards .note { font-size: 0.85rem; color: var(--faded-ink) }
 .cards section > button { min-height: 44px; margin-top: auto; white-space: normal; line-height: 1.15; touch-action: manipulation }
-.cards .wanted { border-color: #a8701a; background: #ffdf94; color: var(--ink) }
+.cards button:not(.primary) { background: #ecdcbd; color: var(--ink) }
+.cards button:not(.primary):enabled:hover { background: #e3cda3 }
+.cards button.wanted:enabled { background: #ffd36b; box-shadow: 0 0 0 2px #a8701a }
 #work { font-size: 1.05rem }
 
 progress { flex: none; width: 100%; height: 12px; margin: 5px 0 3px; border-radius: 6px; background: var(--linen) }
-progress::-webkit-progress-bar { background: var(--linen) }
-progress::-webkit-progress-value { background: var(--twist); transition: none }
+progress::-webkit-progress-bar { height: 100%; background: var(--linen) }
+progress::-webkit-progress-value { height: 100%; background: var(--twist); transition: none }
 progress::-moz-progress-bar { background: var(--twist) }
 
 .terms { display: flex; justify-content: space-between; gap: 8px; margin: 2px 0 0 }

@@ -2,7 +2,7 @@
 import browser
 import ./fabric { Fabric }
 import ./folds { Folds }
-import ./marks { Angle, marks_for }
+import ./marks { Angle, marks_for, working_point }
 import ./sea { Frame, ease }
 import ./subject { Subject }
 import ./yarn { Swatch, blank_canvas, cell_for, pen_of }
@@ -66,8 +66,11 @@ pub fn Easel.update(edit self, frame: Frame, seconds: F64, angle: Angle, ratio: 
 
   // The view draws back more slowly than the piece grows, so it can be seen to get larger.
   scale = (room(frame) / (@radius + 1.2)).round_to(2)
-  drop = ((@middle_height - @fabric.middle.y) * angle.tilt.cos() * scale).round()
-  @pose = Pose { angle, scale, drop, ratio }
+
+  // A young piece is a shallow bowl, whose stitches show best from above.
+  tilt = (angle.tilt + min(1.4 / @radius, 0.8) * (1.5 - angle.tilt)).round_to(3)
+  drop = ((@middle_height - @fabric.middle.y) * tilt.cos() * scale).round()
+  @pose = Pose { angle: Angle { ..angle, tilt }, scale, drop, ratio }
   if @painted != (@subject, @pose) { @repaint() }
 }
 
@@ -97,4 +100,12 @@ pub fn Easel.draw(self, pen: CanvasRenderingContext2D, frame: Frame) {
     size,
     size,
   )
+}
+
+// Where the work has got to, in CSS pixels from the middle of the piece.
+pub fn Easel.working_point(self) -> (F64, F64) {
+  progress = @subject.progress
+  along = if progress.row < 1.0 { progress.row } else { progress.edging }
+  (x, y) = working_point(@fabric, along, @pose.angle)
+  (x * @pose.scale, y * @pose.scale + @pose.drop)
 }

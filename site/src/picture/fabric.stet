@@ -38,7 +38,7 @@ data Hoop { height: F64 = 0.0, radius: F64 = 0.0, length: F64 = 0.0, lumps: F64 
 Hoop is vector
 
 // This is what the ring is worked around.
-const hole = Hoop { height: 0.3, radius: 0.4 }
+const hole = Hoop { radius: 0.15 }
 
 // `edges` has the stitches in each round, starting with the ring.
 pub fn Fabric.new(pattern: Pattern, edges: [Int], folds: Folds) -> Fabric {

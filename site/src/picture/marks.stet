@@ -70,7 +70,7 @@ pub fn marks_for(fabric: Fabric, progress: Progress, angle: Angle) -> List<Mark>
 pub fn working_point(fabric: Fabric, along: F64, angle: Angle) -> (F64, F64) {
   stitches = fabric.rows[fabric.rows.size - 1].stitches
   stitch = stitches[(along * F64(stitches.size)).to_int_clamped(0, stitches.size - 1)]
-  seen = Camera(fabric.middle, angle).see(stitch.middle + stitch.top - fabric.middle)
+  seen = Camera(fabric.middle, angle).see(stitch.middle - stitch.top * 0.4 - fabric.middle)
   (seen.x, -seen.y)
 }
 
@@ -91,7 +91,7 @@ fn chain_on(stitch: Stitch) -> Stitch {
   Stitch {
     ..stitch,
     middle: stitch.middle + stitch.top,
-    side: stitch.top.with_length(0.55 * top.length()),
+    side: stitch.top.with_length(0.48 * top.length()),
     top,
   }
 }
@@ -119,7 +119,7 @@ fn Camera.mark(self, stitch: Stitch, tone: Int, glow: F64) -> Mark {
 
   outward = middle.with_length(1.0).dot(light)
   lighting = if glow > 1.0 {
-    0.7 + 0.25 * outward
+    0.76 + 0.17 * outward
   } else {
     0.62 + 0.3 * facing.dot(light) * facing.z.sign() + 0.16 * outward
   }

@@ -29,6 +29,7 @@ pub type Bench {
   // Once this is set, the next round to begin is the edging.
   pub readonly is_finishing: Bool = false,
   pub readonly buttons: Int = 0,
+  pub readonly last_pay: Int = 0,
   // This is the yarn on hand. A round's yarn is set aside as it begins.
   pub readonly yarn: Int = starting_yarn,
   yarn_received: Int = starting_yarn,
@@ -302,6 +303,7 @@ fn Bench.stitch(edit self, work: Int) {
   }
 
   @buttons += quote.pay
+  @last_pay = quote.pay
   match quote.kind {
     :ruffle => {
       @piece.grow()

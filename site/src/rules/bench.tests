@@ -13,7 +13,10 @@ test "a round takes the yarn and the time that were quoted, and pays only as it 
   bench.pass_time(4499)
   expect bench.buttons == 0 and bench.piece.edge() == 6
   bench.pass_time(1)
-  expect bench.buttons == 4 and bench.piece.edge() == 9 and bench.stage is :between(_)
+  expect bench.buttons == 4
+    and bench.last_pay == 4
+    and bench.piece.edge() == 9
+    and bench.stage is :between(_)
 }
 
 test "a tap is worth a stitch and a little more" {

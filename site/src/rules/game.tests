@@ -3,7 +3,7 @@ import ./piece { widest_edge }
 
 // Plays for a second as a keen beginner would: yarn first, then the dearest thing in the shop, and
 // two taps.
-fn play_a_second(edit game: Game) {
+pub fn play_a_second(edit game: Game) {
   bench = copy (game.bench else return)
   if bench.stage is :between(_) and bench.shortfall() > 0 {
     game.play(:buy_whats_short)

@@ -11,6 +11,11 @@ pub view Finishing(bench: Bench) {
   <section id="finishing" class="patch" class.chosen={bench.is_finishing} aria-label="Finishing">
     if pearls == 0 {
       <h2>"Finishing"</h2>
+      <progress
+        aria-label="Toward a pearl"
+        max={stitches_for_a_pearl}
+        value={bench.piece.total_stitches}
+      ></progress>
       <p class="note">
         "A finished piece joins your reef for good. It needs {stitches_for_a_pearl} stitches in all to earn a pearl, and this has {bench.piece.total_stitches}."
       </p>
@@ -57,7 +62,7 @@ view FinishButton(bench: Bench) {
     } else if bench.is_finishing {
       "Keep growing"
     } else if bench.stage is :working(_) {
-      "Finish after this round"
+      "Finish after this"
     } else {
       "Finish now"
     }

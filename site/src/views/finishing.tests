@@ -36,7 +36,7 @@ test "finishing waits for the round, works the edging, and gives the pearls that
     "1 min 4 s",
     "2.7",
   ]
-  tab.double_click("Finish after this round")
+  tab.double_click("Finish after this")
   expect card(tab, "next-round")
     == ["Next: the edging", "384 + 0 increases = 384 stitches", "115 m", "1 min 4 s", "0"]
   wait(53_600ms)

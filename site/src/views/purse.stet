@@ -1,13 +1,15 @@
 // The amounts that float over the water.
 import icons { Icon }
+import ../picture/toys
 import ../rules/bench { Bench }
 import ../words
+import ./toy { Toy }
 
 pub view Purse(bench: Bench) {
   <dl class="purse">
     <div><dt><ButtonIcon/>"Buttons"</dt><dd id="buttons">{words.count(bench.buttons)}</dd></div>
     <div>
-      <dt><Icon name={icons.volleyball}/>"Yarn"</dt><dd id="yarn">{words.length(bench.yarn)}</dd>
+      <dt><Toy parts={toys.ball}/>"Yarn"</dt><dd id="yarn">{words.length(bench.yarn)}</dd>
     </div>
     <div>
       <dt><Icon name={icons.gauge}/>"Stitches a second"</dt>

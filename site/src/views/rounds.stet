@@ -87,13 +87,15 @@ pub view NextRound(bench: Bench) {
 view Terms(quote: Quote, bench: Bench) {
   (stitches, increases) = (quote.round.stitches, quote.round.increases)
 
+  is_short = not bench.can_begin() and not (bench.kit.has_otter and bench.stage is :working(_))
+
   <h2>"Next: {name_of(quote)}"</h2>
   <p class="sum">
     "{(stitches - increases).with_commas()} + {increases.with_noun("increase")} = "
     <strong>"{stitches.with_commas()} stitches"</strong>
   </p>
   <dl class="terms">
-    <div class.short={bench.shortfall() > 0}>
+    <div class.short={is_short}>
       <dt>"Yarn"</dt><dd>{words.length(quote.yarn())}</dd>
     </div>
     <div><dt>"Time"</dt><dd>{words.time(quote.ms(bench.kit))}</dd></div>

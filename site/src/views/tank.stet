@@ -6,6 +6,7 @@ import ../picture/folds { Folds }
 import ../picture/marks { Angle }
 import ../picture/sea { Frame }
 import ../picture/subject
+import ../picture/worksite { Worksite }
 import ../picture/yarn { pen_of }
 import ../session
 import ./painting { Painting }
@@ -35,7 +36,7 @@ fn turn(motion: gestures.Motion) {
 fn animate(canvas: HTMLCanvasElement) {
   var last_frame = await Window.next_frame(), clock = 0.0
   folds = Folds()
-  var easel = Easel(@shown, folds)
+  var easel = Easel(@shown, folds), worksite = Worksite()
   loop {
     now = await Window.next_frame()
     seconds = min(now - last_frame, 1000.0) / 1000.0
@@ -56,8 +57,15 @@ fn animate(canvas: HTMLCanvasElement) {
     easel.show(@shown, folds)
     easel.update(frame, seconds, @angle, ratio)
     sea.draw_water(pen, frame)
-    easel.draw(pen, frame)
     sea.draw_sand(pen, frame)
+    if session.game.bench is some(bench) {
+      worksite.update(bench, easel.working_point(), seconds)
+      worksite.draw_yarn(pen, frame, bench, session.game.colorway)
+      easel.draw(pen, frame)
+      worksite.draw(pen, frame, bench)
+    } else {
+      easel.draw(pen, frame)
+    }
   }
 }
 
