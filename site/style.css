@@ -154,7 +154,7 @@ progress::-moz-progress-bar { background: var(--twist) }
 .side [role="tab"] { flex: 1; justify-content: center; font-family: var(--font-heading); font-size: 1.05rem; font-weight: 700 }
 .panel p { margin: 6px 2px }
 
-.panel table { font-size: 0.82rem }
+.panel table { font-size: 0.82rem; --row-background: var(--felt) }
 .panel :is(th, td) { padding: 7px 5px; white-space: nowrap }
 
 .reef { display: grid; gap: 6px }

@@ -71,7 +71,12 @@ pub fn Easel.update(edit self, frame: Frame, seconds: F64, angle: Angle, ratio: 
   tilt = (angle.tilt + min(1.4 / @radius, 0.8) * (1.5 - angle.tilt)).round_to(3)
   drop = ((@middle_height - @fabric.middle.y) * tilt.cos() * scale).round()
   @pose = Pose { angle: Angle { ..angle, tilt }, scale, drop, ratio }
-  if @painted != (@subject, @pose) { @repaint() }
+  if @painted == (@subject, @pose) { return }
+
+  // A slow device gets fewer repaints still.
+  began = Clock.monotonic()
+  @repaint()
+  @seconds_to_wait = max(@seconds_to_wait, 3.0 * F64((Clock.monotonic() - began).ms()) / 1000.0)
 }
 
 fn Easel.repaint(edit self) {

@@ -28,6 +28,15 @@ pub fn draw_water(pen: CanvasRenderingContext2D, frame: Frame) {
   draw_bank(pen, frame, frame.floor() - 8.0, 5.0, "#1d5668")
 }
 
+// Deep water dims whatever is behind it.
+pub fn draw_haze(pen: CanvasRenderingContext2D, frame: Frame, thickness: F64) {
+  haze = pen.create_linear_gradient(0, 0.3 * frame.height, 0, 0.8 * frame.height)
+  haze.add_color_stop(0, "rgb(14 66 92 / 0)")
+  haze.add_color_stop(1, "rgb(14 66 92 / {(0.42 * thickness).to_fixed(3)})")
+  pen.fill_style = haze
+  pen.fill_rect(0, 0, frame.width, frame.height)
+}
+
 pub fn draw_sand(pen: CanvasRenderingContext2D, frame: Frame) {
   draw_bank(pen, frame, frame.height - 26.0, 0.5, "#cdb48a")
   pen.stroke_style = "rgb(220 245 255 / 0.3)"

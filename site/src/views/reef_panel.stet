@@ -87,8 +87,7 @@ view Pieces(reef: Reef) {
     data_table.column("time", "Time", numeric: true),
     data_table.column("pearls", "Pearls", numeric: true),
   ]
-  live table =
-    data_table.table(@lines.reversed(), line => "{line.number}", @columns, is_paged: false)
+  live table = data_table.table(@lines.reversed(), line => "{line.number}", @columns)
 
   <data_table.Table table={@table} label="Finished pieces" cards={false}>
     view cell(line, field) {
@@ -100,4 +99,5 @@ view Pieces(reef: Reef) {
       }
     }
   </data_table.Table>
+  if @table.page_count > 1 { <data_table.Footer table={@table}/> }
 }

@@ -1,20 +1,22 @@
 // The canvas, with the loop that paints it and the gestures that turn the piece.
 import browser
 import extra/gestures
-import ../picture/easel { Easel }
-import ../picture/folds { Folds }
 import ../picture/marks { Angle }
+import ../picture/scene { Outlook, Scene }
 import ../picture/sea { Frame }
 import ../picture/subject
-import ../picture/worksite { Worksite }
 import ../picture/yarn { pen_of }
 import ../session
 import ./painting { Painting }
+import ./side
+
+// An idle game is left open for hours, and nothing in it needs more than about 30 frames a second.
+const shortest_frame_ms = 28.0
 
 const turn_per_second = 0.1
 const turn_per_pixel = 0.008
 
-var angle = Angle { tilt: 0.7 }
+var angle = Angle { tilt: 0.5 }
 var pointers = gestures.Pointers.new()
 
 live shown = match session.game.bench {
@@ -22,7 +24,10 @@ live shown = match session.game.bench {
   none => subject.sample(session.chosen_pattern, session.game.colorway)
 }
 
+live shows_reef = side.panel == :reef and not session.game.reef.corals.is_empty()
+
 live description = match session.game.bench {
+  _ if @shows_reef => "A reef of {session.game.reef.corals.size.with_noun("coral")}"
   some(bench) =>
     "{bench.piece.pattern.title} with {bench.piece.edge().with_commas()} stitches around its edge"
   none => "A sample of {session.chosen_pattern.title.lower_ascii()}"
@@ -35,10 +40,10 @@ fn turn(motion: gestures.Motion) {
 
 fn animate(canvas: HTMLCanvasElement) {
   var last_frame = await Window.next_frame(), clock = 0.0
-  folds = Folds()
-  var easel = Easel(@shown, folds), worksite = Worksite()
+  var scene = Scene(@shown)
   loop {
     now = await Window.next_frame()
+    if now - last_frame < shortest_frame_ms { continue }
     seconds = min(now - last_frame, 1000.0) / 1000.0
     last_frame = now
     if not Window.matches_media("(prefers-reduced-motion: reduce)") {
@@ -52,20 +57,15 @@ fn animate(canvas: HTMLCanvasElement) {
       seconds: clock,
     }
 
-    ratio = min(window.device_pixel_ratio, 2.0)
-    pen = fitted_pen(canvas, frame, ratio)
-    easel.show(@shown, folds)
-    easel.update(frame, seconds, @angle, ratio)
-    sea.draw_water(pen, frame)
-    sea.draw_sand(pen, frame)
-    if session.game.bench is some(bench) {
-      worksite.update(bench, easel.working_point(), seconds)
-      worksite.draw_yarn(pen, frame, bench, session.game.colorway)
-      easel.draw(pen, frame)
-      worksite.draw(pen, frame, bench)
-    } else {
-      easel.draw(pen, frame)
-    }
+    pixel_ratio = min(window.device_pixel_ratio, 2.0)
+    scene.update(
+      frame,
+      session.game,
+      @shown,
+      Outlook { angle: @angle, shows_reef: @shows_reef, pixel_ratio },
+      seconds,
+    )
+    scene.draw(fitted_pen(canvas, frame, pixel_ratio), frame, session.game)
   }
 }
 
@@ -87,7 +87,7 @@ pub view Tank() {
     on.mount={if Painting.is_on() { await animate(element) }}
     on.pointerdown={if event.button == 0 { @pointers.press(event) }}
     on.pointermove={if @pointers.move(event) is some(motion) { turn(motion) }}
-    on.pointerup={if @pointers.lift(event) { session.play(:tap) }}
+    on.pointerup={if @pointers.lift(event) and not @shows_reef { session.play(:tap) }}
     on.pointercancel={@pointers.cancel(event)}
   ></canvas>
 }
