@@ -65,8 +65,9 @@ h1 { margin: 0; font-size: 1.5rem; font-style: italic; color: inherit }
 .patterns { display: grid; grid-template-columns: repeat(auto-fit, minmax(150px, 1fr)); gap: 8px; margin: 0; padding: 0; border: 0 }
 .patterns legend { margin-bottom: 8px; padding: 0; font-size: 1.15rem; font-weight: 700 }
 
-.patterns .pattern { position: relative; display: flex; flex-direction: column; align-items: start; gap: 2px; padding: 12px 14px; font-size: 0.85rem; font-weight: 400; cursor: pointer }
-.pattern .gift { margin-top: auto; color: #17626f }
+.patterns .pattern { position: relative; display: flex; flex-direction: column; align-items: start; gap: 0; padding: 11px 13px; font-size: 0.9rem; font-weight: 400; cursor: pointer }
+.pattern .gift { color: #17626f }
+.pattern svg { width: 112px; margin-block: 3px; fill: none; stroke: var(--primary); stroke-width: 2.2; stroke-linecap: round; stroke-linejoin: round }
 .pattern strong { font-family: var(--font-heading); font-size: 1.05rem }
 .pattern input { position: absolute; inset: 0; width: 100%; height: 100%; margin: 0; opacity: 0; cursor: pointer }
 .pattern:has(:checked) { outline-color: var(--primary); box-shadow: 0 0 0 2px var(--primary) }
@@ -166,3 +167,8 @@ progress::-moz-progress-bar { background: var(--twist) }
 .visitors { display: grid; gap: 6px; margin: 0; padding: 0 }
 .visitors .price { font-size: 0.82rem }
 .visitors progress { height: 7px }
+
+.guide { font-size: 0.95rem }
+.guide ol { display: grid; gap: 8px; margin: 10px 0; padding-inline-start: 22px }
+.guide li::marker { color: var(--primary-text); font-weight: 700 }
+.guide > button { margin-top: 14px }

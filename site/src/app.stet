@@ -3,6 +3,7 @@ import widgets/toasts
 import widgets/tooltips
 import ./session
 import ./views/finishing { Announcement, Finishing }
+import ./views/keys
 import ./views/painting { Painted, Painting }
 import ./views/patterns { PatternPicker }
 import ./views/purse { Purse }
@@ -12,8 +13,11 @@ import ./views/tank { Tank }
 
 with Painting = Painted {}
 
+// The reef is never erased unless the player has just said yes to that.
+claim before session.start_over() { dialog.confirm returned true }
+
 view Page() {
-  <main class="game light">
+  <main class="game light" on.keydown={keys.press(event)}>
     <div class="tank">
       <Tank/>
       <header>

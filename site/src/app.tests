@@ -5,13 +5,8 @@ with test_tabs, Painting = Unpainted {}
 
 test "each pattern says how it grows, and the one that's chosen is the one that's cast on" {
   tab = open_tab("/")
-  expect tab.texts(css(".pattern small")) == [
-    "Doubles each round, to 6,144 by round 10",
-    "Grows by a half each round, to 340 by round 10",
-    "Grows by a third each round, to 102 by round 10",
-    "Grows by a fifth each round, to 35 by round 10",
-    "Grows by an eighth each round, to 18 by round 10",
-  ]
+  expect tab.texts(css(".growth"))
+    == ["+100% a round", "+50% a round", "+33.3% a round", "+20% a round", "+12.5% a round"]
   tab.click("Trumpet coral")
   expect tab.is_visible(role(:img, "A sample of trumpet coral"))
   tab.click("Cast on six stitches")

@@ -31,6 +31,11 @@ pub fn play(move: Move) {
   load()
 }
 
+pub fn start_over() {
+  @saved.set(no_save)
+  load()
+}
+
 fn load() {
   var save = @saved.value
   save.catch_up(Clock.now())

@@ -1,7 +1,6 @@
 // Choosing the pattern and the colors of the next piece.
 import ../rules/colorway { Colorway }
 import ../rules/pattern { Pattern }
-import ../rules/piece { Piece }
 import ../session
 import ./reef_panel { gift_name }
 import ./side
@@ -14,12 +13,14 @@ pub table instruction(pattern: Pattern) -> Str {
   :trumpet     => "every 8th stitch"
 }
 
-table growth(pattern: Pattern) -> Str {
-  :brain       => "Doubles"
-  :cauliflower => "Grows by a half"
-  :lettuce     => "Grows by a third"
-  :carnation   => "Grows by a fifth"
-  :trumpet     => "Grows by an eighth"
+// A crochet chart of eight stitches, in which an increase is a V.
+fn chart(pattern: Pattern) -> Text {
+  List
+    .filled_by(8, i => {
+      x = 7 + 14 * i
+      if (i + 1) % pattern.spacing == 0 { "M{x - 4} 3 l4 14 l4 -14" } else { "M{x} 3 v14" }
+    })
+    .join(" ")
 }
 
 pub view PatternPicker() {
@@ -46,11 +47,10 @@ view PatternChoice(pattern: Pattern) {
       on.change={session.choose(pattern)}
     />
     <strong>{pattern.title}</strong>
-    <span>"Two into {instruction(pattern)}"</span>
-    <small>
-      "{growth(pattern)} each round, to {Piece.grown(pattern, 10).edge().with_commas()} by round 10"
-    </small>
-    <span class="gift">"Reef gift: more {gift_name(pattern)}"</span>
+    <svg viewBox="0 0 112 20" aria-hidden="true"><path d={chart(pattern)}/></svg>
+    <span>"In {instruction(pattern)}"</span>
+    <small class="growth">"+{(100.0 / F64(pattern.spacing)).round_to(1)}% a round"</small>
+    <small class="gift">"Gift: {gift_name(pattern)}"</small>
   </label>
 }
 

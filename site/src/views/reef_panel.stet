@@ -7,13 +7,18 @@ import ../rules/reef { Reef, Visitor }
 import ../words
 import ./toy { Toy }
 
-// These follow the size of the gift, as in "+20% pay".
 pub table gift_name(pattern: Pattern) -> Str {
-  :brain       => "pay"
-  :cauliflower => "to spend on helpers"
-  :lettuce     => "to spend on hooks and fibers"
-  :carnation   => "from each tap"
-  :trumpet     => "helper speed"
+  :brain       => "better pay"
+  :cauliflower => "cheaper helpers"
+  :lettuce     => "cheaper tools"
+  :carnation   => "stronger taps"
+  :trumpet     => "faster helpers"
+}
+
+// A bargain of 100% halves a price, so it's shown as 50%.
+fn gift_size(reef: Reef, pattern: Pattern) -> Int {
+  gift = reef.gift(pattern)
+  if pattern is :cauliflower | :lettuce { 100 * gift / (100 + gift) } else { gift }
 }
 
 table promise(visitor: Visitor) -> Str {
@@ -37,7 +42,7 @@ pub view ReefPanel(reef: Reef) {
       for pattern in Pattern.all {
         <div class.unearned={reef.gift(pattern) == 0}>
           <dt>{pattern.title}</dt>
-          <dd><b>"+{reef.gift(pattern)}%"</b> " {gift_name(pattern)}"</dd>
+          <dd><b>"{gift_size(reef, pattern)}%"</b> " {gift_name(pattern)}"</dd>
         </div>
       }
     </dl>

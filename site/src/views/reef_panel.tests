@@ -19,7 +19,13 @@ test "the reef lists its bonuses, its visitors and its pieces, and the next piec
   wait(200ms)
   expect tab.is_visible("80 pearls: all work is 80% faster")
     and tab.is_visible("The jellyfish has moved in.")
-  expect tab.texts(css(".gifts b")) == ["+20%", "+26%", "+0%", "+0%", "+30%"]
+  expect tab.texts(css(".gifts dd")) == [
+    "20% better pay",
+    "20% cheaper helpers",
+    "0% cheaper tools",
+    "0% stronger taps",
+    "30% faster helpers",
+  ]
   expect tab.texts(css(".visitors .price"))
     == ["Here", "Here", "300 pearls", "1,000 pearls", "3,000 pearls"]
   expect tab.texts(css("tbody tr"))

@@ -15,7 +15,7 @@ pub view Shop(bench: Bench) {
   kit = bench.kit
 
   <div class="shop">
-    <h2>"Yarn and hooks"</h2>
+    <h2>"Yarn and tools"</h2>
     <BallOfYarn bench={bench}/>
     <ItemRow
       bench={bench}

@@ -3,6 +3,7 @@ import widgets/tabs
 import ../rules/bench { Bench }
 import ../session
 import ./ahead { Ahead }
+import ./guide { Guide }
 import ./reef_panel { ReefPanel }
 import ./shop { Shop }
 
@@ -10,9 +11,10 @@ pub table Panel | title: Str {
   shop          | "Shop"
   ahead         | "Ahead"
   reef          | "Reef"
+  guide         | "Guide"
 }
 
-pub var panel = Panel.shop
+pub var panel = Panel.guide
 
 live is_crocheting = session.game.bench is not none
 
@@ -52,6 +54,7 @@ pub view Side() {
         :shop => <Shop bench={@bench_in_view}/>
         :ahead => <Ahead bench={@bench_in_view}/>
         :reef => <ReefPanel reef={session.game.reef}/>
+        :guide => <Guide/>
       }
     </tabs.Panel>
   </aside>
