@@ -172,3 +172,5 @@ progress::-moz-progress-bar { background: var(--twist) }
 .guide ol { display: grid; gap: 8px; margin: 10px 0; padding-inline-start: 22px }
 .guide li::marker { color: var(--primary-text); font-weight: 700 }
 .guide > button { margin-top: 14px }
+
+.sound { position: absolute; right: 12px; bottom: 12px; display: grid; place-items: center; width: 40px; height: 40px; border-radius: 50%; background: rgb(6 34 52 / 0.7); color: white }

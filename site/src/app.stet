@@ -9,6 +9,7 @@ import ./views/patterns { PatternPicker }
 import ./views/purse { Purse }
 import ./views/rounds { NextRound, ThisRound }
 import ./views/side { Side }
+import ./views/sound { SoundButton }
 import ./views/tank { Tank }
 
 with Painting = Painted {}
@@ -17,13 +18,21 @@ with Painting = Painted {}
 claim before session.start_over() { dialog.confirm returned true }
 
 view Page() {
-  <main class="game light" on.keydown={keys.press(event)}>
+  <main
+    class="game light"
+    on.keydown={
+      sound.wake()
+      keys.press(event)
+    }
+    on.click={sound.wake()}
+  >
     <div class="tank">
       <Tank/>
       <header>
         <h1>"The Ever Wider Ruffle"</h1>
         if session.game.bench is some(bench) { <Purse bench={bench}/> } else { <Announcement/> }
       </header>
+      <SoundButton/>
     </div>
     <div class="workbench">
       if session.game.bench is some(bench) {
