@@ -38,7 +38,15 @@ small { color: var(--faded-ink) }
 }
 
 .tank { grid-area: tank; position: relative; background: var(--sea); color: white }
-.tank canvas { position: absolute; inset: 0; width: 100%; height: 100%; cursor: pointer; touch-action: pan-y }
+
+.tank canvas {
+  position: absolute;
+  inset: 0;
+  width: 100%;
+  height: 100%;
+  cursor: pointer;
+  touch-action: pan-y;
+}
 
 .tank header {
   position: absolute;
@@ -59,17 +67,67 @@ h1 { margin: 0; font-size: 1.5rem; font-style: italic; color: inherit }
 /* Choosing a pattern */
 
 .picker { display: grid; gap: 10px; max-width: none }
-.picker footer { display: flex; flex-wrap: wrap; align-items: center; justify-content: space-between; gap: 10px; margin: 0; padding: 0; border: 0 }
+
+.picker footer {
+  display: flex;
+  flex-wrap: wrap;
+  align-items: center;
+  justify-content: space-between;
+  gap: 10px;
+  margin: 0;
+  padding: 0;
+  border: 0;
+}
+
 .picker footer > button { min-height: 42px; padding-inline: 24px; font-size: 1rem }
 
-.patterns { display: grid; grid-template-columns: repeat(auto-fit, minmax(150px, 1fr)); gap: 8px; margin: 0; padding: 0; border: 0 }
+.patterns {
+  display: grid;
+  grid-template-columns: repeat(auto-fit, minmax(150px, 1fr));
+  gap: 8px;
+  margin: 0;
+  padding: 0;
+  border: 0;
+}
+
 .patterns legend { margin-bottom: 8px; padding: 0; font-size: 1.15rem; font-weight: 700 }
 
-.patterns .pattern { position: relative; display: flex; flex-direction: column; align-items: start; gap: 0; padding: 11px 13px; font-size: 0.9rem; font-weight: 400; cursor: pointer }
+.patterns .pattern {
+  position: relative;
+  display: flex;
+  flex-direction: column;
+  align-items: start;
+  gap: 0;
+  padding: 11px 13px;
+  font-size: 0.9rem;
+  font-weight: 400;
+  cursor: pointer;
+}
+
 .pattern .gift { color: #17626f }
-.pattern svg { width: 112px; margin-block: 3px; fill: none; stroke: var(--primary); stroke-width: 2.2; stroke-linecap: round; stroke-linejoin: round }
+
+.pattern svg {
+  width: 112px;
+  margin-block: 3px;
+  fill: none;
+  stroke: var(--primary);
+  stroke-width: 2.2;
+  stroke-linecap: round;
+  stroke-linejoin: round;
+}
+
 .pattern strong { font-family: var(--font-heading); font-size: 1.05rem }
-.pattern input { position: absolute; inset: 0; width: 100%; height: 100%; margin: 0; opacity: 0; cursor: pointer }
+
+.pattern input {
+  position: absolute;
+  inset: 0;
+  width: 100%;
+  height: 100%;
+  margin: 0;
+  opacity: 0;
+  cursor: pointer;
+}
+
 .pattern:has(:checked) { outline-color: var(--primary); box-shadow: 0 0 0 2px var(--primary) }
 .pattern:has(:focus-visible) { box-shadow: 0 0 0 3px var(--ink) }
 
@@ -89,8 +147,24 @@ h1 { margin: 0; font-size: 1.5rem; font-style: italic; color: inherit }
 
 /* The purse */
 
-.purse { display: flex; gap: 22px; margin: 0; padding: 7px 16px; border-radius: 12px; background: rgb(6 34 52 / 0.55) }
-.purse dt { display: flex; align-items: center; gap: 5px; font-size: 0.78rem; color: #c4e4ea; white-space: nowrap }
+.purse {
+  display: flex;
+  gap: 22px;
+  margin: 0;
+  padding: 7px 16px;
+  border-radius: 12px;
+  background: rgb(6 34 52 / 0.55);
+}
+
+.purse dt {
+  display: flex;
+  align-items: center;
+  gap: 5px;
+  font-size: 0.78rem;
+  color: #c4e4ea;
+  white-space: nowrap;
+}
+
 .purse dd { margin: 0; font-size: 1.35rem; font-weight: 700; line-height: 1.2; white-space: nowrap }
 .purse .toy { width: 1.3em; height: 1.3em }
 .button-icon { width: 1.05em; height: 1.05em; flex: none }
@@ -98,18 +172,49 @@ h1 { margin: 0; font-size: 1.5rem; font-style: italic; color: inherit }
 /* The cards on the workbench. They keep their height, so that no button moves from under a finger. */
 
 .cards { display: grid; grid-template-columns: repeat(3, minmax(0, 1fr)); gap: 10px }
-.cards section { display: flex; flex-direction: column; gap: 5px; height: 196px; padding: 14px 16px }
-.cards h2 { display: flex; align-items: baseline; justify-content: space-between; margin: 0; font-size: 1.2rem }
+
+.cards section {
+  display: flex;
+  flex-direction: column;
+  gap: 5px;
+  height: 196px;
+  padding: 14px 16px;
+}
+
+.cards h2 {
+  display: flex;
+  align-items: baseline;
+  justify-content: space-between;
+  margin: 0;
+  font-size: 1.2rem;
+}
+
 .cards h2 small { font: 0.9rem var(--font-sans); letter-spacing: 0 }
 .cards p { margin: 0; font-size: 0.92rem; line-height: 1.3 }
 .cards .note { font-size: 0.85rem; color: var(--faded-ink) }
-.cards section > button { min-height: 44px; margin-top: auto; white-space: normal; line-height: 1.15; touch-action: manipulation }
+
+.cards section > button {
+  min-height: 44px;
+  margin-top: auto;
+  white-space: normal;
+  line-height: 1.15;
+  touch-action: manipulation;
+}
+
 .cards button:not(.primary) { background: #ecdcbd; color: var(--ink) }
 .cards button:not(.primary):enabled:hover { background: #e3cda3 }
 .cards button.wanted:enabled { background: #ffd36b; box-shadow: 0 0 0 2px #a8701a }
 #work { font-size: 1.05rem }
 
-progress { flex: none; width: 100%; height: 12px; margin: 5px 0 3px; border-radius: 6px; background: var(--linen) }
+progress {
+  flex: none;
+  width: 100%;
+  height: 12px;
+  margin: 5px 0 3px;
+  border-radius: 6px;
+  background: var(--linen);
+}
+
 progress::-webkit-progress-bar { height: 100%; background: var(--linen) }
 progress::-webkit-progress-value { height: 100%; background: var(--twist); transition: none }
 progress::-moz-progress-bar { background: var(--twist) }
@@ -131,7 +236,14 @@ progress::-moz-progress-bar { background: var(--twist) }
 
 /* The side panel */
 
-.side { grid-area: side; display: flex; flex-direction: column; min-height: 0; border-left: 2px dashed var(--thread) }
+.side {
+  grid-area: side;
+  display: flex;
+  flex-direction: column;
+  min-height: 0;
+  border-left: 2px dashed var(--thread);
+}
+
 .panel { flex: 1; min-height: 0; overflow-y: auto; padding: 10px 14px 14px }
 .panel h2 { margin: 6px 2px 0; font-size: 1.05rem }
 
@@ -141,7 +253,18 @@ progress::-moz-progress-bar { background: var(--twist) }
 
 .shop { display: grid; gap: 6px }
 
-.ware { display: flex; align-items: center; gap: 10px; width: 100%; min-height: 64px; padding: 7px 14px 7px 11px; text-align: start; white-space: normal; touch-action: manipulation }
+.ware {
+  display: flex;
+  align-items: center;
+  gap: 10px;
+  width: 100%;
+  min-height: 64px;
+  padding: 7px 14px 7px 11px;
+  text-align: start;
+  white-space: normal;
+  touch-action: manipulation;
+}
+
 .ware > span:first-of-type { display: grid; flex: 1; line-height: 1.25 }
 .ware small { font-size: 0.8rem; font-weight: 400 }
 .ware .owned { color: var(--primary-text) }
@@ -152,10 +275,18 @@ progress::-moz-progress-bar { background: var(--twist) }
 .price { display: flex; align-items: center; gap: 4px; font-weight: 700; white-space: nowrap }
 
 .side [role="tablist"] { flex: none; padding: 4px 14px 0 }
-.side [role="tab"] { flex: 1; justify-content: center; font-family: var(--font-heading); font-size: 1.05rem; font-weight: 700 }
+
+.side [role="tab"] {
+  flex: 1;
+  justify-content: center;
+  font-family: var(--font-heading);
+  font-size: 1.05rem;
+  font-weight: 700;
+}
+
 .panel p { margin: 6px 2px }
 
-.panel table { font-size: 0.82rem; --row-background: var(--felt) }
+.panel table { font-size: 0.82rem; --row-background: transparent }
 .panel :is(th, td) { padding: 7px 5px; white-space: nowrap }
 
 .reef { display: grid; gap: 6px }
@@ -173,4 +304,68 @@ progress::-moz-progress-bar { background: var(--twist) }
 .guide li::marker { color: var(--primary-text); font-weight: 700 }
 .guide > button { margin-top: 14px }
 
-.sound { position: absolute; right: 12px; bottom: 12px; display: grid; place-items: center; width: 40px; height: 40px; border-radius: 50%; background: rgb(6 34 52 / 0.7); color: white }
+.sound {
+  position: absolute;
+  right: 12px;
+  bottom: 12px;
+  display: grid;
+  place-items: center;
+  width: 40px;
+  height: 40px;
+  border-radius: 50%;
+  background: rgb(6 34 52 / 0.7);
+  color: white;
+}
+
+/* Smaller windows */
+
+@media (max-width: 1180px) {
+  .game { grid-template-columns: minmax(0, 1fr) 320px }
+  .cards section { height: 214px; padding: 12px }
+  .cards h2 { font-size: 1.05rem }
+  .choices button { padding-inline: 7px; font-size: 0.85rem }
+  .panel :is(th, td) { padding-inline: 3px }
+}
+
+@media (680px < width <= 1180px) {
+  .terms { display: grid; justify-content: stretch; gap: 0; font-size: 0.9rem; line-height: 1.3 }
+  .terms div { display: flex; align-items: baseline; justify-content: space-between }
+}
+
+/* Where the panel has no room beside the sea, it goes underneath, and the page scrolls. */
+
+@media (max-width: 1000px) {
+  .game {
+    grid-template: "tank" minmax(300px, 46svh) "workbench" auto "side" auto / minmax(0, 1fr);
+    height: auto;
+  }
+
+  .side { min-height: 60svh; border-top: 2px dashed var(--thread); border-left: 0 }
+  .panel { overflow: visible }
+
+  /* The purse stays in sight while the shop is scrolled to. */
+  .purse {
+    position: fixed;
+    top: 8px;
+    right: 8px;
+    z-index: 5;
+    gap: 16px;
+    padding: 4px 12px;
+    background: #0a3347;
+  }
+}
+
+@media (max-width: 680px) {
+  .tank header { padding: 10px 12px }
+  h1 { font-size: 1.15rem }
+  .tank:has(.purse) h1 { max-width: 5.5em; font-size: 0.9rem; line-height: 1.15 }
+  .purse dd { font-size: 1.05rem }
+  .purse dt { font-size: 0.7rem }
+  .announcement { padding: 6px 12px; font-size: 0.85rem }
+  .announcement h2 { font-size: 1rem }
+  .workbench { padding: 10px }
+  .cards { grid-template-columns: minmax(0, 1fr); gap: 8px }
+  .cards section { height: 172px; gap: 3px; padding: 12px 14px }
+  .picker footer { position: sticky; bottom: 0; padding-block: 8px; background: var(--linen) }
+  .picker footer > button { flex: 1 }
+}

@@ -24,7 +24,7 @@ view Page() {
       sound.wake()
       keys.press(event)
     }
-    on.click={sound.wake()}
+    on.pointerup={sound.wake()}
   >
     <div class="tank">
       <Tank/>

@@ -1,4 +1,6 @@
 import test_tabs { open_tab, css, role, wait }
+import ./helpers { game_with, kit_with_shrimp, open_saved }
+import ./rules/reef { reef_of }
 import ./views/painting { Painting, Unpainted }
 
 with test_tabs, Painting = Unpainted {}
@@ -12,4 +14,31 @@ test "each pattern says how it grows, and the one that's chosen is the one that'
   tab.click("Cast on six stitches")
   wait(5s)
   expect tab.is_visible(role(:img, "Trumpet coral with 6 stitches around its edge"))
+}
+
+test "every screen fits a phone, a tablet and a small laptop, even with large numbers" {
+  set_time_limit(120s)
+  var game =
+    game_with(:lettuce, kit: kit_with_shrimp(has_otter: true), reef: reef_of([(:brain, 20)]))
+  game.pass_time(4_000_000_000)
+  tab = open_saved(game)
+  for width in [360, 700, 1024, 1280] {
+    tab.resize(width, 720)
+    for panel in ["Shop", "Ahead", "Reef", "Guide"] {
+      tab.click(role(:tab, panel))
+      expect not tab.overflows_horizontally(css("html, .cards section, .panel"))
+    }
+
+    for id in ["this-round", "next-round", "finishing"] {
+      card = tab.bounding_box(css("#{id}"))
+      button = tab.bounding_boxes(css("#{id} button"))[0]
+      expect button.y + button.height < card.y + card.height - 5.0
+    }
+  }
+}
+
+test "nothing that a person might do at random breaks the page" {
+  set_time_limit(120s)
+  tab = open_saved(game_with(:brain, buttons: 5000, reef: reef_of([(:brain, 20)])))
+  tab.run_random_steps(80)
 }

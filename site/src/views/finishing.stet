@@ -39,7 +39,7 @@ view Offer(bench: Bench, pearls: Int) {
     <div><dt>"Time"</dt><dd>{words.time(edging.ms(bench.kit))}</dd></div>
     <div
       tabindex="0"
-      data-tip="The pearls, over all the time that this piece will have taken. When it starts to fall, it's time to stop."
+      data-tip="The pearls, over all the time that this piece will have taken. Once it keeps falling, it's time to stop."
     >
       <dt>"Pearls a minute"</dt>
       <dd>{rate.to_fixed(1)}</dd>

@@ -76,7 +76,9 @@ pub view NextRound(bench: Bench) {
   <section id="next-round" class="patch" aria-label="Next round">
     if bench.stage.is_working_on(:edging) {
       <h2>"Next: the reef"</h2>
-      <p class="note">"The edging is the last round. After it, you'll choose a new pattern."</p>
+      <p class="note">
+        "The edging is the last round. Your buttons, yarn, tools and helpers go with the piece, and you'll start a new one with its pearls."
+      </p>
     } else {
       <Terms quote={bench.next_quote()} bench={bench}/>
       <BuyWhatsShort bench={bench}/>
