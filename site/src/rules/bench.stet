@@ -212,6 +212,11 @@ fn Bench.step(edit self, ms: Int) -> Int {
     pause_left == 0 and old @kit.has_helpers()
   }
 
+  // But helpers who have the yarn do begin.
+  claim if old @stage == :between(0) and old @kit.has_helpers() and old @shortfall() == 0 {
+    @stage is :working(_)
+  }
+
   match @stage {
     :working(underway) => {
       used = min(ms, underway.ms_left(@kit))
@@ -278,6 +283,7 @@ fn Bench.begin_round(edit self) {
   proved require @stage is :between(_) and @next_quote().yarn() <= @yarn
   claim @stage == :working(Underway { quote: old @next_quote() })
   claim @yarn == old @yarn - old @next_quote().yarn()
+  claim @stage is :working(underway) and underway.ms_left(@kit) == old @next_quote().ms(@kit)
 
   quote = @next_quote()
   @yarn -= quote.yarn()

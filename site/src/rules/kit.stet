@@ -43,7 +43,7 @@ pub Helper is Json
 // The otter doesn't stitch. It fetches yarn from the shop when the helpers run short.
 pub type Item = next_hook | next_fiber | helper(Helper) | otter
 
-pub type Percent = Int where it >= 0
+pub type Percent = Int where 0 <= it <= 1_000_000
 
 // What the reef adds to a piece that's begun beside it.
 pub data Bonuses {

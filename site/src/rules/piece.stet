@@ -9,15 +9,18 @@ pub const stitches_for_a_pearl = 125
 // left for years, and its sums have to fit in an Int.
 pub const widest_edge = 100_000_000_000
 
+// No piece that fits the sea comes near this limit. It's for a save that has been tampered with.
+pub type Stitches = Int where 0 <= it <= 100 * widest_edge
+
 // An increase is two stitches worked into one, so it adds one stitch to its round.
-pub data Round { stitches: Int, increases: Int }
+pub data Round { stitches: Stitches, increases: Stitches }
 pub Round is Json
 
 // `rounds[0]` is the ring that the piece starts from, so round n is `rounds[n]`.
 pub type Piece {
   pub readonly pattern: Pattern,
   pub readonly rounds: List<Round>,
-  pub readonly total_stitches: Int,
+  pub readonly total_stitches: Stitches,
 }
   claim @rounds.size > 0 and @rounds[0] == Round { stitches: ring_stitches, increases: 0 }
   // Each round has exactly the previous round's stitches plus its increases.
@@ -57,16 +60,18 @@ pub fn Piece.fills_the_sea(self) -> Bool { @edge() >= widest_edge }
 
 // The count toward the next increase carries on from one round into the next, as it does in a
 // crocheter's head. If it started over, a ring of six would never reach its eighth stitch.
-pub fn Piece.next_round(self) -> Round {
-  claim result.stitches == @edge() + result.increases
-  claim 0 <= result.increases <= @edge()
+pub fn Piece.next_increases(self) -> Int {
+  claim 0 <= result <= @edge()
 
   // The edge grows by the pattern's proportion, to within one stitch.
-  claim (result.increases * @pattern.spacing - @edge()).abs() < @pattern.spacing
+  claim (result * @pattern.spacing - @edge()).abs() < @pattern.spacing
 
   counted = (@total_stitches - @edge()) % @pattern.spacing
-  increases = (counted + @edge()) / @pattern.spacing
-  Round { stitches: @edge() + increases, increases }
+  (counted + @edge()) / @pattern.spacing
+}
+
+pub fn Piece.next_round(self) -> Round {
+  Round { stitches: @edge() + @next_increases(), increases: @next_increases() }
 }
 
 pub fn Piece.grow(edit self) {

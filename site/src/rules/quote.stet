@@ -33,10 +33,11 @@ pub fn Quote.new(kind: Kind, piece: Piece, kit: Kit) -> Quote {
 
 // Whether this is a round that can be worked into the piece's edge.
 pub fn Quote.follows(self, piece: Piece) -> Bool {
-  increases = if @kind == :ruffle { piece.next_round().increases } else { 0 }
+  increases = if @kind == :ruffle { piece.next_increases() } else { 0 }
   @number == piece.round_count() + 1
     and @pay >= 0
-    and @round == Round { stitches: piece.edge() + increases, increases }
+    and @round.increases == increases
+    and @round.stitches == piece.edge() + increases
 }
 
 fn Quote.plain_stitches(self) -> Int {
