@@ -1,4 +1,4 @@
-import test_tabs { BrowserTab, css, wait }
+import test_tabs { BrowserTab, css, role, wait }
 import ../helpers { card, cast_on, game_with, open_saved, purse }
 import ../rules/kit { Kit }
 import ./painting { Painting, Unpainted }
@@ -71,4 +71,13 @@ test "if the round closes while the question is open, it's kept and the piece is
   wait(20_500ms)
   tab.click("Unravel and finish")
   expect card(tab, "finishing")[0] == "Finishing for 5 pearls"
+}
+
+test "taps that overshoot the end of the edging don't choose a pattern" {
+  tab = open_in_sixth_round()
+  tab.click("Finish after this")
+  wait(85_500ms)
+  expect tab.is_disabled("Brain coral") and tab.is_visible(role(:img, "A reef of 1 coral"))
+  wait(1500ms)
+  expect tab.is_enabled("Brain coral")
 }

@@ -23,9 +23,22 @@ fn chart(pattern: Pattern) -> Text {
     .join(" ")
 }
 
+var has_just_finished = false
+
+// The patterns appear where the Stitch button was, so they ignore the last few taps on an edging.
+task outlast_the_taps {
+  loop {
+    await until session.game.bench is not none
+    await until session.game.bench is none
+    @has_just_finished = true
+    await sleep(1500ms)
+    @has_just_finished = false
+  }
+}
+
 pub view PatternPicker() {
   <form class="picker" on.submit={session.play(:cast_on(session.chosen_pattern))}>
-    <fieldset class="patterns">
+    <fieldset class="patterns" disabled={@has_just_finished}>
       <legend>"How often will you work two stitches into one?"</legend>
       for pattern in Pattern.all { <PatternChoice pattern={pattern}/> }
     </fieldset>
