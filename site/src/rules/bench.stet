@@ -94,7 +94,9 @@ pub fn Bench.ms_to_finish(self) -> Int {
 }
 
 // How much more yarn the next round needs than there is on hand.
-pub fn Bench.shortfall(self) -> Int { max(@next_quote().yarn() - @yarn, 0) }
+pub fn Bench.shortfall(self) -> Int {
+  if @stage.is_working_on(:edging) { 0 } else { max(@next_quote().yarn() - @yarn, 0) }
+}
 
 pub fn Underway.ms_left(self, kit: Kit) -> Int {
   (@quote.work() - @work_done).ceil_div(kit.speed())

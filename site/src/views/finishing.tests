@@ -81,3 +81,12 @@ test "taps that overshoot the end of the edging don't choose a pattern" {
   wait(1500ms)
   expect tab.is_enabled("Brain coral")
 }
+
+test "no more yarn is sold once the edging has begun" {
+  tab = open_in_sixth_round()
+  tab.click("Finish after this")
+  wait(22s)
+  tab.press("y")
+  expect purse(tab) == ["1,269", "109 m", "18"]
+  expect tab.is_disabled(css(".ware", showing: "Enough for the edging."))
+}

@@ -86,7 +86,7 @@ view BallOfYarn(bench: Bench) {
 
   <button
     class="ware plain patch"
-    disabled={price > bench.buttons}
+    disabled={price > bench.buttons or bench.stage.is_working_on(:edging)}
     on.click={session.play(:buy_yarn(meters))}
   >
     <Toy parts={toys.ball}/>
