@@ -9,6 +9,9 @@ test "each pattern says how it grows, and the one that's chosen is the one that'
   tab = open_tab("/")
   expect tab.texts(css(".growth"))
     == ["+100% a round", "+50% a round", "+33.3% a round", "+20% a round", "+12.5% a round"]
+  chart = tab.attribute(css(".pattern:nth-of-type(3) path"), "d")
+  expect chart
+    == "M7 3 v14 M21 3 v14 M31 3 l4 14 l4 -14 M49 3 v14 M63 3 v14 M73 3 l4 14 l4 -14 M91 3 v14 M105 3 v14"
   tab.click("Trumpet coral")
   expect tab.is_visible(role(:img, "A sample of trumpet coral"))
   tab.click("Cast on six stitches")

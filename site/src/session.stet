@@ -53,7 +53,7 @@ task keep_time {
 }
 
 fn tick(now: Moment) {
-  was_put_back = now < @current.played_until
+  was_put_back = now < @current.played_until or now < @saved.value.played_until
   rounds_before = rounds_closed(@game)
   @current.catch_up(now)
   if was_put_back {

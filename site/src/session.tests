@@ -1,3 +1,4 @@
+import json
 import test_tabs { open_tab, wait }
 import ./helpers { card, cast_on, game_with, kit_with_shrimp, open_saved, purse }
 import ./views/painting { Painting, Unpainted }
@@ -53,4 +54,14 @@ test "the game can still be played when nothing more can be saved" {
   wait(7s)
   tab.click("Begin round 2")
   expect purse(tab) == ["7", "1.4 m", "2"] and card(tab, "this-round")[1] == "0 of 24 stitches"
+}
+
+test "work isn't lost when the save turns out to be dated in the future" {
+  tab = open_tab("/")
+  var ahead = Save { game: game_with(:brain), played_until: Moment.from_ms(4_000_000_000_000) }
+  ahead.game.play(:tap)
+  tab.store(:local, "ruffle", json.encode(ahead))
+  wait(3100ms)
+  tab.click("Stitch")
+  expect tab.is_visible("7 of 12 stitches")
 }

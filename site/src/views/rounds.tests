@@ -64,3 +64,10 @@ test "combing the beach finds yarn for nothing" {
   for _ in 0..5 { tab.click("Comb the beach for scraps") }
   expect purse(tab) == ["25", "1.6 m", "2"]
 }
+
+test "the bar fills as the round is worked" {
+  tab = cast_on("Brain coral")
+  tab.click("Begin round 1")
+  wait(1550ms)
+  expect (tab.value(css("#this-round progress")).to_float() else 0.0).is_near(0.25, 0.01)
+}

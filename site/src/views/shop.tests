@@ -69,3 +69,11 @@ test "the best hook and fiber are the last" {
     and tab.is_disabled(ware("There's no finer fiber."))
   expect tab.is_enabled(ware("Octopus"))
 }
+
+test "each kind of helper has its own count and its own price" {
+  tab = open_saved(game_with(:brain, buttons: 200))
+  for title in ["Shrimp", "Crab", "Shrimp"] { tab.click(ware(title)) }
+  expect tab.texts(css(".ware:has(.owned) :is(strong, .price)"))
+    == ["Shrimp ×2", "19 buttons", "Crab ×1", "200 buttons"]
+  expect purse(tab) == ["26", "5 m", "8"]
+}
