@@ -1,6 +1,6 @@
 // One piece in the making, with the buttons, the yarn and the kit that go with it.
 import json { Json }
-import ./kit { Item, Kit, raised }
+import ./kit { Item, Kit, is_delivered, raised }
 import ./pattern { Pattern }
 import ./piece { Piece, pearls_for, ring_stitches }
 import ./quote { Kind, Quote, work_per_stitch, yarn_per_stitch }
@@ -109,6 +109,10 @@ pub fn Bench.buy(edit self, item: Item) -> Bool {
   spec price = old @kit.price(item)
   claim result == (price is some(asked) and asked <= old @buttons)
   claim if result { price == old @buttons - @buttons } else { identical(self, old self) }
+  claim if result {
+    is_delivered(item, old @kit, @kit)
+      and identical(self, Bench { ..old self, kit: @kit, buttons: @buttons })
+  }
 
   asked = @kit.price(item) else return false
   if asked > @buttons { return false }

@@ -2,7 +2,7 @@
 import json { Json }
 import ./bench { Bench }
 import ./colorway { Colorway }
-import ./kit { Item }
+import ./kit { Item, is_delivered }
 import ./pattern { Pattern }
 import ./reef { Coral, Reef }
 
@@ -33,6 +33,17 @@ pub fn Game.new() -> Game { Game {} }
 
 pub fn Game.play(edit self, move: Move) {
   claim is_kept(old @reef, @reef)
+
+  // A purchase that you can pay for costs its price and delivers its item. Any other does nothing.
+  claim if move is :buy(item) and old @bench is some(earlier) {
+    if earlier.kit.price(item) is some(price) and price <= earlier.buttons {
+      @bench is some(later)
+        and later.buttons == earlier.buttons - price
+        and is_delivered(item, earlier.kit, later.kit)
+    } else {
+      identical(self, old self)
+    }
+  }
 
   match move {
     :cast_on(pattern) => if @bench is none { @bench = Bench(pattern, @reef.starting_kit()) }

@@ -110,6 +110,7 @@ pub fn Kit.shelf(self, item: Item) -> Int? {
 // This is none if the item is sold out, or on a shelf that isn't open yet.
 pub fn Kit.price(self, item: Item) -> Int? {
   claim if result is some(price) { price > 0 }
+  claim (result is not none) == is_on_sale(item, self)
 
   if (try @shelf(item)) > @bonuses.top_shelf { return none }
   match item {
@@ -120,8 +121,20 @@ pub fn Kit.price(self, item: Item) -> Int? {
   }
 }
 
+// The shop has another of the item, on a shelf that the reef has opened.
+pub spec fn is_on_sale(item: Item, kit: Kit) -> Bool {
+  top = kit.bonuses.top_shelf
+  match item {
+    :next_hook => any hook: Hook { Int(hook) == Int(kit.hook) + 1 and hook.shelf <= top }
+    :next_fiber => any fiber: Fiber { Int(fiber) == Int(kit.fiber) + 1 and fiber.shelf <= top }
+    :helper(helper) => (kit.helpers.get(helper) else 0) < 40 and helper.shelf <= top
+    :otter => not kit.has_otter and 0 <= top
+  }
+}
+
 pub fn Kit.add(edit self, item: Item) {
   require @price(item) is not none
+  claim is_delivered(item, old self, self)
 
   match item {
     :next_hook => @hook = @hook.next() else panic("there's no better hook")
@@ -129,6 +142,22 @@ pub fn Kit.add(edit self, item: Item) {
     :helper(helper) => @helpers[helper] = @count(helper) + 1
     :otter => @has_otter = true
   }
+}
+
+// The later kit has one more of the item, and is otherwise the same.
+pub spec fn is_delivered(item: Item, earlier: Kit, later: Kit) -> Bool {
+  Int(later.hook) == Int(earlier.hook) + one_if(item == :next_hook)
+    and Int(later.fiber) == Int(earlier.fiber) + one_if(item == :next_fiber)
+    and one_if(later.has_otter) == one_if(earlier.has_otter) + one_if(item == :otter)
+    and later.bonuses == earlier.bonuses
+    and every helper: Helper {
+      (later.helpers.get(helper) else 0)
+        == (earlier.helpers.get(helper) else 0) + one_if(item == :helper(helper))
+    }
+}
+
+spec fn one_if(condition: Bool) -> Int {
+  if condition { 1 } else { 0 }
 }
 
 // Each helper asks a third more than the last of its kind.
