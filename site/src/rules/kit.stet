@@ -1,6 +1,7 @@
 // What buttons can buy, and how fast it makes the work go. Speeds are in tenths of a stitch a
 // second, so that they can be whole numbers. The shop starts with shelf 0, and the reef opens more.
 import json { Json }
+import ./amounts { hired, total_speed }
 
 pub const own_speed = 20
 pub const most_of_a_helper = 40
@@ -87,7 +88,7 @@ pub fn Kit.speed_of(self, helper: Helper) -> Int {
 
 // How fast the player and all the helpers work together.
 pub fn Kit.speed(self) -> Int {
-  claim result > 0
+  claim result > 0 and result == total_speed(self)
 
   var speed = @with_hook(own_speed)
   for helper in Helper.all { speed += @count(helper) * @speed_of(helper) }
@@ -127,7 +128,7 @@ pub spec fn is_on_sale(item: Item, kit: Kit) -> Bool {
   match item {
     :next_hook => any hook: Hook { Int(hook) == Int(kit.hook) + 1 and hook.shelf <= top }
     :next_fiber => any fiber: Fiber { Int(fiber) == Int(kit.fiber) + 1 and fiber.shelf <= top }
-    :helper(helper) => (kit.helpers.get(helper) else 0) < 40 and helper.shelf <= top
+    :helper(helper) => hired(kit, helper) < 40 and helper.shelf <= top
     :otter => not kit.has_otter and 0 <= top
   }
 }
@@ -151,8 +152,7 @@ pub spec fn is_delivered(item: Item, earlier: Kit, later: Kit) -> Bool {
     and one_if(later.has_otter) == one_if(earlier.has_otter) + one_if(item == :otter)
     and later.bonuses == earlier.bonuses
     and every helper: Helper {
-      (later.helpers.get(helper) else 0)
-        == (earlier.helpers.get(helper) else 0) + one_if(item == :helper(helper))
+      hired(later, helper) == hired(earlier, helper) + one_if(item == :helper(helper))
     }
 }
 

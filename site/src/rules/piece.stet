@@ -1,5 +1,6 @@
 // How a piece grows, a round at a time.
 import json { Json }
+import ./amounts { cube, earns }
 import ./pattern { Pattern }
 
 pub const ring_stitches = 6
@@ -86,15 +87,27 @@ pub fn Piece.pearls(self) -> Int { pearls_for(@total_stitches) }
 
 // Twice the pearls take about eight times the stitches, so there's always a time to stop.
 pub fn pearls_for(total_stitches: Int) -> Int {
-  claim result >= 0
+  claim result >= 0 and earns(total_stitches, result)
 
   max(cube_root(total_stitches) - 4, 0)
 }
 
 // This rounds down. No Int's cube root is as large as 2^21.
 fn cube_root(number: Int) -> Int {
+  claim if number < 0 {
+    result == 0
+  } else {
+    0 <= result and cube(result) <= number < cube(result + 1)
+  }
+
   var root = 0
   for bit in reverse 0..21 {
+    invariant if number < 0 {
+      root == 0
+    } else {
+      0 <= root and cube(root) <= number < cube(root + (1 << bit))
+    }
+
     guess = root + (1 << bit)
     if guess * guess * guess <= number { root = guess }
   }

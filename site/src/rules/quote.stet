@@ -1,5 +1,6 @@
 // What a round takes and what it pays, which is known before it begins. Yarn is in centimeters.
 import json { Json }
+import ./amounts { buttons_for, doublings, total_speed, work_for, yarn_for }
 import ./kit { Kit, raised }
 import ./piece { Piece, Round, ring_stitches }
 
@@ -20,6 +21,11 @@ pub Quote is Json
 
 pub fn Quote.new(kind: Kind, piece: Piece, kit: Kit) -> Quote {
   claim result.kind == kind and result.follows(piece)
+  claim if kind == :edging {
+    result.pay == 0
+  } else {
+    result.pay == buttons_for(result.round.stitches, kit.fiber.percent, kit.bonuses.pay)
+  }
 
   number = piece.round_count() + 1
   match kind {
@@ -44,12 +50,24 @@ fn Quote.plain_stitches(self) -> Int {
   if @kind == :edging { @round.stitches * stitches_per_picot } else { @round.stitches }
 }
 
-pub fn Quote.yarn(self) -> Int { @plain_stitches() * yarn_per_stitch }
+pub fn Quote.yarn(self) -> Int {
+  claim result == yarn_for(@kind, @round.stitches)
 
-pub fn Quote.work(self) -> Int { @plain_stitches() * work_per_stitch }
+  @plain_stitches() * yarn_per_stitch
+}
+
+pub fn Quote.work(self) -> Int {
+  claim result == work_for(@kind, @round.stitches)
+
+  @plain_stitches() * work_per_stitch
+}
 
 // How long the round takes if nobody taps or buys anything meanwhile.
-pub fn Quote.ms(self, kit: Kit) -> Int { @work().ceil_div(kit.speed()) }
+pub fn Quote.ms(self, kit: Kit) -> Int {
+  claim result == work_for(@kind, @round.stitches).ceil_div(total_speed(kit))
+
+  @work().ceil_div(kit.speed())
+}
 
 // The next ruffle rounds of a piece, or as many of them as the sea has room for.
 pub fn forecast(take piece: Piece, kit: Kit, count: Int) -> List<Quote> {
@@ -65,11 +83,11 @@ pub fn forecast(take piece: Piece, kit: Kit, count: Int) -> List<Quote> {
 
 // A round has a fold for each time that the ring's length has doubled.
 pub fn folds(stitches: Int) -> Int {
-  claim result >= 0
+  claim result == doublings(stitches)
 
   var count = 0, length = stitches
   while length >= 2 * ring_stitches {
-    invariant count >= 0
+    invariant count + doublings(length) == doublings(stitches)
 
     length /= 2
     count += 1
@@ -82,7 +100,7 @@ pub fn folds(stitches: Int) -> Int {
 // grow: a longer round pays more for each second that it takes.
 fn pay_for(stitches: Int, kit: Kit) -> Int {
   require stitches >= 0
-  claim result >= 0
+  claim result >= 0 and result == buttons_for(stitches, kit.fiber.percent, kit.bonuses.pay)
 
   raised(stitches * (4 + folds(stitches)) * kit.fiber.percent / 100, kit.bonuses.pay) / 8
 }
