@@ -12,6 +12,10 @@ pub spec fn hired(kit: Kit, helper: Helper) -> Int { kit.helpers.get(helper) els
 // hook and the reef's pearls speed up everyone, and the trumpet's gift speeds up the helpers
 // further.
 pub spec fn total_speed(kit: Kit) -> Int {
+  opaque
+
+  claim result > 0
+
   hooked(kit, 20)
     + crew_speed(kit, :shrimp)
     + crew_speed(kit, :crab)

@@ -4,6 +4,7 @@ import ./kit { Item, Kit, is_delivered, raised }
 import ./pattern { Pattern }
 import ./piece { Piece, pearls_for, ring_stitches }
 import ./quote { Kind, Quote, work_per_stitch, yarn_per_stitch }
+import ./rulebook { tally }
 
 pub const starting_yarn = 500
 
@@ -34,7 +35,7 @@ pub type Bench {
   pub readonly yarn: Int = starting_yarn,
   yarn_received: Int = starting_yarn,
   // This is the work that has gone into finding the next scrap.
-  combed: Int = 0,
+  pub readonly combed: Int = 0,
   pub readonly elapsed_ms: Int = 0,
 }
   claim @buttons >= 0 and @yarn >= 0 and @elapsed_ms >= 0 and 0 <= @combed < work_per_scrap
@@ -69,6 +70,10 @@ pub fn Bench.new(pattern: Pattern, take kit: Kit) -> Bench { Bench { piece: Piec
 
 // The piece as it will be once the round that's underway has closed.
 pub fn Bench.piece_ahead(self) -> Piece {
+  claim result.edge() == tally(self).edge_ahead()
+    and result.total_stitches == tally(self).total_ahead()
+  claim result.pattern == @piece.pattern
+
   var piece = @piece
   if @stage.is_working_on(:ruffle) { piece.grow() }
   piece
@@ -77,6 +82,9 @@ pub fn Bench.piece_ahead(self) -> Piece {
 // The round that will begin next. After the edging has begun there isn't one, and this is the
 // edging.
 pub fn Bench.next_quote(self) -> Quote {
+  spec job = tally(self).next_job()
+  claim result.kind == job.kind and result.round.stitches == job.stitches and result.pay == job.pay
+
   Quote(if @is_finishing { :edging } else { :ruffle }, @piece_ahead(), @kit)
 }
 
@@ -95,6 +103,8 @@ pub fn Bench.ms_to_finish(self) -> Int {
 
 // How much more yarn the next round needs than there is on hand.
 pub fn Bench.shortfall(self) -> Int {
+  claim result == tally(self).shortfall()
+
   if @stage.is_working_on(:edging) { 0 } else { max(@next_quote().yarn() - @yarn, 0) }
 }
 
@@ -124,6 +134,7 @@ pub fn Bench.buy(edit self, item: Item) -> Bool {
 pub fn Bench.yarn_price(self, meters: Int) -> Int { meters * @kit.fiber.meter_price }
 
 pub fn Bench.buy_yarn(edit self, meters: Int) -> Bool {
+  claim identical(tally(self), tally(old self).buy_yarn(meters))
   claim result == (meters > 0 and meters * old @kit.fiber.meter_price <= old @buttons)
   claim if result {
     @yarn == old @yarn + meters * 100 and @buttons == old @buttons - old @yarn_price(meters)
@@ -146,6 +157,8 @@ fn Bench.receive_yarn(edit self, length: Int) {
 
 // Makes the edging the next round, unless the piece would be too small to earn a pearl.
 pub fn Bench.finish(edit self) {
+  claim identical(tally(self), tally(old self).finish())
+
   if @is_finishing or @piece_ahead().pearls() == 0 { return }
   @is_finishing = true
   if @stage is :between(_) { @stage = :between(pause_ms) }
@@ -153,6 +166,7 @@ pub fn Bench.finish(edit self) {
 
 // Gives up on a round that has turned out too long, and goes straight to the edging.
 pub fn Bench.unravel_and_finish(edit self) {
+  claim identical(tally(self), tally(old self).unravel_and_finish())
   claim identical(@piece, old @piece) and @buttons == old @buttons
 
   if not @stage.is_working_on(:ruffle) { return @finish() }
@@ -162,6 +176,7 @@ pub fn Bench.unravel_and_finish(edit self) {
 }
 
 pub fn Bench.keep_growing(edit self) {
+  claim identical(tally(self), tally(old self).keep_growing())
   claim identical(@piece, old @piece) and @buttons == old @buttons
 
   if not @is_finishing or @stage is :finished or @piece_ahead().fills_the_sea() { return }
@@ -179,6 +194,8 @@ fn Bench.unravel(edit self) {
 
 // The player lends a hand with whatever there is to do.
 pub fn Bench.tap(edit self) {
+  claim identical(tally(self), tally(old self).tap())
+
   work = raised(work_per_stitch + tap_ms * @kit.speed(), @kit.bonuses.tap)
   match @stage {
     :working(_) => @stitch(work)
@@ -256,6 +273,8 @@ fn Bench.get_going(edit self, ms: Int) -> Int {
 
 // Buys what the next round lacks, or as much of that as there are buttons for.
 pub fn Bench.buy_whats_short(edit self) {
+  claim identical(tally(self), tally(old self).buy_whats_short())
+
   _ = @buy_yarn(min(@meters_short(), @meters_affordable()))
 }
 
@@ -277,6 +296,7 @@ pub fn Bench.combing_ms(self) -> Int {
 // Scraps are slow but free, so someone who has spent every button is never stuck.
 fn Bench.comb_beach(edit self, work: Int) {
   require work >= 0
+  claim identical(tally(self), tally(old self).comb(work))
   claim if work >= old @combing_ms() * old @kit.speed() { @yarn >= old @yarn + old @shortfall() }
 
   total = @combed + work
@@ -287,6 +307,7 @@ fn Bench.comb_beach(edit self, work: Int) {
 // Every round begins here, and each caller has to prove that the yarn is on hand.
 fn Bench.begin_round(edit self) {
   proved require @stage is :between(_) and @next_quote().yarn() <= @yarn
+  claim identical(tally(self), tally(old self).begin())
   claim @stage == :working(Underway { quote: old @next_quote() })
   claim @yarn == old @yarn - old @next_quote().yarn()
   claim @stage is :working(underway) and underway.ms_left(@kit) == old @next_quote().ms(@kit)
@@ -300,6 +321,7 @@ fn Bench.begin_round(edit self) {
 // A round pays what it was quoted when it closes, and nothing before then.
 fn Bench.stitch(edit self, work: Int) {
   require work >= 0
+  claim identical(tally(self), tally(old self).stitch(work))
   claim if old @stage is :working(underway) {
     if underway.work_done + work < underway.quote.work() {
       @buttons == old @buttons and identical(@piece, old @piece)

@@ -1,10 +1,12 @@
 // The whole game: the reef, which lasts, and the bench, which starts over with each piece.
 import json { Json }
+import ./amounts { earns }
 import ./bench { Bench }
 import ./colorway { Colorway }
 import ./kit { Item, is_delivered }
 import ./pattern { Pattern }
 import ./reef { Coral, Reef }
+import ./rulebook { Tally, tally }
 
 // Everything that a player can do. A move that isn't possible at the time does nothing.
 pub type Move =
@@ -34,12 +36,21 @@ pub fn Game.new() -> Game { Game {} }
 pub fn Game.play(edit self, move: Move) {
   claim is_kept(old @reef, @reef)
 
+  // A move has just the effect that the rulebook gives it.
+  claim if old @bench is some(earlier) and move is not :buy(_) {
+    comes_to(played(tally(earlier), move), old @reef, self)
+  }
+
   // A purchase that you can pay for costs its price and delivers its item. Any other does nothing.
   claim if move is :buy(item) and old @bench is some(earlier) {
     if earlier.kit.price(item) is some(price) and price <= earlier.buttons {
       @bench is some(later)
-        and later.buttons == earlier.buttons - price
         and is_delivered(item, earlier.kit, later.kit)
+        and comes_to(
+          Tally { ..tally(earlier), kit: later.kit, buttons: earlier.buttons - price },
+          old @reef,
+          self,
+        )
     } else {
       identical(self, old self)
     }
@@ -88,6 +99,36 @@ fn coral_from(bench: Bench, colorway: Colorway) -> Coral {
     pearls: bench.piece.pearls(),
     elapsed_ms: bench.elapsed_ms,
   }
+}
+
+// What a move other than a purchase does to a bench.
+spec fn played(earlier: Tally, move: Move) -> Tally {
+  match move {
+    :tap => earlier.tap()
+    :buy_yarn(meters) => earlier.buy_yarn(meters)
+    :buy_whats_short => earlier.buy_whats_short()
+    :finish => earlier.finish()
+    :unravel_and_finish => earlier.unravel_and_finish()
+    :keep_growing => earlier.keep_growing()
+    :cast_on(_) | :dye(_) | :buy(_) => earlier
+  }
+}
+
+// The game's bench stands at `outcome`, beside the reef that it had. But if that's a finished
+// piece, the bench is clear, and the piece is the reef's one new coral.
+pub spec fn comes_to(outcome: Tally, reef: Reef, game: Game) -> Bool {
+  if outcome.phase is not :finished {
+    return game.reef == reef and game.bench is some(bench) and identical(tally(bench), outcome)
+  }
+
+  game.bench is none
+    and game.reef.corals.last() is some(coral)
+    and game.reef.corals == reef.corals + [coral]
+    and coral.pattern == outcome.pattern
+    and coral.round_count == outcome.round_count
+    and coral.stitches == outcome.total
+    and earns(outcome.total, coral.pearls)
+    and coral.elapsed_ms == outcome.elapsed_ms
 }
 
 // The reef is permanent. It has all the corals that it had, and one more at most.

@@ -1,0 +1,167 @@
+// The bench's rules once more, as plainly and slowly as they can be put. None of this is built. The
+// game's claims say that each move has just the effect that's written here, so buttons and yarn
+// have no other source. It calls none of the code's helpers, and has to stay that way.
+import ./amounts { buttons_for, hired, plus, total_speed, work_for, yarn_for }
+import ./bench { Bench }
+import ./kit { Helper, Kit }
+import ./pattern { Pattern }
+import ./quote { Kind }
+
+pub spec data Job { kind: Kind, stitches: Int, pay: Int, work_left: Int }
+
+pub spec type Phase = pausing(ms_left: Int) | working(Job) | finished
+
+// All that matters about a bench. `edge` and `total` count the rounds that have closed.
+pub spec data Tally {
+  pattern: Pattern,
+  kit: Kit,
+  round_count: Int,
+  edge: Int,
+  total: Int,
+  phase: Phase,
+  is_finishing: Bool,
+  buttons: Int,
+  yarn: Int,
+  combed: Int,
+  elapsed_ms: Int,
+}
+
+pub spec fn tally(bench: Bench) -> Tally {
+  Tally {
+    pattern: bench.piece.pattern,
+    kit: bench.kit,
+    round_count: bench.piece.rounds.size - 1,
+    edge: bench.piece.rounds[bench.piece.rounds.size - 1].stitches,
+    total: bench.piece.total_stitches,
+    phase: match bench.stage {
+      :between(pause_left) => :pausing(pause_left)
+      :working(underway) => :working(Job {
+        kind: underway.quote.kind,
+        stitches: underway.quote.round.stitches,
+        pay: underway.quote.pay,
+        work_left: work_for(underway.quote.kind, underway.quote.round.stitches)
+          - underway.work_done,
+      })
+      :finished => :finished
+    },
+    is_finishing: bench.is_finishing,
+    buttons: bench.buttons,
+    yarn: bench.yarn,
+    combed: bench.combed,
+    elapsed_ms: bench.elapsed_ms,
+  }
+}
+
+pub spec fn Tally.is_working_on(self, kind: Kind) -> Bool {
+  @phase is :working(job) and job.kind == kind
+}
+
+// The edge and the total as they will be once the round that's underway has closed.
+pub spec fn Tally.edge_ahead(self) -> Int {
+  if @phase is :working(job) and job.kind == :ruffle { job.stitches } else { @edge }
+}
+
+pub spec fn Tally.total_ahead(self) -> Int {
+  if @phase is :working(job) and job.kind == :ruffle { @total + job.stitches } else { @total }
+}
+
+// A ruffle has the ring's six stitches, and one more for every so many that have been worked into.
+pub spec fn Tally.next_job(self) -> Job {
+  kind: Kind = if @is_finishing { :edging } else { :ruffle }
+  stitches = if @is_finishing { @edge_ahead() } else { 6 + @total_ahead() / @pattern.spacing }
+  pay = if @is_finishing { 0 } else { buttons_for(stitches, @kit.fiber.percent, @kit.bonuses.pay) }
+  Job { kind, stitches, pay, work_left: work_for(kind, stitches) }
+}
+
+pub spec fn Job.yarn(self) -> Int { yarn_for(@kind, @stitches) }
+
+pub spec fn Tally.shortfall(self) -> Int {
+  if @is_working_on(:edging) { 0 } else { max(@next_job().yarn() - @yarn, 0) }
+}
+
+// Yarn comes from the shop, by the meter and for its price.
+pub spec fn Tally.buy_yarn(self, meters: Int) -> Tally {
+  price = meters * @kit.fiber.meter_price
+  if meters <= 0 or price > @buttons { return self }
+  Tally { ..self, buttons: @buttons - price, yarn: @yarn + 100 * meters }
+}
+
+pub spec fn Tally.buy_whats_short(self) -> Tally {
+  @buy_yarn(min(@shortfall().ceil_div(100), @buttons / @kit.fiber.meter_price))
+}
+
+pub spec fn Tally.send_otter(self) -> Tally {
+  if @kit.has_otter { @buy_whats_short() } else { self }
+}
+
+// Or it comes from the beach, where a stitch's worth takes the work of three stitches.
+pub spec fn Tally.comb(self, work: Int) -> Tally {
+  Tally {
+    ..self,
+    yarn: @yarn + 10 * ((@combed + work) / 30_000),
+    combed: (@combed + work) % 30_000,
+  }
+}
+
+// A round takes all its yarn as it begins. One that fills the sea is the last before the edging.
+pub spec fn Tally.begin(self) -> Tally {
+  job = @next_job()
+  Tally {
+    ..self,
+    phase: :working(job),
+    yarn: @yarn - job.yarn(),
+    is_finishing: @is_finishing or job.stitches >= 100_000_000_000,
+  }
+}
+
+// Buttons come only from here, as a round closes. Work that's left over is lost.
+pub spec fn Tally.stitch(self, work: Int) -> Tally {
+  :working(job) = @phase else return self
+  if work < job.work_left {
+    return Tally { ..self, phase: :working(Job { ..job, work_left: job.work_left - work }) }
+  }
+
+  paid = Tally { ..self, buttons: @buttons + job.pay }
+  if job.kind == :edging { return Tally { ..paid, phase: :finished } }
+  Tally {
+    ..paid,
+    phase: :pausing(1000),
+    round_count: @round_count + 1,
+    edge: job.stitches,
+    total: @total + job.stitches,
+  }
+}
+
+// A tap is worth a stitch and 150 ms of everyone's work, before the carnation's gift.
+pub spec fn Tally.tap(self) -> Tally {
+  work = plus(10_000 + 150 * total_speed(@kit), @kit.bonuses.tap)
+  if @phase is not :pausing(_) { return @stitch(work) }
+  stocked = @send_otter()
+  if stocked.shortfall() == 0 { stocked.begin() } else { stocked.comb(work) }
+}
+
+// A piece needs 125 stitches to be finished. Helpers pause again, so that the edging's quote is
+// seen.
+pub spec fn Tally.finish(self) -> Tally {
+  if @is_finishing or @total_ahead() < 125 { return self }
+  Tally {
+    ..self,
+    is_finishing: true,
+    phase: if @phase is :pausing(_) { :pausing(1000) } else { @phase },
+  }
+}
+
+pub spec fn Tally.unravel(self) -> Tally {
+  returned = if @phase is :working(job) { job.yarn() } else { 0 }
+  Tally { ..self, phase: :pausing(1000), yarn: @yarn + returned }
+}
+
+pub spec fn Tally.unravel_and_finish(self) -> Tally {
+  if not @is_working_on(:ruffle) { return @finish() }
+  if @total < 125 { self } else { Tally { ..@unravel(), is_finishing: true } }
+}
+
+pub spec fn Tally.keep_growing(self) -> Tally {
+  if not @is_finishing or @phase is :finished or @edge_ahead() >= 100_000_000_000 { return self }
+  Tally { ..if @is_working_on(:ruffle) { self } else { @unravel() }, is_finishing: false }
+}
