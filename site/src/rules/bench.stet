@@ -1,6 +1,7 @@
 // One piece in the making, with the buttons, the yarn and the kit that go with it.
 import json { Json }
 import ./kit { Item, Kit, is_delivered, raised }
+import ./leaps
 import ./pattern { Pattern }
 import ./piece { Piece, pearls_for, ring_stitches }
 import ./quote { Kind, Quote, work_per_stitch, yarn_per_stitch }
@@ -210,19 +211,37 @@ pub fn Bench.tap(edit self) {
 // Time is taken an event at a time, so a night away costs no more to work out than its rounds do.
 pub fn Bench.pass_time(edit self, ms: Int) {
   require ms >= 0
+  claim identical(tally(self), tally(old self).after(ms))
+  claim terminates
 
+  // However long the wait, a round closes when the time that it shows runs out, and not before.
+  claim if old @stage is :working(underway) {
+    (ms >= underway.ms_left(old @kit))
+      == (@stage is :finished or @piece.round_count() > old @piece.round_count())
+  }
+
+  proof if @stage is :working(_) { leaps.closes_on_time(tally(self), ms) }
   var left = ms
   while left > 0 and @stage is not :finished {
+    invariant left >= 0 and identical(tally(self).after(left), tally(old self).after(ms))
+    decreases (left, if @stage is :between(_) { 1 } else { 0 })
+
     used = @step(left)
     @elapsed_ms += used
     left -= used
   }
+
+  proof if @stage is :finished { leaps.finished_stays(tally(self), left) }
 }
 
 // Goes as far as the next thing that happens, or for `ms` at most, and returns how long that was.
 fn Bench.step(edit self, ms: Int) -> Int {
   require ms > 0
   claim 0 <= result <= ms
+  claim result > 0 or (old @stage is :between(_) and @stage is :working(_))
+  claim if old @stage is not :finished {
+    identical(tally(self).aged(result).after(ms - result), tally(old self).after(ms))
+  }
 
   // A round closes at the very moment that its time says, and not before.
   claim if old @stage is :working(underway) {
@@ -243,12 +262,22 @@ fn Bench.step(edit self, ms: Int) -> Int {
   match @stage {
     :working(underway) => {
       used = min(ms, underway.ms_left(@kit))
+      proof {
+        leaps.leap_while_working(tally(self), used)
+        leaps.time_adds_up(tally(self), used, ms - used)
+      }
+
       @stitch(used * @kit.speed())
       used
     }
     :between(0) => @get_going(ms)
     :between(pause_left) => {
       used = min(ms, pause_left)
+      proof {
+        leaps.leap_while_pausing(tally(self), pause_left, used)
+        leaps.time_adds_up(tally(self), used, ms - used)
+      }
+
       @stage = :between(pause_left - used)
       used
     }
@@ -257,17 +286,29 @@ fn Bench.step(edit self, ms: Int) -> Int {
 }
 
 fn Bench.get_going(edit self, ms: Int) -> Int {
-  require ms > 0 and @stage is :between(_)
+  require ms > 0 and @stage == :between(0)
+  claim identical(tally(self).aged(result).after(ms - result), tally(old self).after(ms))
 
   if @kit.has_otter { @buy_whats_short() }
+  proof leaps.same_from_the_first_tick(tally(old self), tally(self), ms)
   if @shortfall() > 0 {
     used = min(ms, @combing_ms())
+    proof {
+      leaps.leap_while_combing(tally(self), used)
+      leaps.time_adds_up(tally(self), used, ms - used)
+    }
+
     @comb_beach(used * @kit.speed())
     return used
   }
 
-  if not @kit.has_helpers() { return ms }
+  if not @kit.has_helpers() {
+    proof leaps.leap_while_idle(tally(self), ms)
+    return ms
+  }
+
   @begin_round()
+  proof leaps.same_from_the_first_tick(tally(old self), tally(self), ms)
   0
 }
 

@@ -72,6 +72,7 @@ pub fn Game.play(edit self, move: Move) {
 pub fn Game.pass_time(edit self, ms: Int) {
   require ms >= 0
   claim is_kept(old @reef, @reef)
+  claim has_waited(old self, self, ms)
 
   @use_bench(bench => bench.pass_time(ms))
 }
@@ -129,6 +130,12 @@ pub spec fn comes_to(outcome: Tally, reef: Reef, game: Game) -> Bool {
     and coral.stitches == outcome.total
     and earns(outcome.total, coral.pearls)
     and coral.elapsed_ms == outcome.elapsed_ms
+}
+
+// Every one of these milliseconds has had its effect, and nothing else has.
+pub spec fn has_waited(earlier: Game, later: Game, ms: Int) -> Bool {
+  bench = earlier.bench else return identical(later, earlier)
+  comes_to(tally(bench).after(ms), earlier.reef, later)
 }
 
 // The reef is permanent. It has all the corals that it had, and one more at most.

@@ -165,3 +165,31 @@ pub spec fn Tally.keep_growing(self) -> Tally {
   if not @is_finishing or @phase is :finished or @edge_ahead() >= 100_000_000_000 { return self }
   Tally { ..if @is_working_on(:ruffle) { self } else { @unravel() }, is_finishing: false }
 }
+
+// Once their pause is over, helpers begin the next round if they can get all its yarn.
+pub spec fn Tally.get_going(self) -> Tally {
+  if @phase != :pausing(0) { return self }
+  stocked = @send_otter()
+  has_helpers = any helper: Helper { hired(@kit, helper) > 0 }
+  if has_helpers and stocked.shortfall() == 0 { stocked.begin() } else { stocked }
+}
+
+pub spec fn Tally.aged(self, ms: Int) -> Tally { Tally { ..self, elapsed_ms: @elapsed_ms + ms } }
+
+// One millisecond, with nobody at the page.
+pub spec fn Tally.tick(self) -> Tally {
+  ready = @get_going()
+  speed = total_speed(@kit)
+  match ready.phase {
+    :working(_) => ready.stitch(speed).aged(1)
+    :pausing(0) if ready.shortfall() > 0 => ready.comb(speed).aged(1)
+    :pausing(0) => ready.aged(1)
+    :pausing(ms_left) => Tally { ..ready, phase: :pausing(ms_left - 1) }.aged(1)
+    :finished => ready
+  }
+}
+
+// An absence of any length is just so many milliseconds, one after another.
+pub spec fn Tally.after(self, ms: Int) -> Tally {
+  if ms <= 0 { self } else { @after(ms - 1).tick() }
+}

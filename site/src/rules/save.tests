@@ -21,3 +21,10 @@ test "a clock that's put back neither undoes work nor holds it up" {
   save.catch_up(Moment.from_ms(500))
   expect save.game.bench?.elapsed_ms == 2500
 }
+
+test "parts of a millisecond add up" {
+  var save = Save { game: Game(), played_until: Moment.from_ms(0) }
+  save.game.play(:cast_on(:brain))
+  for _ in 0..10 { save.catch_up(save.played_until + 1.5ms) }
+  expect save.game.bench?.elapsed_ms == 15
+}
