@@ -1,5 +1,10 @@
 // One piece in the making, with the buttons, the yarn and the kit that go with it.
 import json { Json }
+import ./amounts { total_speed, work_for }
+import ./harms {
+  begins_only_with_yarn, earns_only_by_closing, gets_no_free_yarn, keeps_closed_rounds,
+  keeps_its_offer,
+}
 import ./kit { Item, Kit, is_delivered, raised }
 import ./leaps
 import ./pattern { Pattern }
@@ -56,6 +61,14 @@ pub type Bench {
   claim @stage is :finished
     or @yarn_received
       == @yarn + @stage.yarn_set_aside() + (@piece.total_stitches - ring_stitches) * yarn_per_stitch
+  // These hold for every method, including any that's added later, and don't rest on the rulebook.
+  claim every method { keeps_closed_rounds(old self, self) }
+  claim every method { earns_only_by_closing(old self, self) }
+  claim every method except [pass_time] { begins_only_with_yarn(old self, self) }
+  claim every pub method except [tap, pass_time] { gets_no_free_yarn(old self, self, 0) }
+  claim every method except [unravel_and_finish, keep_growing, unravel] {
+    keeps_its_offer(old self, self)
+  }
 
 pub Bench is Json
 
@@ -110,6 +123,9 @@ pub fn Bench.shortfall(self) -> Int {
 }
 
 pub fn Underway.ms_left(self, kit: Kit) -> Int {
+  claim result
+    == (work_for(@quote.kind, @quote.round.stitches) - @work_done).ceil_div(total_speed(kit))
+
   (@quote.work() - @work_done).ceil_div(kit.speed())
 }
 
@@ -212,6 +228,7 @@ pub fn Bench.tap(edit self) {
 pub fn Bench.pass_time(edit self, ms: Int) {
   require ms >= 0
   claim identical(tally(self), tally(old self).after(ms))
+  claim gets_no_free_yarn(old self, self, ms * total_speed(@kit))
   claim terminates
 
   // However long the wait, a round closes when the time that it shows runs out, and not before.
@@ -220,10 +237,14 @@ pub fn Bench.pass_time(edit self, ms: Int) {
       == (@stage is :finished or @piece.round_count() > old @piece.round_count())
   }
 
-  proof if @stage is :working(_) { leaps.closes_on_time(tally(self), ms) }
+  proof if tally(self).phase is :working(job) { leaps.closes_on_time(tally(self), job, ms) }
   var left = ms
   while left > 0 and @stage is not :finished {
     invariant left >= 0 and identical(tally(self).after(left), tally(old self).after(ms))
+    invariant keeps_closed_rounds(old self, self) and earns_only_by_closing(old self, self)
+    invariant identical(@kit, old @kit)
+      and gets_no_free_yarn(old self, self, (ms - left) * total_speed(@kit))
+    invariant keeps_its_offer(old self, self)
     decreases (left, if @stage is :between(_) { 1 } else { 0 })
 
     used = @step(left)
@@ -237,7 +258,8 @@ pub fn Bench.pass_time(edit self, ms: Int) {
 // Goes as far as the next thing that happens, or for `ms` at most, and returns how long that was.
 fn Bench.step(edit self, ms: Int) -> Int {
   require ms > 0
-  claim 0 <= result <= ms
+  claim 0 <= result <= ms and identical(@kit, old @kit)
+  claim gets_no_free_yarn(old self, self, result * total_speed(@kit))
   claim result > 0 or (old @stage is :between(_) and @stage is :working(_))
   claim if old @stage is not :finished {
     identical(tally(self).aged(result).after(ms - result), tally(old self).after(ms))
@@ -363,6 +385,12 @@ fn Bench.begin_round(edit self) {
 fn Bench.stitch(edit self, work: Int) {
   require work >= 0
   claim identical(tally(self), tally(old self).stitch(work))
+
+  // The next round is quoted while this one is underway, and closing this one doesn't change that.
+  claim if old @stage.is_working_on(:ruffle) {
+    tally(self).next_job() == tally(old self).next_job()
+  }
+
   claim if old @stage is :working(underway) {
     if underway.work_done + work < underway.quote.work() {
       @buttons == old @buttons and identical(@piece, old @piece)

@@ -3,6 +3,9 @@ import json { Json }
 import ./amounts { earns }
 import ./bench { Bench }
 import ./colorway { Colorway }
+import ./harms {
+  begins_only_with_yarn, earns_only_by_closing, keeps_closed_rounds, stitches_on_offer,
+}
 import ./kit { Item, is_delivered }
 import ./pattern { Pattern }
 import ./reef { Coral, Reef }
@@ -28,17 +31,22 @@ pub type Game {
 }
   // A finished piece is never left lying on the bench.
   claim if @bench is some(bench) { bench.stage is not :finished }
+  // These hold for every way of changing a game, including any that's added later.
+  claim every pub method { is_kept(old @reef, @reef) }
+  claim every pub method { keeps_the_piece(old self, self) }
 
 pub Game is Json
 
 pub fn Game.new() -> Game { Game {} }
 
 pub fn Game.play(edit self, move: Move) {
-  claim is_kept(old @reef, @reef)
-
   // A move has just the effect that the rulebook gives it.
   claim if old @bench is some(earlier) and move is not :buy(_) {
     comes_to(played(tally(earlier), move), old @reef, self)
+  }
+
+  claim if old @bench is some(earlier) and @bench is some(later) {
+    begins_only_with_yarn(earlier, later)
   }
 
   // A purchase that you can pay for costs its price and delivers its item. Any other does nothing.
@@ -71,7 +79,6 @@ pub fn Game.play(edit self, move: Move) {
 
 pub fn Game.pass_time(edit self, ms: Int) {
   require ms >= 0
-  claim is_kept(old @reef, @reef)
   claim has_waited(old self, self, ms)
 
   @use_bench(bench => bench.pass_time(ms))
@@ -136,6 +143,21 @@ pub spec fn comes_to(outcome: Tally, reef: Reef, game: Game) -> Bool {
 pub spec fn has_waited(earlier: Game, later: Game, ms: Int) -> Bool {
   bench = earlier.bench else return identical(later, earlier)
   comes_to(tally(bench).after(ms), earlier.reef, later)
+}
+
+// A piece keeps its closed rounds, earns only by closing another, and leaves the bench only for the
+// reef. If the player had chosen to finish it, it gets the pearls that were on offer.
+spec fn keeps_the_piece(earlier: Game, later: Game) -> Bool {
+  before = earlier.bench else return later.reef == earlier.reef
+  if later.bench is some(after) {
+    return keeps_closed_rounds(before, after)
+      and earns_only_by_closing(before, after)
+      and later.reef == earlier.reef
+  }
+
+  later.reef.corals.size == earlier.reef.corals.size + 1
+    and (not before.is_finishing
+      or earns(stitches_on_offer(before), later.reef.corals[earlier.reef.corals.size].pearls))
 }
 
 // The reef is permanent. It has all the corals that it had, and one more at most.

@@ -1,7 +1,7 @@
 // Why the bench may leap from one event to the next, where the rulebook takes every millisecond.
 import ./amounts { hired, total_speed }
 import ./kit { Helper }
-import ./rulebook { Tally }
+import ./rulebook { Job, Tally }
 
 // Time has the same effect however it's cut up.
 pub proof fn time_adds_up(start: Tally, first: Int, second: Int) {
@@ -63,20 +63,17 @@ pub proof fn same_from_the_first_tick(start: Tally, ready: Tally, ms: Int) {
   if ms > 1 { same_from_the_first_tick(start, ready, ms - 1) }
 }
 
-pub proof fn closes_on_time(start: Tally, ms: Int) {
-  require start.phase is :working(job) and job.work_left > 0 and ms >= 0
+// A round that has work left closes as soon as enough of it has been done, and stays closed.
+pub proof fn closes_on_time(start: Tally, job: Job, ms: Int) {
+  require start.phase == :working(job) and job.work_left > 0 and ms >= 0
 
   spec later = start.after(ms)
-  claim if start.phase is :working(job) {
-    (ms * total_speed(start.kit) >= job.work_left)
-      == (later.phase is :finished or later.round_count > start.round_count)
-  }
+  claim (ms >= job.work_left.ceil_div(total_speed(start.kit)))
+    == (later.phase is :finished or later.round_count > start.round_count)
 
   if ms > 0 {
-    closes_on_time(start, ms - 1)
-    if ms > 1
-        and start.phase is :working(job)
-        and (ms - 1) * total_speed(start.kit) < job.work_left {
+    closes_on_time(start, job, ms - 1)
+    if ms > 1 and (ms - 1) * total_speed(start.kit) < job.work_left {
       leap_while_working(start, ms - 1)
     }
   }

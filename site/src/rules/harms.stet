@@ -1,0 +1,55 @@
+// What must never happen to a bench, whatever the rulebook comes to say. Each of these compares it
+// before and after one call.
+import ./amounts { yarn_for }
+import ./bench { Bench }
+
+pub spec fn keeps_closed_rounds(earlier: Bench, later: Bench) -> Bool {
+  kept = earlier.piece.rounds
+  later.piece.pattern == earlier.piece.pattern
+    and kept.size <= later.piece.rounds.size
+    and later.piece.rounds[..kept.size] == kept
+}
+
+spec fn closed_nothing(earlier: Bench, later: Bench) -> Bool {
+  later.piece.rounds.size == earlier.piece.rounds.size and later.stage is not :finished
+}
+
+pub spec fn earns_only_by_closing(earlier: Bench, later: Bench) -> Bool {
+  if closed_nothing(earlier, later) { later.buttons <= earlier.buttons } else { true }
+}
+
+// The yarn on hand, and what's set aside for the round.
+spec fn yarn_held(bench: Bench) -> Int {
+  :working(underway) = bench.stage else return bench.yarn
+  bench.yarn + yarn_for(underway.quote.kind, underway.quote.round.stitches)
+}
+
+// A round that begins takes all its yarn from what was on hand, or was paid for just then.
+pub spec fn begins_only_with_yarn(earlier: Bench, later: Bench) -> Bool {
+  if earlier.stage is :working(_) or later.stage is not :working(_) { return true }
+  (yarn_held(later) - earlier.yarn) * earlier.kit.fiber.meter_price
+    == 100 * (earlier.buttons - later.buttons)
+}
+
+// Between the close of one round and the next, new yarn is either paid for or found with `work`, of
+// which a centimeter takes 3,000.
+pub spec fn gets_no_free_yarn(earlier: Bench, later: Bench, work: Int) -> Bool {
+  if not closed_nothing(earlier, later) { return true }
+  unearned = 3000 * (yarn_held(later) - yarn_held(earlier)) + later.combed - earlier.combed - work
+  unearned * earlier.kit.fiber.meter_price <= 3000 * 100 * (earlier.buttons - later.buttons)
+}
+
+// The stitches that the piece will have if it's finished after the round that's underway.
+pub spec fn stitches_on_offer(bench: Bench) -> Int {
+  if bench.stage is :working(underway) and underway.quote.kind == :ruffle {
+    bench.piece.total_stitches + underway.quote.round.stitches
+  } else {
+    bench.piece.total_stitches
+  }
+}
+
+// Once the player has chosen to finish, the piece stays the size that was offered.
+pub spec fn keeps_its_offer(earlier: Bench, later: Bench) -> Bool {
+  not earlier.is_finishing
+    or (later.is_finishing and stitches_on_offer(later) == stitches_on_offer(earlier))
+}
