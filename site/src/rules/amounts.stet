@@ -1,7 +1,9 @@
 // The amounts that the game promises, for claims to use. They're written out again here, with their
 // own numbers and none of the code's helpers, so that one slip can't change both.
-import ./kit { Helper, Kit }
+import ./kit { Bonuses, Helper, Kit }
+import ./pattern { Pattern }
 import ./quote { Kind }
+import ./reef { Reef }
 
 // An amount with a percentage added, rounded down.
 pub spec fn plus(amount: Int, percent: Int) -> Int { amount + amount * percent / 100 }
@@ -60,3 +62,32 @@ pub spec fn earns(stitches: Int, pearls: Int) -> Bool {
 }
 
 pub spec fn cube(number: Int) -> Int { number * number * number }
+
+// A piece starts with the plainest hook and fiber, and with all that the reef gives.
+pub spec fn is_starting_kit(kit: Kit, reef: Reef) -> Bool {
+  pearls = reef.corals.sum(coral => coral.pearls)
+  are_bonuses_of(kit.bonuses, reef)
+    and kit.hook == :driftwood
+    and kit.fiber == :cotton
+    and kit.has_otter == (pearls >= 80)
+    and every helper: Helper {
+      hired(kit, helper) == if helper == :shrimp and pearls >= 15 { 1 } else { 0 }
+    }
+}
+
+pub spec fn are_bonuses_of(bonuses: Bonuses, reef: Reef) -> Bool {
+  pearls = reef.corals.sum(coral => coral.pearls)
+  bonuses.speed == min(pearls, 1_000_000)
+    and bonuses.top_shelf == [15, 80, 300, 1000, 3000].count(needed => pearls >= needed)
+    and is_gift(bonuses.pay, :brain, reef)
+    and is_gift(bonuses.helper_bargain, :cauliflower, reef)
+    and is_gift(bonuses.tool_bargain, :lettuce, reef)
+    and is_gift(bonuses.tap, :carnation, reef)
+    and is_gift(bonuses.helper_speed, :trumpet, reef)
+}
+
+// A gift is five times the square root of that pattern's pearls, rounded down.
+pub spec fn is_gift(percent: Int, pattern: Pattern, reef: Reef) -> Bool {
+  pearls = reef.corals.sum(coral => if coral.pattern == pattern { coral.pearls } else { 0 })
+  percent >= 0 and percent * percent <= 25 * min(pearls, 1_000_000) < (percent + 1) * (percent + 1)
+}

@@ -1,6 +1,6 @@
 // The whole game: the reef, which lasts, and the bench, which starts over with each piece.
 import json { Json }
-import ./amounts { earns }
+import ./amounts { earns, is_starting_kit }
 import ./bench { Bench }
 import ./colorway { Colorway }
 import ./harms {
@@ -9,7 +9,7 @@ import ./harms {
 import ./kit { Item, is_delivered }
 import ./pattern { Pattern }
 import ./reef { Coral, Reef }
-import ./rulebook { Tally, tally }
+import ./rulebook { Tally, cast_on, tally }
 
 // Everything that a player can do. A move that isn't possible at the time does nothing.
 pub type Move =
@@ -40,6 +40,17 @@ pub Game is Json
 pub fn Game.new() -> Game { Game {} }
 
 pub fn Game.play(edit self, move: Move) {
+  // A new piece gets the reef's bonuses, and nothing from the piece before it.
+  claim if old @bench is none {
+    if move is :cast_on(pattern) {
+      @bench is some(bench)
+        and is_starting_kit(bench.kit, old @reef)
+        and identical(tally(bench), cast_on(pattern, bench.kit))
+    } else {
+      @bench is none
+    }
+  }
+
   // A move has just the effect that the rulebook gives it.
   claim if old @bench is some(earlier) and move is not :buy(_) {
     comes_to(played(tally(earlier), move), old @reef, self)

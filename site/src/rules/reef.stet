@@ -1,5 +1,6 @@
 // The finished pieces, and what they give to every later one.
 import json { Json }
+import ./amounts { are_bonuses_of, is_gift, is_starting_kit }
 import ./colorway { Colorway }
 import ./kit { Bonuses, Kit }
 import ./pattern { Pattern }
@@ -49,11 +50,15 @@ pub fn Reef.newcomers(self) -> List<Visitor> {
 // Each kind of coral has a gift of its own, in percent. It grows only as the square root of that
 // kind's pearls, so a mixed reef does better than a reef of one kind.
 pub fn Reef.gift(self, pattern: Pattern) -> Int {
+  claim is_gift(result, pattern, self)
+
   (25 * min(@pearls_of(pattern), most_pearls_counted)).isqrt()
 }
 
 // Every pearl makes all the work one percent faster.
 pub fn Reef.bonuses(self) -> Bonuses {
+  claim are_bonuses_of(result, self)
+
   Bonuses {
     speed: min(@pearls(), most_pearls_counted),
     pay: @gift(:brain),
@@ -66,7 +71,7 @@ pub fn Reef.bonuses(self) -> Bonuses {
 }
 
 pub fn Reef.starting_kit(self) -> Kit {
-  claim result.bonuses == @bonuses()
+  claim result.bonuses == @bonuses() and is_starting_kit(result, self)
 
   var kit = Kit { bonuses: @bonuses(), has_otter: @has(:jellyfish) }
   if @has(:clownfish) { kit.helpers[:shrimp] = 1 }

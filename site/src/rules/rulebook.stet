@@ -193,3 +193,20 @@ pub spec fn Tally.tick(self) -> Tally {
 pub spec fn Tally.after(self, ms: Int) -> Tally {
   if ms <= 0 { self } else { @after(ms - 1).tick() }
 }
+
+// A piece starts as a ring of six, with five meters of yarn and no buttons.
+pub spec fn cast_on(pattern: Pattern, kit: Kit) -> Tally {
+  Tally {
+    pattern,
+    kit,
+    round_count: 0,
+    edge: 6,
+    total: 6,
+    phase: :pausing(1000),
+    is_finishing: false,
+    buttons: 0,
+    yarn: 500,
+    combed: 0,
+    elapsed_ms: 0,
+  }
+}
