@@ -1,6 +1,6 @@
 // The amounts that the game promises, for claims to use. They're written out again here, with their
 // own numbers and none of the code's helpers, so that one slip can't change both.
-import ./kit { Bonuses, Helper, Kit }
+import ./kit { Bonuses, Fiber, Helper, Hook, Item, Kit, Percent }
 import ./pattern { Pattern }
 import ./quote { Kind }
 import ./reef { Reef }
@@ -32,6 +32,29 @@ spec fn hooked(kit: Kit, speed: Int) -> Int {
 
 spec fn crew_speed(kit: Kit, helper: Helper) -> Int {
   hired(kit, helper) * plus(hooked(kit, helper.speed), kit.bonuses.helper_speed)
+}
+
+// An item costs its listed price, less the reef's bargain on helpers or on tools.
+pub spec fn costs(item: Item, kit: Kit, price: Int) -> Bool {
+  (on_tools, on_helpers) = (kit.bonuses.tool_bargain, kit.bonuses.helper_bargain)
+  match item {
+    :next_hook => every hook: Hook {
+      if Int(hook) == Int(kit.hook) + 1 { price == less(hook.price, on_tools) }
+    }
+    :next_fiber => every fiber: Fiber {
+      if Int(fiber) == Int(kit.fiber) + 1 { price == less(fiber.price, on_tools) }
+    }
+    :helper(helper) => price == less(asking(helper.first_price, hired(kit, helper)), on_helpers)
+    :otter => price == less(100, on_helpers)
+  }
+}
+
+spec fn less(price: Int, bargain: Percent) -> Int { (100 * price).ceil_div(100 + bargain) }
+
+// Each helper asks a third more than the last of its kind, rounded up.
+pub spec fn asking(first_price: Int, already_hired: Int) -> Int {
+  if already_hired <= 0 { return first_price }
+  (4 * asking(first_price, already_hired - 1)).ceil_div(3)
 }
 
 // A stitch takes 10 cm of yarn. One in an edging takes three times the yarn and the work.

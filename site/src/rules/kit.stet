@@ -1,7 +1,7 @@
 // What buttons can buy, and how fast it makes the work go. Speeds are in tenths of a stitch a
 // second, so that they can be whole numbers. The shop starts with shelf 0, and the reef opens more.
 import json { Json }
-import ./amounts { hired, total_speed }
+import ./amounts { asking, costs, hired, total_speed }
 
 pub const own_speed = 20
 pub const most_of_a_helper = 40
@@ -110,7 +110,7 @@ pub fn Kit.shelf(self, item: Item) -> Int? {
 
 // This is none if the item is sold out, or on a shelf that isn't open yet.
 pub fn Kit.price(self, item: Item) -> Int? {
-  claim if result is some(price) { price > 0 }
+  claim if result is some(price) { price > 0 and costs(item, self, price) }
   claim (result is not none) == is_on_sale(item, self)
 
   if (try @shelf(item)) > @bonuses.top_shelf { return none }
@@ -162,7 +162,7 @@ spec fn one_if(condition: Bool) -> Int {
 
 // Each helper asks a third more than the last of its kind.
 fn wage(helper: Helper, already_hired: Int) -> Int {
-  claim result > 0
+  claim result > 0 and result == asking(helper.first_price, already_hired)
 
   var price = helper.first_price
   for _ in 0..already_hired { price += price.ceil_div(3) }
