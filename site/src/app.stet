@@ -1,6 +1,8 @@
 import widgets/dialog
 import widgets/toasts
 import widgets/tooltips
+import ./rules/game { Game }
+import ./rules/save { Save }
 import ./session
 import ./views/finishing { Announcement, Finishing }
 import ./views/keys
@@ -16,6 +18,11 @@ with Painting = Painted {}
 
 // The reef is never erased unless the player has just said yes to that.
 claim before session.start_over() { dialog.confirm returned true }
+
+// The game catches up only to times that the clock gave, and moves are made in just one place.
+claim before Save.catch_up(_, now) { Clock.now returned now }
+claim never uses Game.pass_time except [Save.catch_up]
+claim never uses Game.play except [session.play]
 
 view Page() {
   <main
