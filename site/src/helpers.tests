@@ -38,7 +38,7 @@ pub fn open_saved(game: Game) -> BrowserTab {
 pub fn game_with(
   pattern: Pattern,
   kit: Kit = Kit {},
-  buttons: Int = 0,
+  buttons: Size = 0,
   reef: Reef = Reef {},
 ) -> Game {
   game.game_of(reef, bench.stocked_bench(pattern, kit, buttons))

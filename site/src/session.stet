@@ -3,12 +3,12 @@ import storage
 import widgets/toasts
 import ./rules/game { Game, Move }
 import ./rules/pattern { Pattern }
-import ./rules/save { Save }
+import ./rules/save { Save, read }
 import ./words
 
 const no_save = Save { game: Game(), played_until: Moment.from_ms(0) }
 
-live saved = storage.slot("ruffle", no_save, on.outside_change: load())
+live saved = storage.slot("ruffle", no_save, from_text: read, on.outside_change: load())
 
 // This runs ahead of what's saved between one move or round and the next.
 var current = @saved.value

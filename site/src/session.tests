@@ -1,6 +1,8 @@
 import json
 import test_tabs { open_tab, wait }
 import ./helpers { card, cast_on, game_with, kit_with_shrimp, open_saved, purse }
+import ./rules/kit { Bonuses, Kit }
+import ./rules/reef { reef_of }
 import ./views/painting { Painting, Unpainted }
 
 with test_tabs, Painting = Unpainted {}
@@ -45,6 +47,21 @@ test "a save that breaks the rules is set aside, and the player is told" {
   tab.reload()
   expect tab.is_visible("Your saved game couldn't be read, so this is a new one.")
   expect tab.is_visible("Cast on six stitches")
+}
+
+test "a save with bonuses that no reef gives is set aside" {
+  bonuses = each(
+    Bonuses { top_shelf: -1 },
+    Bonuses { speed: 282_450, helper_speed: 999_999, tap: 1_000_000 },
+  )
+  tab = open_saved(game_with(:brain, kit: Kit { bonuses }))
+  expect tab.is_visible("Your saved game couldn't be read, so this is a new one.")
+}
+
+test "the richest reef's bonuses are read back" {
+  reef = reef_of(Pattern.all.map(pattern => (pattern, 5_000_000)))
+  tab = open_saved(game_with(:brain, kit: reef.starting_kit(), reef: reef))
+  expect tab.is_visible("Next: round 1")
 }
 
 test "the game can still be played when nothing more can be saved" {

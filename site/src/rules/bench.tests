@@ -164,6 +164,19 @@ test "the player can change their mind at any time before the edging closes" {
 }
 
 // The page tests start from these.
-pub fn stocked_bench(pattern: Pattern, kit: Kit, buttons: Int) -> Bench {
+pub fn stocked_bench(pattern: Pattern, kit: Kit, buttons: Size) -> Bench {
   Bench { piece: Piece(pattern), kit, buttons }
+}
+
+// A bench between rounds, whose edge has at least this many stitches, with yarn for many more.
+pub fn wide_bench(pattern: Pattern, kit: Kit, edge: u32) -> Bench {
+  var piece = Piece(pattern)
+  while piece.edge() < edge { piece.grow() }
+  yarn = 1000 * piece.edge()
+  Bench {
+    piece,
+    kit,
+    yarn,
+    yarn_received: yarn + (piece.total_stitches - ring_stitches) * yarn_per_stitch,
+  }
 }

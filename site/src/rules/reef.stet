@@ -7,6 +7,7 @@ import ./pattern { Pattern }
 
 // Pearls beyond this many add nothing to a bonus, so that no speed outgrows an Int.
 pub const most_pearls_counted = 1_000_000
+const largest_gift = 5000
 
 pub data Coral {
   pattern: Pattern,
@@ -57,7 +58,7 @@ pub fn Reef.gift(self, pattern: Pattern) -> Int {
 
 // Every pearl makes all the work one percent faster.
 pub fn Reef.bonuses(self) -> Bonuses {
-  claim are_bonuses_of(result, self)
+  claim are_bonuses_of(result, self) and could_come_from_a_reef(result)
 
   Bonuses {
     speed: min(@pearls(), most_pearls_counted),
@@ -68,6 +69,13 @@ pub fn Reef.bonuses(self) -> Bonuses {
     helper_speed: @gift(:trumpet),
     top_shelf: Visitor.all.count(visitor => @has(visitor)),
   }
+}
+
+// Whether no bonus is beyond what the richest reef gives.
+pub fn could_come_from_a_reef(bonuses: Bonuses) -> Bool {
+  bonuses.top_shelf >= 0
+    and max(max(bonuses.pay, bonuses.tap), bonuses.helper_speed) <= largest_gift
+    and max(bonuses.helper_bargain, bonuses.tool_bargain) <= largest_gift
 }
 
 pub fn Reef.starting_kit(self) -> Kit {

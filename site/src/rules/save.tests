@@ -10,7 +10,7 @@ test "any game reads back as it was saved" (pattern: Pattern, moves: List<(Move,
     save.catch_up(save.played_until + Duration.from_ms(wait))
   }
 
-  expect json.try_decode<Save>(json.encode(save)) == save
+  expect read(json.encode(save)) == save
 }
 
 test "a clock that's put back neither undoes work nor holds it up" {

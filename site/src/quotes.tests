@@ -1,0 +1,144 @@
+// A round's yarn and time are shown before it begins. No claim covers what a view draws, so these
+// tests read each place that quotes a round, and compare that with what the round then takes.
+import json
+import test_tabs { BrowserTab, css, role, wait }
+import ./helpers { card, game_with, open_saved, purse }
+import ./rules/bench { Bench, wide_bench }
+import ./rules/game { game_of }
+import ./rules/kit { Bonuses, Fiber, Helper, Hook, Kit }
+import ./rules/pattern { Pattern }
+import ./rules/reef { Reef, could_come_from_a_reef, reef_of }
+import ./rules/save { Save }
+import ./views/painting { Painting, Unpainted }
+import ./words
+
+with test_tabs, Painting = Unpainted {}
+
+data Cost { yarn: Int, ms: Int, pay: Int }
+
+// Begins the next round by hand and waits for it to close, without looking at any quote.
+fn work_a_round(edit bench: Bench) -> Cost {
+  start = copy bench
+  bench.tap()
+  yarn = start.yarn - bench.yarn
+  ms = time_to_close(bench)
+  bench.pass_time(ms)
+  Cost { yarn, ms, pay: bench.buttons - start.buttons }
+}
+
+fn time_to_close(bench: Bench) -> Int {
+  var too_short = 0
+  for bit in reverse 0..52 {
+    var later = copy bench
+    later.pass_time(too_short + (1 << bit))
+    if later.piece == bench.piece and later.stage is :working(_) { too_short += 1 << bit }
+  }
+
+  too_short + 1
+}
+
+fn in_words(cost: Cost) -> List<Text> {
+  [words.length(cost.yarn), words.time(cost.ms), words.count(cost.pay)]
+}
+
+fn terms(tab: BrowserTab, id: Str) -> List<Text> { tab.texts(css("#{id} .terms dd")) }
+
+fn expect_true_quotes(start: Bench) {
+  var grown = copy start, edged = copy start
+  first = work_a_round(edit grown)
+  var edged_later = copy grown
+  second = work_a_round(edit grown)
+  edged.finish()
+  edging = work_a_round(edit edged)
+  edged_later.finish()
+  later_edging = work_a_round(edit edged_later)
+
+  tab = open_saved(game_of(Reef {}, start))
+  tab.click(role(:tab, "Ahead"))
+  expect terms(tab, "next-round") == in_words(first)
+  expect terms(tab, "finishing")[..2] == in_words(edging)[..2]
+  for row, cost in [first, second] {
+    expect tab.texts(css("tbody tr:nth-child({row + 1}) > *"))[2..4] == in_words(cost)[..2]
+  }
+
+  tab.click(css("#work"))
+  expect tab.texts(css("#this-round h2 small")) == ["{words.time(first.ms)} left"]
+  expect card(tab, "this-round")[2] == "Pays {words.counted(first.pay, "button")} when it closes."
+  expect terms(tab, "next-round") == in_words(second)
+  expect terms(tab, "finishing")[..2] == in_words(later_edging)[..2]
+
+  tab.click("Finish after this")
+  expect terms(tab, "next-round") == in_words(later_edging)
+}
+
+// Every part of this kit has a different effect, so a quote that left one out would be wrong.
+fn mixed_kit(fiber: Fiber) -> Kit {
+  bonuses = Bonuses {
+    speed: 70,
+    pay: 35,
+    helper_speed: 55,
+    tap: 20,
+    helper_bargain: 10,
+    tool_bargain: 15,
+    top_shelf: 5,
+  }
+
+  Kit { hook: :shell, fiber, helpers: Map.of(Helper.all, helper => (helper, 1)), bonuses }
+}
+
+test "at every size, the cards and the table quote what a round then takes" {
+  (pattern, fiber, edge) = each(
+    (Pattern.brain, Fiber.cotton, u32(96)),
+    (Pattern.cauliflower, Fiber.wool, u32(3000)),
+    (Pattern.lettuce, Fiber.alpaca, u32(60_000)),
+    (Pattern.carnation, Fiber.silk, u32(5_000_000)),
+    (Pattern.trumpet, Fiber.moonlight, u32(4_000_000_000)),
+  )
+  expect_true_quotes(wide_bench(pattern, mixed_kit(fiber), edge))
+}
+
+// The edge is wide enough that the piece can be finished, so that the edging is quoted too.
+test "with any kit, the cards and the table quote what a round then takes" (
+  pattern: Pattern,
+  kit: Kit,
+  doublings: u8,
+) {
+  set_time_limit(120s)
+  if not could_come_from_a_reef(kit.bonuses) {
+    expect save.read(json.encode(Save {
+      game: game_with(pattern, kit: kit),
+      played_until: Moment.epoch(),
+    })) is none
+
+    return
+  }
+
+  expect_true_quotes(wide_bench(pattern, kit, u32(96) << (doublings % 25)))
+}
+
+test "the first round beside a reef is quoted with its bonuses, and takes that long" {
+  tab = open_saved(game_of(reef_of([(:brain, 64), (:trumpet, 36)]), none))
+  tab.click("Brain coral")
+  tab.click("Cast on six stitches")
+
+  // 100 pearls double the player's 2 stitches a second and the shrimp's 1, and the shrimp gains 30%
+  // more. So 12 stitches take 1.82 s after the pause, and 7.5 buttons with 40% more come to 10.
+  expect terms(tab, "next-round") == ["1.2 m", "1.9 s", "10"] and purse(tab) == ["0", "5 m", "6.6"]
+  wait(2750ms)
+  expect purse(tab)[..2] == ["0", "3.8 m"]
+  wait(200ms)
+  expect purse(tab)[..2] == ["10", "3.8 m"]
+}
+
+test "helpers who close a round in a moment still leave each quote on screen for most of a second" {
+  var kit = Kit { hook: :trident }
+  kit.helpers[:octopus] = 40
+  tab = open_saved(game_of(Reef {}, wide_bench(:trumpet, kit, 6)))
+  var sightings = Map<Text, Int>()
+  for _ in 0..50 {
+    sightings.get_or_insert(card(tab, "next-round")[0], 0) += 1
+    wait(100ms)
+  }
+
+  for number in 1..=4 { expect (sightings.get("Next: round {number}") else 0) >= 9 }
+}
