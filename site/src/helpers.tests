@@ -34,6 +34,11 @@ pub fn open_saved(game: Game) -> BrowserTab {
   tab
 }
 
+pub fn saved_in(tab: BrowserTab) -> Save {
+  text = tab.stored(:local, "ruffle") else panic("nothing was saved")
+  json.try_decode<Save>(text) else panic("the save can't be read")
+}
+
 // A game in which a piece has just been cast on, with this kit and these buttons.
 pub fn game_with(
   pattern: Pattern,

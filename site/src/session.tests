@@ -1,8 +1,10 @@
 import json
-import test_tabs { open_tab, wait }
-import ./helpers { card, cast_on, game_with, kit_with_shrimp, open_saved, purse }
+import test_tabs { css, open_tab, wait }
+import ./helpers { card, cast_on, game_with, kit_with_shrimp, open_saved, purse, saved_in }
 import ./rules/kit { Bonuses, Kit }
-import ./rules/reef { reef_of }
+import ./rules/reef { Reef, reef_of }
+import ./rules/bench { wide_bench }
+import ./rules/game { game_of }
 import ./views/painting { Painting, Unpainted }
 
 with test_tabs, Painting = Unpainted {}
@@ -27,6 +29,58 @@ test "helpers keep going while the page is closed" {
   expect later.is_visible("211 of 384 stitches")
   later.reload()
   expect not later.is_visible("4 rounds closed while you were away.")
+}
+
+test "an absence counts in full, however long it is" {
+  hours = each(1, 25, 3 * 24, 20 * 24, 30 * 24, 400 * 24)
+  tab = open_saved(game_with(:brain, kit: kit_with_shrimp(has_otter: true)))
+  tab.close()
+  wait(1h * hours)
+  later = open_tab("/")
+
+  // Round n has 6 * 2^n stitches, so it takes 2^(n + 1) seconds, after a pause of one.
+  var round = 1, seconds = 3600 * hours - 1
+  while seconds >= 2 << round {
+    seconds -= (2 << round) + 1
+    round += 1
+  }
+
+  expect later.is_visible("{round - 1} rounds closed while you were away.")
+  expect card(later, "this-round")[1]
+    == "{words.count(3 * seconds)} of {words.count(6 << round)} stitches"
+}
+
+test "a piece that's finished while the page is closed reaches the reef once, as it was offered" {
+  first = open_saved(game_of(Reef {}, wide_bench(:brain, kit_with_shrimp(), 98_304)))
+
+  // 196,602 stitches earn 58 - 4 pearls, and the edging takes 98,304 seconds after a pause of one.
+  expect card(first, "finishing")[0] == "Finish for 54 pearls"
+  first.click("Finish now")
+  first.close()
+  wait(72h)
+  tabs = [open_tab("/"), open_tab("/")]
+  wait(1s)
+  for tab in tabs {
+    expect tab.is_visible("54 pearls for 196,602 stitches, in 27 h 19 min.")
+    expect tab.texts(css("tbody tr")) == ["1. Brain 196,602 27 h 19 min 54"]
+  }
+}
+
+test "a move is made on the newest save, even by a tab that hasn't heard of it" {
+  tab = open_saved(game_with(:brain, buttons: 40))
+  var elsewhere = saved_in(tab)
+  elsewhere.game.play(:buy(:next_hook))
+  tab.store(:local, "ruffle", json.encode(elsewhere), is_heard: false)
+  tab.click(css(".ware", showing: "Shrimp"))
+  expect purse(tab) == ["0", "5 m", "4.5"]
+}
+
+test "a move in the middle of a round comes after the work that has been done" {
+  tab = open_saved(game_with(:brain, buttons: 30))
+  tab.click("Begin round 1")
+  wait(3s)
+  tab.click(css(".ware", showing: "Bamboo hook"))
+  expect card(tab, "this-round")[..2] == ["Round 1 2 s left", "6 of 12 stitches"]
 }
 
 test "two tabs play one game, and a round pays only once" {
