@@ -32,6 +32,15 @@ test "every screen fits a phone, a tablet and a small laptop, even with large nu
       expect not tab.overflows_horizontally(css("html, .cards section, .panel"))
     }
 
+    // The next round's yarn and time are shown at every width, and inside their card.
+    next = tab.bounding_box(css("#next-round"))
+    figures = tab.bounding_boxes(css("#next-round dd"))
+    expect tab.texts(css("#next-round dt")) == ["Yarn", "Time", "Pays"]
+      and tab.texts(css("#next-round dd")).size == 3
+    expect figures.all(
+      it => it.height > 10.0 and next.y < it.y and it.y + it.height < next.y + next.height
+    )
+
     for id in ["this-round", "next-round", "finishing"] {
       card = tab.bounding_box(css("#{id}"))
       button = tab.bounding_boxes(css("#{id} button"))[0]

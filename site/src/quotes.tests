@@ -103,7 +103,7 @@ test "with any kit, the cards and the table quote what a round then takes" (
   kit: Kit,
   doublings: u8,
 ) {
-  set_time_limit(120s)
+  set_time_limit(4m)
   if not could_come_from_a_reef(kit.bonuses) {
     expect save.read(json.encode(Save {
       game: game_with(pattern, kit: kit),

@@ -1,6 +1,7 @@
 import test_tabs { css, wait }
-import ../helpers { card, game_with, open_saved, purse }
-import ../rules/kit { Bonuses, Kit }
+import ../helpers { card, game_with, open_saved, purse, saved_in }
+import ../rules/kit { Bonuses, Helper, Kit }
+import ../words
 import ./painting { Painting, Unpainted }
 
 with test_tabs, Painting = Unpainted {}
@@ -77,3 +78,25 @@ test "each kind of helper has its own count and its own price" {
     == ["Shrimp ×2", "19 buttons", "Crab ×1", "200 buttons"]
   expect purse(tab) == ["26", "5 m", "8"]
 }
+
+test "each row charges the price that it shows, bargain and all, and delivers what it names" {
+  (row, title, price, expected) = each(
+    (2, "Bamboo hook", 20, Kit { hook: :bamboo }),
+    (3, "Wool", 667, Kit { fiber: :wool }),
+    (4, "Otter", 80, Kit { has_otter: true }),
+    (5, "Shrimp", 8, kit_with_one(:shrimp)),
+    (6, "Crab", 120, kit_with_one(:crab)),
+    (7, "Seahorse", 3200, kit_with_one(:seahorse)),
+    (8, "Squid", 240_000, kit_with_one(:squid)),
+    (9, "Octopus", 12_000_000, kit_with_one(:octopus)),
+  )
+  bonuses = Bonuses { tool_bargain: 50, helper_bargain: 25, top_shelf: 5 }
+  tab = open_saved(game_with(:brain, kit: Kit { bonuses }, buttons: price))
+  expect tab.texts(css(".ware:nth-of-type({row}) .price")) == ["{words.count(price)} buttons"]
+  tab.click(ware(title))
+  expect saved_in(tab).game.bench is some(bench)
+    and bench.buttons == 0
+    and bench.kit == Kit { ..expected, bonuses }
+}
+
+fn kit_with_one(helper: Helper) -> Kit { Kit { helpers: Map.of([helper], it => (it, 1)) } }
