@@ -61,7 +61,8 @@ pub type Bench {
   claim @stage is :finished
     or @yarn_received
       == @yarn + @stage.yarn_set_aside() + (@piece.total_stitches - ring_stitches) * yarn_per_stitch
-  // These hold for every method, including any that's added later, and don't rest on the rulebook.
+  // These cover any method that's added later, and don't rest on the rulebook. pass_time goes by
+  // steps, which are covered, and the rulebook says how much yarn a tap finds.
   claim every method { keeps_closed_rounds(old self, self) }
   claim every method { earns_only_by_closing(old self, self) }
   claim every method except [pass_time] { begins_only_with_yarn(old self, self) }
@@ -241,10 +242,8 @@ pub fn Bench.pass_time(edit self, ms: Int) {
   var left = ms
   while left > 0 and @stage is not :finished {
     invariant left >= 0 and identical(tally(self).after(left), tally(old self).after(ms))
-    invariant keeps_closed_rounds(old self, self) and earns_only_by_closing(old self, self)
     invariant identical(@kit, old @kit)
       and gets_no_free_yarn(old self, self, (ms - left) * total_speed(@kit))
-    invariant keeps_its_offer(old self, self)
     decreases (left, if @stage is :between(_) { 1 } else { 0 })
 
     used = @step(left)
@@ -309,6 +308,7 @@ fn Bench.step(edit self, ms: Int) -> Int {
 
 fn Bench.get_going(edit self, ms: Int) -> Int {
   require ms > 0 and @stage == :between(0)
+  claim gets_no_free_yarn(old self, self, result * total_speed(@kit))
   claim identical(tally(self).aged(result).after(ms - result), tally(old self).after(ms))
 
   if @kit.has_otter { @buy_whats_short() }

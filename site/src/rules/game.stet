@@ -56,6 +56,7 @@ pub fn Game.play(edit self, move: Move) {
     comes_to(played(tally(earlier), move), old @reef, self)
   }
 
+  // No move begins a round on yarn that wasn't on hand or paid for.
   claim if old @bench is some(earlier) and @bench is some(later) {
     begins_only_with_yarn(earlier, later)
   }

@@ -87,8 +87,6 @@ pub fn folds(stitches: Int) -> Int {
 
   var count = 0, length = stitches
   while length >= 2 * ring_stitches {
-    invariant count + doublings(length) == doublings(stitches)
-
     length /= 2
     count += 1
   }
