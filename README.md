@@ -20,23 +20,36 @@ Each pearl makes all work 1% faster, each kind of coral has a gift of its own, a
 
 ## The rules that it keeps
 
-These are proved, for every call that returns:
+These are proved, for any game and a wait of any length. They hold of the calls that the page makes: `Game.play`, `Game.pass_time` and `Save.catch_up`.
 
-- **Each round has exactly the previous round's stitches plus its increases.** Over the whole piece, one in every so many stitches gets an increase, as its pattern says.
+- **Each round has exactly the previous round's stitches plus its increases.** Over the whole piece, one in every so many stitches gets an increase, as its pattern says. A closed round never changes.
 - **No round begins unless the yarn on hand can finish it,** whether a helper begins it or you do. Until the edging closes, all the yarn that was ever received is on hand, set aside for the round, or in the piece.
+- After the 5 m that a piece starts with, new yarn is either bought at its price, or combed from the beach at a third of the stitching speed.
 - Helpers who have the yarn do begin, and not before their pause between rounds is over.
-- A round begins with just the stitches, yarn, time and pay of its quote. Left alone, it closes when the time that it has left runs out, and no sooner.
-- Stitching earns nothing until the round closes, and then earns what was quoted.
-- A purchase goes through just when it's on sale and you can pay, and costs its price. Buttons and yarn never go below zero.
-- No move and no passing of time removes or changes a coral on the reef. A new coral never shrinks a coral's gift or drives off a visitor. "Start over" runs only after a yes.
+- A round begins with just the stitches, yarn, time and pay of its quote, which counts the hook, the fiber, the helpers and the reef. Left alone, it closes when the time that it has left runs out, and no sooner.
+- No tap, other move or wait earns a button unless it closes a round, which then earns what was quoted.
+- Every millisecond of a wait counts, so time has the same effect on the work, the buttons and the yarn whether it passes all at once or in steps.
+- A purchase goes through just when it's on sale and you can pay. It costs its price, and delivers that item and no other. Buttons and yarn never go below zero.
+- A piece leaves the bench only for the reef, with the pearls that its stitches earn. Once you've chosen to finish, those are the pearls that were on offer, unless you unravel or keep growing.
+- A new piece starts with all the reef's bonuses, and nothing from the piece before it.
+- No move and no passing of time removes or changes a coral on the reef. A new coral never shrinks a coral's gift or drives off a visitor.
+- On the page, "Start over" runs only after a yes, and a game catches up only to a time that the clock gave.
+
+The proofs stop here:
+
+- Most of them show that the code does just what rulebook.stet and amounts.stet say, so they can't show that those are the right rules. The claims in harms.stet don't rest on the rulebook. The tables of patterns, hooks, fibers and helpers are taken as given.
+- They say nothing of a call that panics, as one does if a sum overflows. That's checked at run time. A save that's edited to hold numbers near the limit of an Int can cause it.
+- They don't cover what's drawn, the colors, or which game the page loads and stores.
 
 These are only tested:
 
-- **A round's yarn cost and time are shown before it begins.** No claim covers what's drawn, so page tests read back the cards, the shop, the tables and some of the canvas's pixels.
-- The prices, speeds, pay, pearls and bonuses come to the right amounts, and a finished piece reaches the reef.
-- Time has the same effect whether it passes all at once or in steps, so a closed page loses nothing. Two tabs play one game.
+- **A round's yarn cost and time are shown before it begins.** Page tests read the cards and the table of rounds ahead, with generated kits and edges of up to billions of stitches, and compare them with what the round then takes. Others read back the shop, the reef and some of the canvas's pixels.
+- Each button makes the move that it names, and amounts are worded as they're described below.
+- The page loads the newest save and catches up on all of an absence, from an hour to 400 days. Two tabs play one game.
 - Whatever you've spent, you can still finish. In each pattern, a bot earns fewer pearls a minute by stopping early or late.
 - No sum overflows, even with the richest reef or after ten years away.
+
+A save is checked as it's read. One whose stitches or yarn don't add up, or that has a bonus larger than any reef gives, is set aside, and the player is told.
 
 The chimes have been run, but not listened to.
 
@@ -46,6 +59,7 @@ The chimes have been run, but not listened to.
 - When yarn is short, everyone combs the beach for scraps, at a third of their stitching speed. So nobody is ever stuck.
 - Helpers pause for a second before each round, so its quote is on screen however fast they are.
 - A quoted time is for the speed that you have then. Taps and purchases shorten it.
+- Times are shown rounded up. Yarn from 100 m, and counts from a million, are shown rounded down, by less than 1%.
 - A round that's too long can be unraveled, in order to finish sooner. Its yarn comes back, but its time doesn't.
 - A piece earns the cube root of its stitches, less four, in pearls. It can't be finished for none.
 - So that the numbers stay exact, an edge of 100 billion stitches "fills the sea" and is edged next, and pearls past a million add nothing.
@@ -56,6 +70,8 @@ The chimes have been run, but not listened to.
 | In site/src | |
 |-|-|
 | rules/ | The game and its claims, with no vars or views. Start at piece.stet and bench.stet. |
+| rules/rulebook.stet, amounts.stet | The rules once more, a millisecond at a time, for the claims to compare with. A change to a rule goes here too. Never share code between these and the game. |
+| rules/harms.stet, leaps.stet | What must never happen to a bench, and the lemmas about time. |
 | picture/ | The drawing. folds.stet grows a loop on a sphere until it buckles, fabric.stet lays stitches along it, and marks.stet and yarn.stet paint them. |
 | views/ | The cards, the panels and the canvas. |
 | session.stet | The clock and the save. |
