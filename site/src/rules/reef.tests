@@ -43,3 +43,15 @@ test "the clownfish brings a shrimp to each piece, and the jellyfish an otter" {
 
 expect reef_of([(:brain, 15), (:brain, 290)]).newcomers() == [:jellyfish, :turtle]
 expect reef_of([(:brain, 15), (:brain, 1)]).newcomers().is_empty()
+
+test "even the first pearl speeds up the work" {
+  expect reef_of([(:brain, 1)]).starting_kit().speed() > Kit {}.speed()
+}
+
+test "a large crew of slow helpers gets all of the reef's bonuses" {
+  var kit = Kit { bonuses: reef_of([(:brain, 8), (:trumpet, 1)]).bonuses() }
+  kit.helpers[:shrimp] = 40
+
+  // The player's 2 stitches a second, and the shrimps' 40 with 5% more, and 9% on both, are 47.96.
+  expect kit.speed() == 480
+}
