@@ -97,6 +97,16 @@ pub fn Kit.speed(self) -> Int {
 
 fn Kit.with_hook(self, speed: Int) -> Int { raised(speed * @hook.percent / 100, @bonuses.speed) }
 
+// Rounding never eats a bonus. The hook and the pearls speed up everyone, and the trumpet's gift
+// the helpers, by at least the percentages that the page gives.
+pub proof fn speed_bonuses_count_in_full(kit: Kit) {
+  spec alone = Kit {}.speed()
+  spec crew = Kit { helpers: kit.helpers }.speed() - alone
+  claim 100 * 100 * 100 * kit.speed()
+    >= kit.hook.percent * (100 + kit.bonuses.speed)
+      * (100 * alone + (100 + kit.bonuses.helper_speed) * crew)
+}
+
 // Where the shop keeps the item. This is none if there's no more of it to be had.
 pub fn Kit.shelf(self, item: Item) -> Int? {
   match item {
