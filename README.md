@@ -59,6 +59,7 @@ The chimes have been run, but not listened to.
 - When yarn is short, everyone combs the beach for scraps, at a third of their stitching speed. So nobody is ever stuck.
 - Helpers pause for a second before each round, so its quote is on screen however fast they are.
 - A quoted time is for the speed that you have then. Taps and purchases shorten it.
+- Everyone's speed together is rounded up to a tenth of a stitch a second, so a bonus never gives less than it says.
 - Times are shown rounded up. Yarn from 100 m, and counts from a million, are shown rounded down, by less than 1%.
 - A round that's too long can be unraveled, in order to finish sooner. Its yarn comes back, but its time doesn't.
 - A piece earns the cube root of its stitches, less four, in pearls. It can't be finished for none.

@@ -12,26 +12,27 @@ pub spec fn hired(kit: Kit, helper: Helper) -> Int { kit.helpers.get(helper) els
 
 // A speed is also the work that's done in a millisecond, of the 10,000 that a stitch takes. The
 // hook and the reef's pearls speed up everyone, and the trumpet's gift speeds up the helpers
-// further.
+// further. The total is rounded up.
 pub spec fn total_speed(kit: Kit) -> Int {
   opaque
 
   claim result > 0
 
-  hooked(kit, 20)
+  exact = hooked(kit, 20) * 100
     + crew_speed(kit, :shrimp)
     + crew_speed(kit, :crab)
     + crew_speed(kit, :seahorse)
     + crew_speed(kit, :squid)
     + crew_speed(kit, :octopus)
+  exact.ceil_div(10_000)
 }
 
 spec fn hooked(kit: Kit, speed: Int) -> Int {
-  plus(speed * kit.hook.percent / 100, kit.bonuses.speed)
+  (speed * kit.hook.percent / 100) * (100 + kit.bonuses.speed)
 }
 
 spec fn crew_speed(kit: Kit, helper: Helper) -> Int {
-  hired(kit, helper) * plus(hooked(kit, helper.speed), kit.bonuses.helper_speed)
+  hired(kit, helper) * (hooked(kit, helper.speed) * (100 + kit.bonuses.helper_speed))
 }
 
 // An item costs its listed price, less the reef's bargain on helpers or on tools.

@@ -79,23 +79,29 @@ pub fn Kit.count(self, helper: Helper) -> Headcount { @helpers.get(helper) else 
 
 pub fn Kit.has_helpers(self) -> Bool { Helper.all.any(helper => @count(helper) > 0) }
 
-// How fast one such helper works with this kit.
+// The least that one more such helper adds to the speed.
 pub fn Kit.speed_of(self, helper: Helper) -> Int {
   claim result > 0
 
-  raised(@with_hook(helper.speed), @bonuses.helper_speed)
+  @exact_speed(helper.speed, @bonuses.helper_speed) / speed_parts
 }
 
-// How fast the player and all the helpers work together.
+// How fast the player and all the helpers work together. It's rounded just once, and up, so that
+// even one pearl counts.
 pub fn Kit.speed(self) -> Int {
   claim result > 0 and result == total_speed(self)
 
-  var speed = @with_hook(own_speed)
-  for helper in Helper.all { speed += @count(helper) * @speed_of(helper) }
-  speed
+  crew =
+    Helper.all.sum(helper => @count(helper) * @exact_speed(helper.speed, @bonuses.helper_speed))
+  (@exact_speed(own_speed, 0) + crew).ceil_div(speed_parts)
 }
 
-fn Kit.with_hook(self, speed: Int) -> Int { raised(speed * @hook.percent / 100, @bonuses.speed) }
+// The reef raises a worker's speed by two percentages, so it's exact in this many parts.
+const speed_parts = 100 * 100
+
+fn Kit.exact_speed(self, plain_speed: Int, gift: Percent) -> Int {
+  (plain_speed * @hook.percent / 100) * (100 + @bonuses.speed) * (100 + gift)
+}
 
 // Rounding never eats a bonus. The hook and the pearls speed up everyone, and the trumpet's gift
 // the helpers, by at least the percentages that the page gives.

@@ -31,9 +31,9 @@ test "the reef lists its bonuses, its visitors and its pieces, and the next piec
   expect tab.texts(css("tbody tr"))
     == ["3. Cauliflower 900 1 min 28", "2. Trumpet 900 1 min 36", "1. Brain 900 1 min 16"]
 
-  // The player works 3.6 stitches a second, and the clownfish's shrimp 1.8 and 30% more.
+  // The player works 3.6 stitches a second, and the clownfish's shrimp 1.8 and 30% more, so 5.94.
   tab.click("Cast on six stitches")
-  expect purse(tab) == ["0", "5 m", "5.9"]
+  expect purse(tab) == ["0", "5 m", "6"]
   expect tab.has_text(css(".ware", showing: "Crab"), "120")
     and tab.has_text(css(".ware", showing: "Otter"), "Yours")
 }
