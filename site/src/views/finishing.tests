@@ -1,6 +1,9 @@
 import test_tabs { BrowserTab, css, role, wait }
-import ../helpers { card, cast_on, game_with, open_saved, purse }
+import ../helpers { card, cast_on, game_with, kit_with_shrimp, open_saved, purse }
+import ../rules/bench { wide_bench }
+import ../rules/game { game_of }
 import ../rules/kit { Kit }
+import ../rules/reef { Reef }
 import ./painting { Painting, Unpainted }
 
 with test_tabs, Painting = Unpainted {}
@@ -89,4 +92,29 @@ test "no more yarn is sold once the edging has begun" {
   tab.press("y")
   expect purse(tab) == ["1,269", "109 m", "18"]
   expect tab.is_disabled(css(".ware", showing: "Enough for the edging."))
+}
+
+// The edging of this piece takes 98,304 seconds, and is 26 hours in.
+fn open_late_in_a_long_edging() -> BrowserTab {
+  var game = game_of(Reef {}, wide_bench(:brain, kit_with_shrimp(), 98_304))
+  game.play(:finish)
+  game.pass_time(1000 + 26 * 3_600_000)
+  open_saved(game)
+}
+
+test "one click doesn't throw away a day's work on the edging" {
+  tab = open_late_in_a_long_edging()
+  tab.click(css("#finishing button", showing: "Keep growing"))
+  expect card(tab, "this-round")[..2] == ["The edging 1 h 19 min left", "93,600 of 98,304 stitches"]
+}
+
+test "a yes to unraveling one round doesn't unravel a later one" {
+  tab = open_in_sixth_round()
+  tab.click("Unravel…")
+
+  // The sixth round closes after 20 s, and the seventh begins a second later.
+  wait(61_050ms)
+  tab.click("Unravel and finish")
+  expect card(tab, "this-round")[1] == "720 of 768 stitches"
+  expect card(tab, "finishing")[0] == "Finishing for 7 pearls"
 }
