@@ -19,6 +19,11 @@ with Painting = Painted {}
 // The reef is never erased unless the player has just said yes to that.
 claim before session.start_over() { dialog.confirm returned true }
 
+// Nor is a round unraveled.
+claim before session.play(move) {
+  move is not :unravel_and_finish(_) or dialog.confirm returned true
+}
+
 // The game catches up only to times that the clock gave, and moves are made in just one place.
 claim before Save.catch_up(_, now) { Clock.now returned now }
 claim never uses Game.pass_time except [Save.catch_up]

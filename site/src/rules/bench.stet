@@ -3,7 +3,7 @@ import json { Json }
 import ./amounts { total_speed, work_for }
 import ./harms {
   begins_only_with_yarn, earns_only_by_closing, gets_no_free_yarn, keeps_closed_rounds,
-  keeps_its_offer,
+  keeps_its_offer, keeps_its_work,
 }
 import ./kit { Item, Kit, is_delivered, raised }
 import ./leaps
@@ -70,6 +70,7 @@ pub type Bench {
   claim every method except [unravel_and_finish, keep_growing, unravel] {
     keeps_its_offer(old self, self)
   }
+  claim every method except [unravel_and_finish, unravel] { keeps_its_work(old self, self) }
 
 pub Bench is Json
 
@@ -242,6 +243,7 @@ pub fn Bench.pass_time(edit self, ms: Int) {
   var left = ms
   while left > 0 and @stage is not :finished {
     invariant left >= 0 and identical(tally(self).after(left), tally(old self).after(ms))
+    invariant keeps_its_work(old self, self)
     invariant identical(@kit, old @kit)
       and gets_no_free_yarn(old self, self, (ms - left) * total_speed(@kit))
     decreases (left, if @stage is :between(_) { 1 } else { 0 })

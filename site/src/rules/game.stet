@@ -4,7 +4,8 @@ import ./amounts { earns, is_starting_kit }
 import ./bench { Bench }
 import ./colorway { Colorway }
 import ./harms {
-  begins_only_with_yarn, earns_only_by_closing, keeps_closed_rounds, stitches_on_offer,
+  begins_only_with_yarn, earns_only_by_closing, keeps_closed_rounds, keeps_its_work,
+  stitches_on_offer,
 }
 import ./kit { Item, is_delivered }
 import ./pattern { Pattern }
@@ -20,7 +21,7 @@ pub type Move =
   | buy_yarn(meters: Int)
   | buy_whats_short
   | finish
-  | unravel_and_finish
+  | unravel_and_finish(round: Int)
   | keep_growing
 
 // There's no bench while the player is choosing the next pattern.
@@ -61,6 +62,11 @@ pub fn Game.play(edit self, move: Move) {
     begins_only_with_yarn(earlier, later)
   }
 
+  // The work on a round is lost only by a move that gives up that very round.
+  claim if old @bench is some(earlier) and @bench is some(later) {
+    keeps_its_work(earlier, later) or gives_up_the_round(move, earlier)
+  }
+
   // A purchase that you can pay for costs its price and delivers its item. Any other does nothing.
   claim if move is :buy(item) and old @bench is some(earlier) {
     if earlier.kit.price(item) is some(price) and price <= earlier.buttons {
@@ -84,7 +90,7 @@ pub fn Game.play(edit self, move: Move) {
     :buy_yarn(meters) => @use_bench(bench => { _ = bench.buy_yarn(meters) })
     :buy_whats_short => @use_bench(bench => bench.buy_whats_short())
     :finish => @use_bench(bench => bench.finish())
-    :unravel_and_finish => @use_bench(bench => bench.unravel_and_finish())
+    :unravel_and_finish(_) => @use_bench(bench => bench.unravel_and_finish())
     :keep_growing => @use_bench(bench => bench.keep_growing())
   }
 }
@@ -128,7 +134,7 @@ spec fn played(earlier: Tally, move: Move) -> Tally {
     :buy_yarn(meters) => earlier.buy_yarn(meters)
     :buy_whats_short => earlier.buy_whats_short()
     :finish => earlier.finish()
-    :unravel_and_finish => earlier.unravel_and_finish()
+    :unravel_and_finish(_) => earlier.unravel_and_finish()
     :keep_growing => earlier.keep_growing()
     :cast_on(_) | :dye(_) | :buy(_) => earlier
   }
@@ -170,6 +176,11 @@ spec fn keeps_the_piece(earlier: Game, later: Game) -> Bool {
   later.reef.corals.size == earlier.reef.corals.size + 1
     and (not before.is_finishing
       or earns(stitches_on_offer(before), later.reef.corals[earlier.reef.corals.size].pearls))
+}
+
+spec fn gives_up_the_round(move: Move, bench: Bench) -> Bool {
+  :working(underway) = bench.stage else return false
+  underway.quote.kind == :ruffle and move == :unravel_and_finish(underway.quote.number)
 }
 
 // The reef is permanent. It has all the corals that it had, and one more at most.

@@ -18,6 +18,15 @@ pub spec fn earns_only_by_closing(earlier: Bench, later: Bench) -> Bool {
   if closed_nothing(earlier, later) { later.buttons <= earlier.buttons } else { true }
 }
 
+// A round that's underway stays underway until it closes, with all the work that has gone into it.
+pub spec fn keeps_its_work(earlier: Bench, later: Bench) -> Bool {
+  :working(before) = earlier.stage else return true
+  if not closed_nothing(earlier, later) { return true }
+  later.stage is :working(after)
+    and after.quote == before.quote
+    and after.work_done >= before.work_done
+}
+
 // The yarn on hand, and what's set aside for the round.
 spec fn yarn_held(bench: Bench) -> Int {
   :working(underway) = bench.stage else return bench.yarn

@@ -72,13 +72,13 @@ view FinishButton(bench: Bench) {
 view UnravelButton(bench: Bench) {
   <button
     disabled={not bench.stage.is_working_on(:ruffle) or bench.piece.pearls() == 0}
-    on.click={ask_to_unravel(bench.piece.pearls())}
+    on.click={ask_to_unravel(bench.piece.round_count() + 1, bench.piece.pearls())}
   >
     "Unravel…"
   </button>
 }
 
-action ask_to_unravel(pearls: Int) {
+action ask_to_unravel(round: Int, pearls: Int) {
   skip if running
 
   detail = "You'll get this round's yarn back, but not its time or its pay. The edging comes next, for {words.counted(pearls, "pearl")}."
@@ -87,7 +87,7 @@ action ask_to_unravel(pearls: Int) {
     detail: detail,
     accept: "Unravel and finish",
   ) {
-    session.play(:unravel_and_finish)
+    session.play(:unravel_and_finish(round))
   }
 }
 
