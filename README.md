@@ -30,10 +30,11 @@ These are proved, for any game and a wait of any length. They hold of the calls 
 - No tap, other move or wait earns a button unless it closes a round, which then earns what was quoted.
 - Every millisecond of a wait counts, so time has the same effect on the work, the buttons and the yarn whether it passes all at once or in steps.
 - A purchase goes through just when it's on sale and you can pay. It costs its price, and delivers that item and no other. Buttons and yarn never go below zero.
+- The work on a round is kept until it closes, unless you unravel that round.
 - A piece leaves the bench only for the reef, with the pearls that its stitches earn. Once you've chosen to finish, those are the pearls that were on offer, unless you unravel or keep growing.
 - A new piece starts with all the reef's bonuses, and nothing from the piece before it.
 - No move and no passing of time removes or changes a coral on the reef. A new coral never shrinks a coral's gift or drives off a visitor.
-- On the page, "Start over" runs only after a yes, and a game catches up only to a time that the clock gave.
+- On the page, starting over and unraveling run only after a yes, and a game catches up only to a time that the clock gave.
 
 The proofs stop here:
 
@@ -61,7 +62,7 @@ The chimes have been run, but not listened to.
 - A quoted time is for the speed that you have then. Taps and purchases shorten it.
 - Everyone's speed together is rounded up to a tenth of a stitch a second, so a bonus never gives less than it says.
 - Times are shown rounded up. Yarn from 100 m, and counts from a million, are shown rounded down, by less than 1%.
-- A round that's too long can be unraveled, in order to finish sooner. Its yarn comes back, but its time doesn't.
+- A round that's too long can be unraveled, in order to finish sooner. Its yarn comes back, but its time doesn't. If it closes before you've said yes, nothing is unraveled, and the edging follows whatever is underway. An edging can be unraveled too, in order to keep growing.
 - A piece earns the cube root of its stitches, less four, in pearls. It can't be finished for none.
 - So that the numbers stay exact, an edge of 100 billion stitches "fills the sea" and is edged next, and pearls past a million add nothing.
 - A piece is drawn stitch for stitch up to an edge of about 100. After that its folds are loosened, and in the end it's drawn as if in thicker yarn. The reef shows its latest 40 corals, and lists them all.

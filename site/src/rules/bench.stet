@@ -67,10 +67,12 @@ pub type Bench {
   claim every method { earns_only_by_closing(old self, self) }
   claim every method except [pass_time] { begins_only_with_yarn(old self, self) }
   claim every pub method except [tap, pass_time] { gets_no_free_yarn(old self, self, 0) }
-  claim every method except [unravel_and_finish, keep_growing, unravel] {
+  claim every method except [unravel_and_finish, keep_growing, unravel_and_keep_growing, unravel] {
     keeps_its_offer(old self, self)
   }
-  claim every method except [unravel_and_finish, unravel] { keeps_its_work(old self, self) }
+  claim every method except [unravel_and_finish, unravel_and_keep_growing, unravel] {
+    keeps_its_work(old self, self)
+  }
 
 pub Bench is Json
 
@@ -183,24 +185,35 @@ pub fn Bench.finish(edit self) {
   if @stage is :between(_) { @stage = :between(pause_ms) }
 }
 
-// Gives up on a round that has turned out too long, and goes straight to the edging.
-pub fn Bench.unravel_and_finish(edit self) {
-  claim identical(tally(self), tally(old self).unravel_and_finish())
+// Gives up on a round that has turned out too long, and goes straight to the edging. If that round
+// has closed meanwhile, a later one is left alone, and the edging follows it.
+pub fn Bench.unravel_and_finish(edit self, round: Int) {
+  claim identical(tally(self), tally(old self).unravel_and_finish(round))
   claim identical(@piece, old @piece) and @buttons == old @buttons
 
-  if not @stage.is_working_on(:ruffle) { return @finish() }
+  if not @stage.is_working_on(:ruffle) or round != @piece.round_count() + 1 { return @finish() }
   if @piece.pearls() == 0 { return }
   @unravel()
   @is_finishing = true
 }
 
+// Calls off an edging that hasn't begun.
 pub fn Bench.keep_growing(edit self) {
   claim identical(tally(self), tally(old self).keep_growing())
   claim identical(@piece, old @piece) and @buttons == old @buttons
 
-  if not @is_finishing or @stage is :finished or @piece_ahead().fills_the_sea() { return }
-  if not @stage.is_working_on(:ruffle) { @unravel() }
+  if not @is_finishing or @stage.is_working_on(:edging) or @stage is :finished { return }
+  if @piece_ahead().fills_the_sea() { return }
   @is_finishing = false
+  if @stage is :between(_) { @stage = :between(pause_ms) }
+}
+
+pub fn Bench.unravel_and_keep_growing(edit self) {
+  claim identical(tally(self), tally(old self).unravel_and_keep_growing())
+  claim identical(@piece, old @piece) and @buttons == old @buttons
+
+  if @stage.is_working_on(:edging) and not @piece.fills_the_sea() { @unravel() }
+  @keep_growing()
 }
 
 // The time that went into the round is lost, but its yarn comes back.

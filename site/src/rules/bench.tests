@@ -128,7 +128,7 @@ test "a piece that wouldn't earn a pearl can't be finished" {
   var bench = bench_with_shrimp()
   bench.tap()
   bench.finish()
-  bench.unravel_and_finish()
+  bench.unravel_and_finish(1)
   expect not bench.is_finishing and bench.stage is :working(_)
 }
 
@@ -145,8 +145,8 @@ test "finishing lets the round close and pay, and then works the edging" {
 
 test "unraveling gives back the round's yarn, and the edging goes around the smaller edge" {
   var bench = bench_in_fifth_round()
-  bench.unravel_and_finish()
-  bench.unravel_and_finish()
+  bench.unravel_and_finish(5)
+  bench.unravel_and_finish(5)
   expect bench.yarn == 3920 and bench.next_quote().yarn() == 2880
 }
 
@@ -156,10 +156,12 @@ test "the player can change their mind at any time before the edging closes" {
   bench.keep_growing()
   expect bench.stage.is_working_on(:ruffle) and bench.next_quote().kind == :ruffle
 
-  bench.unravel_and_finish()
+  bench.unravel_and_finish(5)
   bench.pass_time(10_000)
   expect bench.stage.is_working_on(:edging)
   bench.keep_growing()
+  expect bench.stage.is_working_on(:edging)
+  bench.unravel_and_keep_growing()
   expect bench.stage == :between(1000) and bench.yarn == 3920 and bench.next_quote().kind == :ruffle
 }
 

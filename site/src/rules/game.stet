@@ -23,6 +23,7 @@ pub type Move =
   | finish
   | unravel_and_finish(round: Int)
   | keep_growing
+  | unravel_and_keep_growing
 
 // There's no bench while the player is choosing the next pattern.
 pub type Game {
@@ -90,8 +91,9 @@ pub fn Game.play(edit self, move: Move) {
     :buy_yarn(meters) => @use_bench(bench => { _ = bench.buy_yarn(meters) })
     :buy_whats_short => @use_bench(bench => bench.buy_whats_short())
     :finish => @use_bench(bench => bench.finish())
-    :unravel_and_finish(_) => @use_bench(bench => bench.unravel_and_finish())
+    :unravel_and_finish(round) => @use_bench(bench => bench.unravel_and_finish(round))
     :keep_growing => @use_bench(bench => bench.keep_growing())
+    :unravel_and_keep_growing => @use_bench(bench => bench.unravel_and_keep_growing())
   }
 }
 
@@ -134,8 +136,9 @@ spec fn played(earlier: Tally, move: Move) -> Tally {
     :buy_yarn(meters) => earlier.buy_yarn(meters)
     :buy_whats_short => earlier.buy_whats_short()
     :finish => earlier.finish()
-    :unravel_and_finish(_) => earlier.unravel_and_finish()
+    :unravel_and_finish(round) => earlier.unravel_and_finish(round)
     :keep_growing => earlier.keep_growing()
+    :unravel_and_keep_growing => earlier.unravel_and_keep_growing()
     :cast_on(_) | :dye(_) | :buy(_) => earlier
   }
 }
@@ -180,7 +183,10 @@ spec fn keeps_the_piece(earlier: Game, later: Game) -> Bool {
 
 spec fn gives_up_the_round(move: Move, bench: Bench) -> Bool {
   :working(underway) = bench.stage else return false
-  underway.quote.kind == :ruffle and move == :unravel_and_finish(underway.quote.number)
+  match underway.quote.kind {
+    :ruffle => move == :unravel_and_finish(underway.quote.number)
+    :edging => move == :unravel_and_keep_growing
+  }
 }
 
 // The reef is permanent. It has all the corals that it had, and one more at most.

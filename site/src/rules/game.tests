@@ -106,6 +106,7 @@ test "the richest reef can be played flat out or left for years, and its piece i
   is_watched = each(true, false)
   while is_watched and game.bench is some(bench) {
     game.play(:keep_growing)
+    game.play(:unravel_and_keep_growing)
     play_a_second(edit game)
   }
 

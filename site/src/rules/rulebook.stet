@@ -156,12 +156,17 @@ pub spec fn Tally.unravel(self) -> Tally {
   Tally { ..self, phase: :pausing(1000), yarn: @yarn + returned }
 }
 
-pub spec fn Tally.unravel_and_finish(self) -> Tally {
-  if not @is_working_on(:ruffle) { return @finish() }
+pub spec fn Tally.unravel_and_finish(self, round: Int) -> Tally {
+  if not @is_working_on(:ruffle) or round != @round_count + 1 { return @finish() }
   if @total < 125 { self } else { Tally { ..@unravel(), is_finishing: true } }
 }
 
+// An edging that has begun has to be unraveled first.
 pub spec fn Tally.keep_growing(self) -> Tally {
+  if @is_working_on(:edging) { self } else { @unravel_and_keep_growing() }
+}
+
+pub spec fn Tally.unravel_and_keep_growing(self) -> Tally {
   if not @is_finishing or @phase is :finished or @edge_ahead() >= 100_000_000_000 { return self }
   Tally { ..if @is_working_on(:ruffle) { self } else { @unravel() }, is_finishing: false }
 }

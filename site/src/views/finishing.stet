@@ -51,14 +51,12 @@ view FinishButton(bench: Bench) {
   // The second click of a double click would undo the first.
   <button
     disabled={bench.piece_ahead().fills_the_sea()}
-    on.click={
-      if event.click_count < 2 {
-        session.play(if bench.is_finishing { :keep_growing } else { :finish })
-      }
-    }
+    on.click={if event.click_count < 2 { change_plan(bench) }}
   >
     if bench.piece_ahead().fills_the_sea() {
       "The sea is full"
+    } else if bench.stage.is_working_on(:edging) {
+      "Keep growing…"
     } else if bench.is_finishing {
       "Keep growing"
     } else if bench.stage is :working(_) {
@@ -67,6 +65,26 @@ view FinishButton(bench: Bench) {
       "Finish now"
     }
   </button>
+}
+
+fn change_plan(bench: Bench) {
+  if bench.stage.is_working_on(:edging) {
+    ask_to_unravel_the_edging()
+  } else {
+    session.play(if bench.is_finishing { :keep_growing } else { :finish })
+  }
+}
+
+action ask_to_unravel_the_edging() {
+  skip if running
+
+  if await dialog.confirm(
+    "Unravel the edging and keep growing?",
+    detail: "You'll get the edging's yarn back, but not its time.",
+    accept: "Unravel and keep growing",
+  ) {
+    session.play(:unravel_and_keep_growing)
+  }
 }
 
 view UnravelButton(bench: Bench) {
@@ -83,7 +101,7 @@ action ask_to_unravel(round: Int, pearls: Int) {
 
   detail = "You'll get this round's yarn back, but not its time or its pay. The edging comes next, for {words.counted(pearls, "pearl")}."
   if await dialog.confirm(
-    "Unravel this round and finish?",
+    "Unravel round {round} and finish?",
     detail: detail,
     accept: "Unravel and finish",
   ) {

@@ -64,7 +64,8 @@ test "unraveling asks first, and then gives the round's yarn back" {
 
   wait(2s)
   expect tab.is_disabled("Unravel…") and tab.is_visible("Next: the reef")
-  tab.click("Keep growing")
+  tab.click("Keep growing…")
+  tab.click("Unravel and keep growing")
   expect purse(tab)[1] == "262 m" and tab.is_visible("Next: round 6")
 }
 
@@ -104,8 +105,16 @@ fn open_late_in_a_long_edging() -> BrowserTab {
 
 test "one click doesn't throw away a day's work on the edging" {
   tab = open_late_in_a_long_edging()
-  tab.click(css("#finishing button", showing: "Keep growing"))
+  tab.click("Keep growing…")
+  tab.click("Cancel")
   expect card(tab, "this-round")[..2] == ["The edging 1 h 19 min left", "93,600 of 98,304 stitches"]
+}
+
+test "an edging that hasn't begun is called off without a question" {
+  tab = open_in_sixth_round()
+  tab.click("Finish after this")
+  tab.click("Keep growing")
+  expect tab.is_visible("Next: round 7") and tab.is_visible("23 of 384 stitches")
 }
 
 test "a yes to unraveling one round doesn't unravel a later one" {
