@@ -136,3 +136,18 @@ test "work isn't lost when the save turns out to be dated in the future" {
   tab.click("Stitch")
   expect tab.is_visible("7 of 12 stitches")
 }
+
+test "a tab that finds the clock put back doesn't erase a coral that it hadn't heard of" {
+  tab = open_saved(game_with(:brain))
+  now = saved_in(tab).played_until
+  tab.store(:local, "ruffle", json.encode(Save { game: game_with(:brain), played_until: now + 1h }))
+  finished = game_of(reef_of([(:brain, 20)]), none)
+  tab.store(
+    :local,
+    "ruffle",
+    json.encode(Save { game: finished, played_until: now }),
+    is_heard: false,
+  )
+  wait(1s)
+  expect saved_in(tab).game == finished and tab.is_visible("Brain coral joins the reef")
+}
