@@ -151,3 +151,38 @@ test "a tab that finds the clock put back doesn't erase a coral that it hadn't h
   wait(1s)
   expect saved_in(tab).game == finished and tab.is_visible("Brain coral joins the reef")
 }
+
+type Happening =
+  | stitch
+  | time_passes(seconds: u8)
+  | reload
+  | coral_from_another_tab(is_heard: Bool, is_dated_ahead: Bool)
+
+type Happenings = List<Happening> where it.size <= 10
+
+test "whatever the clock does, and whatever this tab misses, no coral leaves the save" (
+  happenings: Happenings,
+) {
+  set_time_limit(120s)
+  tab = open_saved(game_with(:brain, kit: kit_with_shrimp()))
+  var finds = List<(Pattern, Int)>()
+  for happening in happenings + [:time_passes(1)] {
+    match happening {
+      :stitch => tab.press("s")
+      :time_passes(seconds) => wait(1s * Int(seconds % 8))
+      :reload => tab.reload()
+      :coral_from_another_tab(is_heard, is_dated_ahead) => {
+        finds.push((:lettuce, 1))
+        newest = saved_in(tab)
+        elsewhere = Save {
+          game: game_of(reef_of(finds), newest.game.bench),
+          played_until: newest.played_until + if is_dated_ahead { 1h } else { 0s },
+        }
+
+        tab.store(:local, "ruffle", json.encode(elsewhere), is_heard: is_heard)
+      }
+    }
+
+    expect saved_in(tab).game.reef == reef_of(finds)
+  }
+}
