@@ -46,7 +46,7 @@ These are only tested:
 
 - **A round's yarn cost and time are shown before it begins.** Page tests read the cards and the table of rounds ahead, with generated kits and edges of up to billions of stitches, and compare them with what the round then takes. Others read back the shop, the reef and some of the canvas's pixels.
 - Each button makes the move that it names, and amounts are worded as they're described below.
-- The page loads the newest save and catches up on all of an absence, from an hour to 400 days. Two tabs play one game.
+- The page loads the newest save and catches up on all of an absence, from an hour to 400 days. Two tabs play one game, and one that has missed the other's save doesn't overwrite it.
 - Whatever you've spent, you can still finish. In each pattern, a bot earns fewer pearls a minute by stopping early or late.
 - No sum overflows, even with the richest reef or after ten years away.
 

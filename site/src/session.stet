@@ -56,11 +56,15 @@ fn tick(now: Moment) {
   was_put_back = now < @current.played_until or now < @saved.value.played_until
   rounds_before = rounds_closed(@game)
   @current.catch_up(now)
-  if was_put_back {
-    @saved.set(@current)
-  } else if rounds_closed(@game) != rounds_before {
-    @saved.change(it => it.catch_up(now))
-  }
+  if was_put_back or rounds_closed(@game) != rounds_before { save_progress(now) }
+}
+
+// Saves the time that has passed in this tab. But a tab can miss another's save, which then wins.
+fn save_progress(now: Moment) {
+  known = @saved.value
+  caught_up = @current
+  @saved.change(it => if it == known { it = copy caught_up } else { it.catch_up(now) })
+  load()
 }
 
 fn rounds_closed(state: Game) -> Int? { state.bench?.piece.round_count() }
@@ -79,5 +83,5 @@ fn welcome_back() {
     toasts.show("{words.counted(closed, "round")} closed while you were away.", duration: 8s)
   }
 
-  if @saved.found is not none { @saved.set(@current) }
+  if @saved.found is not none { save_progress(Clock.now()) }
 }

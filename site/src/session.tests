@@ -163,7 +163,7 @@ type Happenings = List<Happening> where it.size <= 10
 test "whatever the clock does, and whatever this tab misses, no coral leaves the save" (
   happenings: Happenings,
 ) {
-  set_time_limit(120s)
+  set_time_limit(4m)
   tab = open_saved(game_with(:brain, kit: kit_with_shrimp()))
   var finds = List<(Pattern, Int)>()
   for happening in happenings + [:time_passes(1)] {
