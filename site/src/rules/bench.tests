@@ -170,15 +170,17 @@ pub fn stocked_bench(pattern: Pattern, kit: Kit, buttons: Size) -> Bench {
   Bench { piece: Piece(pattern), kit, buttons }
 }
 
-// A bench between rounds, whose edge has at least this many stitches, with yarn for many more.
-pub fn wide_bench(pattern: Pattern, kit: Kit, edge: u32) -> Bench {
+// A bench between rounds, whose edge has at least this many stitches. Unless `yarn` says otherwise,
+// it has enough for many more.
+pub fn wide_bench(pattern: Pattern, kit: Kit, edge: u32, yarn: Size? = none, buttons: Size = 0) -> Bench {
   var piece = Piece(pattern)
   while piece.edge() < edge { piece.grow() }
-  yarn = 1000 * piece.edge()
+  on_hand: Int = yarn else (1000 * piece.edge())
   Bench {
     piece,
     kit,
-    yarn,
-    yarn_received: yarn + (piece.total_stitches - ring_stitches) * yarn_per_stitch,
+    buttons,
+    yarn: on_hand,
+    yarn_received: on_hand + (piece.total_stitches - ring_stitches) * yarn_per_stitch,
   }
 }

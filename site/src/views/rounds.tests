@@ -1,5 +1,9 @@
 import test_tabs { BrowserTab, css, wait }
-import ../helpers { card, cast_on, purse }
+import ../helpers { card, cast_on, open_saved, purse }
+import ../rules/bench { wide_bench }
+import ../rules/game { game_of }
+import ../rules/kit { Kit }
+import ../rules/reef { Reef }
 import ./painting { Painting, Unpainted }
 
 with test_tabs, Painting = Unpainted {}
@@ -70,4 +74,11 @@ test "the bar fills as the round is worked" {
   tab.click("Begin round 1")
   wait(1550ms)
   expect (tab.value(css("#this-round progress")).to_float() else 0.0).is_near(0.25, 0.01)
+}
+
+test "a round that there's too little yarn for isn't quoted as the yarn on hand" {
+  // The round has 1,536 stitches, so it takes 153.6 m.
+  tab = open_saved(game_of(Reef {}, wide_bench(:brain, Kit {}, 768, yarn: 15_300)))
+  expect tab.is_visible("Comb the beach for scraps")
+  expect purse(tab)[1] == "153 m" and card(tab, "next-round")[2] == "154 m"
 }

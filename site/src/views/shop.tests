@@ -100,3 +100,11 @@ test "each row charges the price that it shows, bargain and all, and delivers wh
 }
 
 fn kit_with_one(helper: Helper) -> Kit { Kit { helpers: Map.of([helper], it => (it, 1)) } }
+
+test "a helper that can't be afforded isn't priced at the buttons on hand" {
+  // The sixth squid asks 1,264,200.
+  kit = Kit { helpers: Map.of([Helper.squid], it => (it, 5)), bonuses: Bonuses { top_shelf: 3 } }
+  tab = open_saved(game_with(:brain, kit: kit, buttons: 1_260_000))
+  expect tab.is_disabled(ware("Squid")) and purse(tab)[0] == "1.26M"
+  expect tab.texts(css(".ware:nth-of-type(8) .price")) == ["1.27M buttons"]
+}
