@@ -2,15 +2,15 @@
 // tests read each place that quotes a round, and compare that with what the round then takes.
 import json
 import test_tabs { BrowserTab, css, role, wait }
-import ./helpers { card, game_with, open_saved, purse }
+import ./helpers { card, game_with, open_saved, purse, saved_in }
 import ./rules/bench { Bench, wide_bench }
 import ./rules/game { game_of }
-import ./rules/kit { Bonuses, Fiber, Helper, Hook, Kit }
+import ./rules/kit { Bonuses, Fiber, Headcount, Helper, Hook, Kit }
 import ./rules/pattern { Pattern }
 import ./rules/reef { Reef, could_come_from_a_reef, reef_of }
 import ./rules/save { Save }
 import ./views/painting { Painting, Unpainted }
-import ./words
+import ./words { centimeters_in, count_in }
 
 with test_tabs, Painting = Unpainted {}
 
@@ -141,4 +141,44 @@ test "helpers who close a round in a moment still leave each quote on screen for
   }
 
   for number in 1..=4 { expect (sightings.get("Next: round {number}") else 0) >= 9 }
+}
+
+// Whoever has what the page asks for has enough, and isn't asked for 1% too much.
+fn expect_enough(shown: Int, taken: Int) { expect taken <= shown <= taken + taken / 100 }
+
+test "read as a player would read it, no length of yarn is less than what it takes" (
+  pattern: Pattern,
+  doublings: u8,
+) {
+  set_time_limit(4m)
+  edge = u32(96) << (doublings % 25)
+  var grown = wide_bench(pattern, Kit {}, edge), edged = copy grown
+  edged.finish()
+  (round, edging) = (work_a_round(edit grown).yarn, work_a_round(edit edged).yarn)
+
+  tab = open_saved(game_of(Reef {}, wide_bench(pattern, Kit {}, edge, yarn: 0)))
+  tab.click(role(:tab, "Ahead"))
+  expect_enough(centimeters_in(terms(tab, "next-round")[0]), round)
+  expect_enough(centimeters_in(terms(tab, "finishing")[0]), edging)
+  expect_enough(centimeters_in(tab.texts(css("tbody tr:first-child > *"))[2]), round)
+  expect_enough(centimeters_in(tab.texts(css("#buy-short"))[0].cut_text(" short").0), round)
+}
+
+test "read as a player would read it, no price is less than what's charged" (
+  hired: Headcount,
+  doublings: u8,
+  row: u8,
+) {
+  set_time_limit(4m)
+  kit = Kit { ..mixed_kit(:silk), helpers: Map.of(Helper.all, helper => (helper, hired % 40)) }
+  buttons = 1_000_000_000_000_000
+  bench = wide_bench(:lettuce, kit, u32(96) << (doublings % 25), yarn: 0, buttons: buttons)
+  tab = open_saved(game_of(Reef {}, bench))
+
+  // The shop has nine rows, and the card's button is the tenth thing to buy with.
+  target = css(if row % 10 == 0 { "#buy-short" } else { ".ware:nth-of-type({row % 10}) .price" })
+  label = tab.texts(target)[0].split(' ').list().map(word => "{word}")
+  tab.click(target)
+  left = saved_in(tab).game.bench?.buttons else panic("the piece has gone")
+  expect_enough(count_in(label[label.size - 2]), buttons - left)
 }

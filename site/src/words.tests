@@ -28,6 +28,11 @@ fn amount_in(text: Str, units: [(Str, Int)]) -> Int {
   })
 }
 
+// The page tests read figures with these too.
+pub fn count_in(figure: Str) -> Int { hundredths_in(figure) / 100 }
+
+pub fn centimeters_in(text: Str) -> Int { amount_in(text, [("m", 100), ("km", 100_000)]) }
+
 const minute = 60_000
 const hour = 60 * minute
 const day = 24 * hour
@@ -49,14 +54,14 @@ test "a time is never understated, and is less than one of its smallest unit too
 
 test "a length of yarn is rounded down, by less than one part in a hundred" {
   for stitches in amounts([1000, 100_000, 1_000_000, 10_000_000_000]) {
-    shown = amount_in(length(10 * stitches), [("m", 100), ("km", 100_000)])
+    shown = centimeters_in(length(10 * stitches))
     expect shown <= 10 * stitches <= shown + shown / 100
   }
 }
 
 test "a count is exact up to a million, and then rounded down by less than one part in a hundred" {
   for number in amounts([1_000_000, 1_000_000_000, 1_000_000_000_000]) {
-    shown = hundredths_in(count(number)) / 100
+    shown = count_in(count(number))
     expect shown <= number <= if number < 1_000_000 { shown } else { shown + shown / 100 }
   }
 }
