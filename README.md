@@ -61,7 +61,7 @@ The chimes have been run, but not listened to.
 - Helpers pause for a second before each round, so its quote is on screen however fast they are.
 - A quoted time is for the speed that you have then. Taps and purchases shorten it.
 - Everyone's speed together is rounded up to a tenth of a stitch a second, so a bonus never gives less than it says.
-- Times are shown rounded up. Yarn from 100 m, and counts from a million, are shown rounded down, by less than 1%.
+- Times are shown rounded up. Yarn from 100 m, and counts from a million, are rounded by less than 1%: up for a cost, and down for anything else. So if you seem to have enough, you do.
 - A round that's too long can be unraveled, in order to finish sooner. Its yarn comes back, but its time doesn't. If it closes before you've said yes, nothing is unraveled, and the edging follows whatever is underway. An edging can be unraveled too, in order to keep growing.
 - A piece earns the cube root of its stitches, less four, in pearls. It can't be finished for none.
 - So that the numbers stay exact, an edge of 100 billion stitches "fills the sea" and is edged next, and pearls past a million add nothing.

@@ -38,7 +38,7 @@ fn time_to_close(bench: Bench) -> Int {
 }
 
 fn in_words(cost: Cost) -> List<Text> {
-  [words.length(cost.yarn), words.time(cost.ms), words.count(cost.pay)]
+  [words.length_needed(cost.yarn), words.time(cost.ms), words.count(cost.pay)]
 }
 
 fn terms(tab: BrowserTab, id: Str) -> List<Text> { tab.texts(css("#{id} .terms dd")) }

@@ -1,4 +1,5 @@
-// How amounts are written on the page.
+// How amounts are written on the page. What the player has or gets is rounded down, and what they
+// have to give is rounded up, so whoever seems to have enough does.
 
 const large_units: List<(Int, Text)> = [
   (1_000_000_000_000, "T"), (1_000_000_000, "B"), (1_000_000, "M"),
@@ -10,6 +11,16 @@ pub fn count(number: Int) -> Text {
     large_units.first_where(((size, _)) => number >= size) else return number.with_commas()
   "{(number / unit).with_commas()}.{(number % unit / (unit / 100)).zero_pad(2)}{letter}"
 }
+
+pub fn price(buttons: Int) -> Text { count(rounded_up(buttons, last_place(buttons))) }
+
+// What the last digit of a count stands for.
+fn last_place(number: Int) -> Int {
+  (unit, _) = large_units.first_where(((size, _)) => number >= size) else return 1
+  unit / 100
+}
+
+fn rounded_up(number: Int, step: Int) -> Int { number.ceil_div(step) * step }
 
 pub fn counted(number: Int, noun: Str) -> Text {
   if number == 1 { "1 {noun}" } else { "{count(number)} {noun}s" }
@@ -29,6 +40,17 @@ pub fn length(centimeters: Int) -> Text {
   } else {
     "{tenths(centimeters / 10_000)} km"
   }
+}
+
+pub fn length_needed(centimeters: Int) -> Text {
+  step = match centimeters {
+    _ if centimeters < 10_000 => 10
+    _ if centimeters < 1_000_000 => 100
+    _ if centimeters < 10_000_000 => 10_000
+    else => 100_000 * last_place(centimeters / 100_000)
+  }
+
+  length(rounded_up(centimeters, step))
 }
 
 // This rounds up, so that nothing takes longer than the page said it would.

@@ -65,3 +65,19 @@ test "a count is exact up to a million, and then rounded down by less than one p
     expect shown <= number <= if number < 1_000_000 { shown } else { shown + shown / 100 }
   }
 }
+
+test "a length that's needed is the least that can be written and is enough" {
+  for stitches in amounts([1000, 100_000, 1_000_000, 10_000_000_000]) {
+    shown = centimeters_in(length_needed(10 * stitches))
+    expect shown >= 10 * stitches
+    if shown > 0 { expect centimeters_in(length(shown - 10)) < 10 * stitches }
+  }
+}
+
+test "a price is the least count that can be written and is enough" {
+  for buttons in amounts([1_000_000, 1_000_000_000, 1_000_000_000_000]) {
+    shown = count_in(price(buttons))
+    expect shown >= buttons
+    if shown > 0 { expect count_in(count(shown - 1)) < buttons }
+  }
+}

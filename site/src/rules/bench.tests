@@ -172,7 +172,13 @@ pub fn stocked_bench(pattern: Pattern, kit: Kit, buttons: Size) -> Bench {
 
 // A bench between rounds, whose edge has at least this many stitches. Unless `yarn` says otherwise,
 // it has enough for many more.
-pub fn wide_bench(pattern: Pattern, kit: Kit, edge: u32, yarn: Size? = none, buttons: Size = 0) -> Bench {
+pub fn wide_bench(
+  pattern: Pattern,
+  kit: Kit,
+  edge: u32,
+  yarn: Size? = none,
+  buttons: Size = 0,
+) -> Bench {
   var piece = Piece(pattern)
   while piece.edge() < edge { piece.grow() }
   on_hand: Int = yarn else (1000 * piece.edge())

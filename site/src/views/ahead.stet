@@ -35,7 +35,7 @@ fn lines_for(bench: Bench) -> List<Line> {
     lines.push(Line {
       round: quote.number,
       stitches: words.count(quote.round.stitches),
-      yarn: words.length(quote.yarn()),
+      yarn: words.length_needed(quote.yarn()),
       time: words.time(quote.ms(bench.kit)),
       pearls: words.count(pearls_for(total)),
     })

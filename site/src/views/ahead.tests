@@ -13,7 +13,7 @@ test "the table starts after the round that's underway, and goes twelve rounds o
   tab.click(role(:tab, "Ahead"))
   rows = tab.texts(css("tbody tr"))
   expect rows.size == 12 and rows[0] == "2 24 2.4 m 12 s 0" and rows[2] == "4 96 9.6 m 48 s 1"
-  expect rows[11] == "13 49,152 4,915 m 6 h 50 min 42"
+  expect rows[11] == "13 49,152 4,916 m 6 h 50 min 42"
 }
 
 test "before casting on, the table follows the pattern that's being looked at" {

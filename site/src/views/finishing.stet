@@ -35,7 +35,7 @@ view Offer(bench: Bench, pearls: Int) {
   </h2>
   <p>"An edging goes around all {words.count(edging.round.stitches)} stitches."</p>
   <dl class="terms">
-    <div><dt>"Yarn"</dt><dd>{words.length(edging.yarn())}</dd></div>
+    <div><dt>"Yarn"</dt><dd>{words.length_needed(edging.yarn())}</dd></div>
     <div><dt>"Time"</dt><dd>{words.time(edging.ms(bench.kit))}</dd></div>
     <div
       tabindex="0"

@@ -35,13 +35,13 @@ test "finishing waits for the round, works the edging, and gives the pearls that
   expect card(tab, "finishing") == [
     "Finish for 5 pearls",
     "An edging goes around all 384 stitches.",
-    "115 m",
+    "116 m",
     "1 min 4 s",
     "2.7",
   ]
   tab.double_click("Finish after this")
   expect card(tab, "next-round")
-    == ["Next: the edging", "384 + 0 increases = 384 stitches", "115 m", "1 min 4 s", "0"]
+    == ["Next: the edging", "384 + 0 increases = 384 stitches", "116 m", "1 min 4 s", "0"]
   wait(53_600ms)
   expect tab.is_visible("195 of 384 stitches") and card(tab, "finishing")[4] == "2.7"
   wait(32s)

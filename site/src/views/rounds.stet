@@ -98,7 +98,7 @@ view Terms(quote: Quote, bench: Bench) {
   </p>
   <dl class="terms">
     <div class.short={is_short}>
-      <dt>"Yarn"</dt><dd>{words.length(quote.yarn())}</dd>
+      <dt>"Yarn"</dt><dd>{words.length_needed(quote.yarn())}</dd>
     </div>
     <div><dt>"Time"</dt><dd>{words.time(quote.ms(bench.kit))}</dd></div>
     <div><dt>"Pays"</dt><dd>{words.count(quote.pay)}</dd></div>
@@ -118,9 +118,9 @@ view BuyWhatsShort(bench: Bench) {
     if bench.shortfall() == 0 {
       "Its yarn is on hand"
     } else if meters == 0 {
-      "{words.length(bench.shortfall())} short, with too few buttons"
+      "{words.length_needed(bench.shortfall())} short, with too few buttons"
     } else {
-      "Buy {words.length(100 * meters)} for {words.counted(bench.yarn_price(meters), "button")}"
+      "Buy {words.length(100 * meters)} for {words.price(bench.yarn_price(meters))} buttons"
     }
   </button>
 }

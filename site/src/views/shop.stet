@@ -134,6 +134,6 @@ view ItemRow(bench: Bench, item: Item, parts: [Part], title: Str, children: view
 
 view Price(price: Int) {
   <span class="price">
-    <ButtonIcon/>{words.count(price)}<span class="sr-only">" buttons"</span>
+    <ButtonIcon/>{words.price(price)}<span class="sr-only">" buttons"</span>
   </span>
 }
