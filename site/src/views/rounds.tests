@@ -63,6 +63,14 @@ test "someone who is short of yarn is offered just what they lack" {
   expect purse(tab) == ["17", "0.6 m", "2"]
 }
 
+test "the wait for scraps includes the pause before anyone combs" {
+  // 3.4 m takes 51 s to find, and 0.9 s of the pause is left.
+  tab = run_out_of_yarn()
+  expect tab.is_visible("Buy yarn, or wait 52 s for scraps.")
+  wait(52s)
+  expect tab.is_visible("Begin round 3")
+}
+
 test "combing the beach finds yarn for nothing" {
   tab = run_out_of_yarn()
   for _ in 0..5 { tab.click("Comb the beach for scraps") }
