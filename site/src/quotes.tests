@@ -10,7 +10,7 @@ import ./rules/pattern { Pattern }
 import ./rules/reef { Reef, could_come_from_a_reef, reef_of }
 import ./rules/save { Save }
 import ./views/painting { Painting, Unpainted }
-import ./words { centimeters_in, count_in }
+import ./words { centimeters_in, count_in, ms_in }
 
 with test_tabs, Painting = Unpainted {}
 
@@ -181,4 +181,22 @@ test "read as a player would read it, no price is less than what's charged" (
   tab.click(target)
   left = saved_in(tab).game.bench?.buttons else panic("the piece has gone")
   expect_enough(count_in(label[label.size - 2]), buttons - left)
+}
+
+test "whenever the page says how long to wait for scraps, that's long enough" (
+  pattern: Pattern,
+  edge: u8,
+  has_otter: Bool,
+  buttons: u8,
+  waited_ms: u16,
+) {
+  set_time_limit(4m)
+  var bench = wide_bench(pattern, Kit { has_otter }, edge, yarn: 0, buttons: buttons % 8)
+  bench.pass_time(waited_ms % 2000)
+  tab = open_saved(game_of(Reef {}, bench))
+  if card(tab, "this-round")[2].strip_prefix("Buy yarn, or wait ") is some(rest) {
+    bench.pass_time(ms_in(rest.replace(" for scraps.", "")))
+  }
+
+  expect bench.can_begin()
 }

@@ -37,8 +37,11 @@ const minute = 60_000
 const hour = 60 * minute
 const day = 24 * hour
 
+pub fn ms_in(text: Str) -> Int {
+  amount_in(text, [("s", 1000), ("min", minute), ("h", hour), ("days", day), ("years", 365 * day)])
+}
+
 test "a time is never understated, and is less than one of its smallest unit too long" {
-  units = [("s", 1000), ("min", minute), ("h", hour), ("days", day), ("years", 365 * day)]
   for ms in amounts([10_000, minute, hour, 48 * hour - minute, 48 * hour, 999 * day]) {
     slack = match ms {
       _ if ms < 10_000 => 100
@@ -48,7 +51,7 @@ test "a time is never understated, and is less than one of its smallest unit too
       else => 365 * day
     }
 
-    expect ms <= amount_in(time(ms), units) < ms + slack
+    expect ms <= ms_in(time(ms)) < ms + slack
   }
 }
 
