@@ -365,8 +365,13 @@ pub fn Bench.meters_short(self) -> Int { @shortfall().ceil_div(100) }
 
 pub fn Bench.meters_affordable(self) -> Int { @buttons / @kit.fiber.meter_price }
 
+// Nobody combs the beach until the pause is over.
+pub fn Bench.ms_to_find_yarn(self) -> Int {
+  @combing_ms() + if @stage is :between(pause_left) { pause_left } else { 0 }
+}
+
 // How long it would take to find the rest of the next round's yarn on the beach.
-pub fn Bench.combing_ms(self) -> Int {
+fn Bench.combing_ms(self) -> Int {
   scraps = @shortfall().ceil_div(yarn_per_stitch)
   max(scraps * work_per_scrap - @combed, 0).ceil_div(@kit.speed())
 }

@@ -56,7 +56,7 @@ fn run_out_of_yarn() -> BrowserTab {
 
 test "someone who is short of yarn is offered just what they lack" {
   tab = run_out_of_yarn()
-  expect tab.is_visible("Buy yarn, or wait 51 s for scraps.")
+  expect tab.is_visible("Buy yarn, or wait 52 s for scraps.")
   tab.double_click("Buy 4 m for 8 buttons")
   expect purse(tab) == ["17", "5.4 m", "2"] and tab.is_disabled("Its yarn is on hand")
   tab.click("Begin round 3")
