@@ -127,3 +127,29 @@ test "a yes to unraveling one round doesn't unravel a later one" {
   expect card(tab, "this-round")[1] == "720 of 768 stitches"
   expect card(tab, "finishing")[0] == "Finishing for 7 pearls"
 }
+
+fn open_half_a_second_from_the_reef() -> BrowserTab {
+  var game = game_of(Reef {}, wide_bench(:brain, kit_with_shrimp(), 96))
+  game.play(:finish)
+  game.pass_time(1000 + 95_500)
+  open_saved(game)
+}
+
+// Points at this spot on the Stitch button, and presses just after the edging has closed.
+fn overshoot(width: Int, height: Int, x: F64, y: F64) -> BrowserTab {
+  tab = open_half_a_second_from_the_reef()
+  tab.resize(width, height)
+  tab.point_at("Stitch", x, y)
+  wait(1s)
+  tab.pointer_down()
+  tab.pointer_up()
+  tab
+}
+
+test "in a short window, a tap that overshoots the edging doesn't cast on" {
+  expect overshoot(360, 500, 150.0, 35.0).is_visible("Brain coral joins the reef")
+}
+
+test "in a wide window, a tap that overshoots the edging doesn't choose a color" {
+  expect overshoot(1280, 800, 231.0, 37.0).attribute("Lagoon", "aria-pressed") == "true"
+}
