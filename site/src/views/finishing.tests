@@ -153,3 +153,12 @@ test "in a short window, a tap that overshoots the edging doesn't cast on" {
 test "in a wide window, a tap that overshoots the edging doesn't choose a color" {
   expect overshoot(1280, 800, 231.0, 37.0).attribute("Lagoon", "aria-pressed") == "true"
 }
+
+test "whatever takes the place of the cards ignores taps for a moment, and no longer" {
+  tab = open_half_a_second_from_the_reef()
+  wait(600ms)
+  expect tab.is_visible("Brain coral joins the reef")
+  expect tab.count(css(".workbench :is(button, input, select):enabled")) == 0
+  wait(1500ms)
+  expect tab.count(css(".workbench :disabled")) == 0
+}
