@@ -47,6 +47,7 @@ test "finishing waits for the round, works the edging, and gives the pearls that
   wait(32s)
   expect tab.texts(css(".announcement > *"))
     == ["Brain coral joins the reef", "5 pearls for 762 stitches, in 1 min 54 s."]
+  wait(1s)
   tab.click("Cast on six stitches")
   expect purse(tab) == ["0", "5 m", "2.1"] and tab.count(css(".announcement")) == 0
 }

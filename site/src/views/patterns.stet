@@ -25,7 +25,7 @@ fn chart(pattern: Pattern) -> Text {
 
 var has_just_finished = false
 
-// The patterns appear where the Stitch button was, so they ignore the last few taps on an edging.
+// The picker appears where the Stitch button was, so it ignores the last few taps on an edging.
 task outlast_the_taps {
   loop {
     await until session.game.bench is not none
@@ -44,7 +44,7 @@ pub view PatternPicker() {
     </fieldset>
     <footer>
       <Colorways/>
-      <button class="primary">"Cast on six stitches"</button>
+      <button class="primary" disabled={@has_just_finished}>"Cast on six stitches"</button>
     </footer>
   </form>
 }
@@ -74,6 +74,7 @@ view Colorways() {
       <button
         type="button"
         class="plain"
+        disabled={@has_just_finished}
         aria-label={colorway.title}
         aria-pressed={session.game.colorway == colorway}
         style.--heart={colorway.heart_hue}
