@@ -74,3 +74,30 @@ test "choosing a pattern puts its sample in place of the reef" {
   tab.click("Cauliflower coral")
   expect tab.is_visible(role(:img, "A sample of cauliflower coral"))
 }
+
+// The colors along a line through the middle of the piece.
+fn look_across(tab: BrowserTab) -> List<TestColor> {
+  box = tab.bounding_box(css("canvas"))
+  List.filled_by(
+    9,
+    i => tab.color_at(css("canvas"), box.width / 2.0 + 27.0 * F64(i - 4), box.height * 0.52),
+  )
+}
+
+test "the keyboard can reach the piece, and each arrow turns it" {
+  set_time_limit(120s)
+  tab = open_still(game_with(:brain))
+  wait(3s)
+
+  // The Stitch button has the focus, and the sound button lies between it and the canvas.
+  for _ in 0..2 { tab.press("shift+tab") }
+  expect tab.is_focused(css("canvas"))
+  for arrow in ["left", "up", "right", "down"] {
+    before = look_across(tab)
+    wait(1s)
+    expect look_across(tab) == before
+    tab.press(arrow)
+    wait(1s)
+    expect look_across(tab) != before
+  }
+}
