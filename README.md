@@ -16,7 +16,7 @@ It's written in Stet, whose pages are experimental. It has been tried only in Ch
 3. Buy yarn (**Y** buys what the next round lacks), hooks, finer fibers and helpers. Helpers begin rounds for you, even while the page is closed, and the otter buys their yarn.
 4. Finish the piece with an edging, which takes three times the yarn and time of the last round. The piece joins your reef and earns pearls, and you start again with nothing but the reef's bonuses.
 
-Each pearl makes all work 1% faster, each kind of coral has a gift of its own, and visitors to the reef bring new things to the shop. The last of them is the whale. Drag the piece to turn it. The game is saved in the browser.
+Each pearl makes all work 1% faster, each kind of coral has a gift of its own, and visitors to the reef bring new things to the shop. The last of them is the whale. Drag the piece to turn it, or Tab to it and use the arrow keys. The game is saved in the browser.
 
 ## The rules that it keeps
 

@@ -48,6 +48,8 @@ small { color: var(--faded-ink) }
   touch-action: pan-y;
 }
 
+.tank canvas:focus-visible { outline: 2px solid #ffdf94; outline-offset: -4px }
+
 .tank header {
   position: absolute;
   inset: 0 0 auto;

@@ -28,7 +28,9 @@ pub view Guide() {
         " The edging takes three times the yarn and time of the last round. Then the piece joins your reef, and its pearls speed up all later work. The buttons and all that you bought go with it."
       </li>
     </ol>
-    <p>"Drag the piece to turn it. Can you bring the whale to your reef?"</p>
+    <p>
+      "Drag the piece to turn it, or Tab to it and use the arrow keys. Can you bring the whale to your reef?"
+    </p>
     <h2>"Keys"</h2>
     <shortcuts.Sheet commands={keys.commands}/>
     if not session.game.reef.corals.is_empty() or session.game.bench is not none {

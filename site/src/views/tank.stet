@@ -16,6 +16,9 @@ const shortest_frame_ms = 28.0
 const turn_per_second = 0.1
 const turn_per_pixel = 0.008
 
+// An arrow key counts as a drag of a tenth of this many pixels.
+const key_frame = 250.0
+
 var angle = Angle { tilt: 0.5 }
 var pointers = gestures.Pointers.new()
 
@@ -36,6 +39,14 @@ live description = match session.game.bench {
 fn turn(motion: gestures.Motion) {
   @angle.turn += motion.dx * turn_per_pixel
   @angle.tilt = (@angle.tilt + motion.dy * turn_per_pixel).clamp(-0.3, 1.5)
+}
+
+// gestures.key pans against the arrow, and zooms. The piece follows the arrow, and has no zoom.
+fn turn_by_key(event: KeyEvent) {
+  motion = gestures.key(event, key_frame, key_frame) else return
+  if motion.scale != 1.0 { return }
+  event.prevent_default()
+  turn(gestures.Motion { ..motion, dx: -motion.dx, dy: -motion.dy })
 }
 
 fn animate(canvas: HTMLCanvasElement) {
@@ -84,10 +95,12 @@ pub view Tank() {
   <canvas
     role="img"
     aria-label={@description}
+    tabindex="0"
     on.mount={if Painting.is_on() { await animate(element) }}
     on.pointerdown={if event.button == 0 { @pointers.press(event) }}
     on.pointermove={if @pointers.move(event) is some(motion) { turn(motion) }}
     on.pointerup={if @pointers.lift(event) and not @shows_reef { session.play(:tap) }}
     on.pointercancel={@pointers.cancel(event)}
+    on.keydown={turn_by_key(event)}
   ></canvas>
 }
