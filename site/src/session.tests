@@ -1,5 +1,5 @@
 import json
-import test_tabs { css, open_tab, wait }
+import test_tabs { BrowserTab, css, open_blank_tab, open_tab, wait }
 import ./helpers { card, cast_on, game_with, kit_with_shrimp, open_saved, purse, saved_in }
 import ./rules/kit { Bonuses, Kit }
 import ./rules/reef { Reef, reef_of }
@@ -109,6 +109,32 @@ test "a save with bonuses that no reef gives is set aside" {
     Bonuses { speed: 282_450, helper_speed: 999_999, tap: 1_000_000 },
   )
   tab = open_saved(game_with(:brain, kit: Kit { bonuses }))
+  expect tab.is_visible("Your saved game couldn't be read, so this is a new one.")
+}
+
+fn open_edited(text: Str) -> BrowserTab {
+  tab = open_blank_tab()
+  tab.store(:local, "ruffle", text)
+  tab.visit("/")
+  tab
+}
+
+// A save from the middle of a round, beside two corals.
+fn sample_save() -> Text {
+  reef = reef_of([(:brain, 20), (:trumpet, 70)])
+  var played = game_of(reef, wide_bench(:brain, reef.starting_kit(), 96, buttons: 40))
+  played.pass_time(2000)
+  json.encode(Save { game: played, played_until: Moment.from_ms(4_000_000_000_000) })
+}
+
+test "a save with a number that no game reaches is set aside" {
+  (field, honest, edited) = each(
+    ("buttons", 40, Int.max_value()),
+    ("elapsed_ms", 2000, Int.max_value()),
+    ("pearls", 20, Int.max_value()),
+    ("round_count", 8, 50),
+  )
+  tab = open_edited(sample_save().replace("\"{field}\":{honest}", "\"{field}\":{edited}"))
   expect tab.is_visible("Your saved game couldn't be read, so this is a new one.")
 }
 
