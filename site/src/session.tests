@@ -1,7 +1,8 @@
 import json
-import test_tabs { BrowserTab, css, open_blank_tab, open_tab, wait }
+import test_tabs { BrowserTab, css, open_blank_tab, open_tab, role, wait }
 import ./helpers { card, cast_on, game_with, kit_with_shrimp, open_saved, purse, saved_in }
 import ./rules/kit { Bonuses, Kit }
+import ./rules/piece { Piece }
 import ./rules/reef { Reef, reef_of }
 import ./rules/bench { wide_bench }
 import ./rules/game { game_of }
@@ -136,6 +137,40 @@ test "a save with a number that no game reaches is set aside" {
   )
   tab = open_edited(sample_save().replace("\"{field}\":{honest}", "\"{field}\":{edited}"))
   expect tab.is_visible("Your saved game couldn't be read, so this is a new one.")
+}
+
+// Sets the number after one colon. With `is_paired`, the next moves as far, so that sums still
+// agree.
+fn with_number(text: Str, colon: Int, number: Int, is_paired: Bool) -> Text? {
+  var parts = text.split(':').list().map(part => "{part}"), shift = 0
+  for at in colon..colon + (if is_paired { 2 } else { 1 }) {
+    part = copy (try parts.get(at))
+    end = part.find_in(ascii_set(",}")) else part.size
+    was = try part[..end].to_int()
+    if at == colon { shift = try number.checked_sub(was) }
+    parts[at] = "{try was.checked_add(shift)}{part[end..]}"
+  }
+
+  parts.join(":")
+}
+
+test "whatever number in a save is changed, it's either refused or can be played to the end" {
+  set_time_limit(4m)
+  number = each(-Int.max_value(), 50, 1 << 53, 1 << 59, Int.max_value() - 10_000, Int.max_value())
+  colon = each(0..sample_save().split(':').list().size)
+  text = with_number(sample_save(), colon, number, each(false, true)) else return
+  loaded = read(text) else return
+
+  // The canvas makes each coral again, in order to paint it.
+  for coral in loaded.game.reef.corals { _ = Piece.grown(coral.pattern, coral.round_count) }
+  tab = open_edited(text)
+  for panel in ["Ahead", "Reef"] { tab.click(role(:tab, panel)) }
+  tab.click("Finish after this")
+  tab.close()
+  wait(1h)
+  later = open_tab("/")
+  later.click("Cast on six stitches")
+  expect later.is_visible("Next: round 1")
 }
 
 test "the richest reef's bonuses are read back" {
