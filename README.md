@@ -39,7 +39,7 @@ These are proved, for any game and a wait of any length. They hold of the calls 
 The proofs stop here:
 
 - Most of them show that the code does just what rulebook.stet and amounts.stet say, so they can't show that those are the right rules. The claims in harms.stet don't rest on the rulebook. The tables of patterns, hooks, fibers and helpers are taken as given.
-- They say nothing of a call that panics, as one does if a sum overflows. That's checked at run time. A save that's edited to hold numbers near the limit of an Int can cause it.
+- They say nothing of a call that panics, as one does if a sum overflows. That's checked at run time.
 - They don't cover what's drawn, the colors, or which game the page loads and stores.
 
 These are only tested:
@@ -50,7 +50,7 @@ These are only tested:
 - Whatever you've spent, you can still finish. In each pattern, a bot earns fewer pearls a minute by stopping early or late.
 - No sum overflows, even with the richest reef or after ten years away.
 
-A save is checked as it's read. One whose stitches or yarn don't add up, or that has a bonus larger than any reef gives, is set aside, and the player is told.
+A save is checked as it's read. One whose stitches or yarn don't add up, or that has a bonus or an amount far beyond what play reaches, is set aside, and the player is told. It's tested that the richest and the slowest games read back, and that a save with any one number at an extreme is either set aside or can be played on.
 
 The chimes have been run, but not listened to.
 
