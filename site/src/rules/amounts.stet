@@ -32,7 +32,12 @@ spec fn hooked(kit: Kit, speed: Int) -> Int {
 }
 
 spec fn crew_speed(kit: Kit, helper: Helper) -> Int {
-  hired(kit, helper) * (hooked(kit, helper.speed) * (100 + kit.bonuses.helper_speed))
+  hired(kit, helper) * exact_speed_of(kit, helper)
+}
+
+// This is 10,000 times one helper's speed.
+pub spec fn exact_speed_of(kit: Kit, helper: Helper) -> Int {
+  hooked(kit, helper.speed) * (100 + kit.bonuses.helper_speed)
 }
 
 // An item costs its listed price, less the reef's bargain on helpers or on tools.

@@ -1,7 +1,7 @@
 // What buttons can buy, and how fast it makes the work go. Speeds are in tenths of a stitch a
 // second, so that they can be whole numbers. The shop starts with shelf 0, and the reef opens more.
 import json { Json }
-import ./amounts { asking, costs, hired, total_speed }
+import ./amounts { asking, costs, exact_speed_of, hired, total_speed }
 
 pub const own_speed = 20
 pub const most_of_a_helper = 40
@@ -79,9 +79,9 @@ pub fn Kit.count(self, helper: Helper) -> Headcount { @helpers.get(helper) else 
 
 pub fn Kit.has_helpers(self) -> Bool { Helper.all.any(helper => @count(helper) > 0) }
 
-// The least that one more such helper adds to the speed.
+// How fast one such helper works with this kit, rounded down.
 pub fn Kit.speed_of(self, helper: Helper) -> Int {
-  claim result > 0
+  claim result > 0 and result == exact_speed_of(self, helper) / 10_000
 
   @exact_speed(helper.speed, @bonuses.helper_speed) / speed_parts
 }
@@ -104,7 +104,7 @@ fn Kit.exact_speed(self, plain_speed: Int, gift: Percent) -> Int {
 }
 
 // Rounding never eats a bonus. The hook and the pearls speed up everyone, and the trumpet's gift
-// the helpers, by at least the percentages that the page gives.
+// the helpers, by at least their percentages.
 pub proof fn speed_bonuses_count_in_full(kit: Kit) {
   spec alone = Kit {}.speed()
   spec crew = Kit { helpers: kit.helpers }.speed() - alone
