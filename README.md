@@ -9,6 +9,13 @@ It's written in Stet, whose pages are experimental. It has been tried only in Ch
     stet prove
     stet release        # writes the site to site/dist
 
+## Questions for the owner
+
+- **Should the edge really grow forever?** The brief says so, but at 100 billion stitches it "fills the sea", and the edging comes next whether or not the player chose it. Going on would need numbers without a limit, and a new layout for saves.
+- **Should a quoted time count the wait for yarn?** "Time" and "Pearls a minute" count only the stitching. With no yarn and no buttons, combing makes a round or an edging take four times as long. That wait is shown by itself, and only between rounds.
+- **Should yarn on hand change with the fiber?** It does, for nothing, so a player can stock up on cotton at 2 a meter and work it as moonlight, which costs 15. The alternative is to charge the difference.
+- **Is the browser's plain storage safe enough for a reef?** A browser that's killed can lose its last minute of moves, and if two tabs save within a few milliseconds, one move can be lost. There's no backup, and a save that's set aside stays under "ruffle.unread", out of the player's reach. Sturdier storage would mean moving every save.
+
 ## How to play
 
 1. Choose how often to work two stitches into one, and cast on. That choice lasts for the whole piece.
@@ -33,6 +40,7 @@ These are proved, for any game and a wait of any length. They hold of the calls 
 - The work on a round is kept until it closes, unless you unravel that round.
 - A piece leaves the bench only for the reef, with the pearls that its stitches earn. Once you've chosen to finish, those are the pearls that were on offer, unless you unravel or keep growing.
 - A new piece starts with all the reef's bonuses, and nothing from the piece before it.
+- The pearls and the trumpet's gift speed up the work by at least their percentages, for any crew.
 - No move and no passing of time removes or changes a coral on the reef. A new coral never shrinks a coral's gift or drives off a visitor.
 - On the page, starting over and unraveling run only after a yes, and a game catches up only to a time that the clock gave.
 
@@ -40,11 +48,11 @@ The proofs stop here:
 
 - Most of them show that the code does just what rulebook.stet and amounts.stet say, so they can't show that those are the right rules. The claims in harms.stet don't rest on the rulebook. The tables of patterns, hooks, fibers and helpers are taken as given.
 - They say nothing of a call that panics, as one does if a sum overflows. That's checked at run time.
-- They don't cover what's drawn, the colors, or which game the page loads and stores.
+- They don't cover what's drawn, the colors, or which game the page loads and stores. The claims about a yes don't say which question it answered.
 
 These are only tested:
 
-- **A round's yarn cost and time are shown before it begins.** Page tests read the cards and the table of rounds ahead, with generated kits and edges of up to billions of stitches, and compare them with what the round then takes. Others read back the shop, the reef and some of the canvas's pixels.
+- **A round's yarn cost and time are shown before it begins.** Page tests read the cards and the table of rounds ahead, with generated kits and edges of up to billions of stitches, and compare them with what the round then takes. No cost, price or wait for scraps reads as less than it is. Others read back the shop, the reef and some of the canvas's pixels.
 - Each button makes the move that it names, and amounts are worded as they're described below.
 - The page loads the newest save and catches up on all of an absence, from an hour to 400 days. Two tabs play one game, and one that has missed the other's save doesn't overwrite it.
 - Whatever you've spent, you can still finish. In each pattern, a bot earns fewer pearls a minute by stopping early or late.
@@ -58,9 +66,10 @@ The chimes have been run, but not listened to.
 
 - The count toward the next increase carries over from round to round. Otherwise a ring of six could never grow at one in eight.
 - When yarn is short, everyone combs the beach for scraps, at a third of their stitching speed. So nobody is ever stuck.
+- For a second and a half after a piece is finished, the next can't be chosen, so that a late tap chooses nothing.
 - Helpers pause for a second before each round, so its quote is on screen however fast they are.
 - A quoted time is for the speed that you have then. Taps and purchases shorten it.
-- Everyone's speed together is rounded up to a tenth of a stitch a second, so a bonus never gives less than it says.
+- Everyone's speed together is rounded up to a tenth of a stitch a second, so the reef never gives less speed than it says.
 - Times are shown rounded up. Yarn from 100 m, and counts from a million, are rounded by less than 1%: up for a cost, and down for anything else. So if you seem to have enough, you do.
 - A round that's too long can be unraveled, in order to finish sooner. Its yarn comes back, but its time doesn't. If it closes before you've said yes, nothing is unraveled, and the edging follows whatever is underway. An edging can be unraveled too, in order to keep growing.
 - A piece earns the cube root of its stitches, less four, in pearls. It can't be finished for none.

@@ -16,10 +16,10 @@ import ./views/tank { Tank }
 
 with Painting = Painted {}
 
-// The reef is never erased unless the player has just said yes to that.
+// The page starts over only when the player has just said yes.
 claim before session.start_over() { dialog.confirm returned true }
 
-// Nor is a round unraveled.
+// The same goes for unraveling.
 claim before session.play(move) {
   if move is :unravel_and_finish(_) | :unravel_and_keep_growing { dialog.confirm returned true }
 }
