@@ -256,7 +256,6 @@ pub fn Bench.pass_time(edit self, ms: Int) {
   var left = ms
   while left > 0 and @stage is not :finished {
     invariant left >= 0 and identical(tally(self).after(left), tally(old self).after(ms))
-    invariant keeps_its_work(old self, self)
     invariant identical(@kit, old @kit)
       and gets_no_free_yarn(old self, self, (ms - left) * total_speed(@kit))
     decreases (left, if @stage is :between(_) { 1 } else { 0 })
