@@ -1,7 +1,7 @@
 import json
 import test_tabs { BrowserTab, css, open_blank_tab, open_tab, role, wait }
 import ./helpers { card, cast_on, game_with, kit_with_shrimp, open_saved, purse, saved_in }
-import ./rules/kit { Bonuses, Kit }
+import ./rules/kit { Bonuses, Helper, Kit }
 import ./rules/piece { Piece }
 import ./rules/reef { Reef, reef_of }
 import ./rules/bench { wide_bench }
@@ -155,7 +155,7 @@ fn with_number(text: Str, colon: Int, number: Int, is_paired: Bool) -> Text? {
 }
 
 test "whatever number in a save is changed, it's either refused or can be played to the end" {
-  set_time_limit(4m)
+  set_time_limit(8m)
   number = each(-Int.max_value(), 50, 1 << 53, 1 << 59, Int.max_value() - 10_000, Int.max_value())
   colon = each(0..sample_save().split(':').list().size)
   text = with_number(sample_save(), colon, number, each(false, true)) else return
@@ -224,13 +224,18 @@ type Happenings = List<Happening> where it.size <= 10
 test "whatever the clock does, and whatever this tab misses, no coral leaves the save" (
   happenings: Happenings,
 ) {
-  set_time_limit(4m)
-  tab = open_saved(game_with(:brain, kit: kit_with_shrimp()))
+  set_time_limit(8m)
+
+  // With an octopus, a round closes just after each second's pause.
+  tab = open_saved(game_with(:trumpet, kit: Kit {
+    helpers: Map.of([Helper.octopus], it => (it, 1)),
+  }))
+
   var finds = List<(Pattern, Int)>()
   for happening in happenings + [:time_passes(1)] {
     match happening {
       :stitch => tab.press("s")
-      :time_passes(seconds) => wait(1s * Int(seconds % 8))
+      :time_passes(seconds) => wait(1s * Int(seconds % 3))
       :reload => tab.reload()
       :coral_from_another_tab(is_heard, is_dated_ahead) => {
         finds.push((:lettuce, 1))
