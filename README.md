@@ -9,13 +9,6 @@ It's written in Stet, whose pages are experimental. It has been tried only in Ch
     stet prove
     stet release        # writes the site to site/dist
 
-## Questions for the owner
-
-- **Should the edge really grow forever?** The brief says so, but at 100 billion stitches it "fills the sea", and the edging comes next whether or not the player chose it. Going on would need numbers without a limit, and a new layout for saves.
-- **Should a quoted time count the wait for yarn?** "Time" and "Pearls a minute" count only the stitching. With no yarn and no buttons, combing makes a round or an edging take four times as long. That wait is shown by itself, and only between rounds.
-- **Should yarn on hand change with the fiber?** It does, for nothing, so a player can stock up on cotton at 2 a meter and work it as moonlight, which costs 15. The alternative is to charge the difference.
-- **Is the browser's plain storage safe enough for a reef?** A browser that's killed can lose its last minute of moves, and if two tabs save within a few milliseconds, one move can be lost. There's no backup, and a save that's set aside stays under "ruffle.unread", out of the player's reach. Sturdier storage would mean moving every save.
-
 ## How to play
 
 1. Choose how often to work two stitches into one, and cast on. That choice lasts for the whole piece.
@@ -24,6 +17,18 @@ It's written in Stet, whose pages are experimental. It has been tried only in Ch
 4. Finish the piece with an edging, which takes three times the yarn and time of the last round. The piece joins your reef and earns pearls, and you start again with nothing but the reef's bonuses.
 
 Each pearl makes all work 1% faster, each kind of coral has a gift of its own, and visitors to the reef bring new things to the shop. The last of them is the whale. Drag the piece to turn it, or Tab to it and use the arrow keys. The game is saved in the browser.
+
+## Plans
+
+While a piece is on the bench, you can set, replace or drop a plan. It's saved, and runs while the page is closed. One outside these limits can't be set, and the page says why.
+
+- **The last round** is any after which the piece would earn a pearl, up to the one that fills the sea. As it begins, or at once if it has already begun or closed, the piece is finishing, just as if you had pressed Finish.
+- **There are 1 to 5 pieces,** counting this one, and more than one needs the jellyfish. As an edging closes, the next piece is cast on, in the same pattern and the next color, with the bonuses of the coral just finished. After the last, the plan is gone and the picker is shown.
+- **The otter can do the shopping,** if you have one. It shops when the plan is set, and as each round closes. First it buys what the next round's yarn lacks. If that's all on hand, it buys the dearest hook, fiber or helper that it can afford, until it can afford none. A tie goes to the one higher in the shop, and it buys no fiber for a piece that's finishing.
+- **The forecast** gives the pearls still to come, the time until the last edging closes, and the pearls a minute, which also counts the time that this piece has taken. It counts every pause, wait for scraps, purchase and new bonus, and assumes that you do nothing more. If the work would stop for want of a helper, it says so, and gives no figures.
+- Finishing sooner by hand ends only this piece early. Keep growing drops the plan, and setting or dropping a plan never calls off a finish.
+- A yes to a question about unraveling does nothing if that piece has since gone to the reef.
+- Each piece is announced as it joins the reef. After an absence, the page says how many joined, their pearls, and any visitor who moved in.
 
 ## The rules that it keeps
 
@@ -64,6 +69,15 @@ The chimes have been run, but not listened to.
 
 ## What the brief left open
 
+The owner has settled these four:
+
+- The edge doesn't grow forever. At 100 billion stitches it "fills the sea", and the edging comes next.
+- The cards' "Time" and "Pearls a minute" count no wait for yarn. A plan's forecast does.
+- Yarn on hand changes with the fiber, for nothing.
+- The browser's plain storage will do. A browser that's killed can lose its last minute of moves, and if two tabs save within a few milliseconds, one move can be lost. There's no backup, and a save that's set aside stays under "ruffle.unread".
+
+These were ours to choose:
+
 - The count toward the next increase carries over from round to round. Otherwise a ring of six could never grow at one in eight.
 - When yarn is short, everyone combs the beach for scraps, at a third of their stitching speed. So nobody is ever stuck.
 - For a second and a half after a piece is finished, the next can't be chosen, so that a late tap chooses nothing.
@@ -73,7 +87,7 @@ The chimes have been run, but not listened to.
 - Times are shown rounded up. Yarn from 100 m, and counts from a million, are rounded by less than 1%: up for a cost, and down for anything else. So if you seem to have enough, you do.
 - A round that's too long can be unraveled, in order to finish sooner. Its yarn comes back, but its time doesn't. If it closes before you've said yes, nothing is unraveled, and the edging follows whatever is underway. An edging can be unraveled too, in order to keep growing.
 - A piece earns the cube root of its stitches, less four, in pearls. It can't be finished for none.
-- So that the numbers stay exact, an edge of 100 billion stitches "fills the sea" and is edged next, and pearls past a million add nothing.
+- So that the numbers stay exact, pearls past a million add nothing.
 - A piece is drawn stitch for stitch up to an edge of about 100. After that its folds are loosened, and in the end it's drawn as if in thicker yarn. The reef shows its latest 40 corals, and lists them all.
 
 ## The code
