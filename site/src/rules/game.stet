@@ -12,7 +12,8 @@ import ./pattern { Pattern }
 import ./reef { Coral, Reef }
 import ./rulebook { Tally, cast_on, tally }
 
-// Everything that a player can do. A move that isn't possible at the time does nothing.
+// Everything that a player can do. A move that isn't possible at the time does nothing. Unraveling
+// waits for a yes, so it gives the number of the piece that was asked about.
 pub type Move =
   | cast_on(Pattern)
   | dye(Colorway)
@@ -21,9 +22,9 @@ pub type Move =
   | buy_yarn(meters: Int)
   | buy_whats_short
   | finish
-  | unravel_and_finish(round: Int)
+  | unravel_and_finish(piece: Int, round: Int)
   | keep_growing
-  | unravel_and_keep_growing
+  | unravel_and_keep_growing(piece: Int)
 
 // There's no bench while the player is choosing the next pattern.
 pub type Game {
@@ -41,6 +42,9 @@ pub Game is Json
 
 pub fn Game.new() -> Game { Game {} }
 
+// The place on the reef that the piece on the bench will take, counting from 1.
+pub fn Game.piece_number(self) -> Int { @reef.corals.size + 1 }
+
 pub fn Game.play(edit self, move: Move) {
   // A new piece gets the reef's bonuses, and nothing from the piece before it.
   claim if old @bench is none {
@@ -55,7 +59,7 @@ pub fn Game.play(edit self, move: Move) {
 
   // A move has just the effect that the rulebook gives it.
   claim if old @bench is some(earlier) and move is not :buy(_) {
-    comes_to(played(tally(earlier), move), old @reef, self)
+    comes_to(played(tally(earlier), old @reef.corals.size + 1, move), old @reef, self)
   }
 
   // No move begins a round on yarn that wasn't on hand or paid for.
@@ -65,7 +69,13 @@ pub fn Game.play(edit self, move: Move) {
 
   // The work on a round is lost only by a move that gives up that very round.
   claim if old @bench is some(earlier) and @bench is some(later) {
-    keeps_its_work(earlier, later) or gives_up_the_round(move, earlier)
+    keeps_its_work(earlier, later) or gives_up_the_round(move, old @reef.corals.size + 1, earlier)
+  }
+
+  // A yes that comes after its piece has gone to the reef changes nothing.
+  claim if move is :unravel_and_finish(piece, _) | :unravel_and_keep_growing(piece)
+      and piece <= old @reef.corals.size {
+    identical(self, old self)
   }
 
   // A purchase that you can pay for costs its price and delivers its item. Any other does nothing.
@@ -91,9 +101,13 @@ pub fn Game.play(edit self, move: Move) {
     :buy_yarn(meters) => @use_bench(bench => { _ = bench.buy_yarn(meters) })
     :buy_whats_short => @use_bench(bench => bench.buy_whats_short())
     :finish => @use_bench(bench => bench.finish())
-    :unravel_and_finish(round) => @use_bench(bench => bench.unravel_and_finish(round))
+    :unravel_and_finish(piece, round) => if piece == @piece_number() {
+      @use_bench(bench => bench.unravel_and_finish(round))
+    }
     :keep_growing => @use_bench(bench => bench.keep_growing())
-    :unravel_and_keep_growing => @use_bench(bench => bench.unravel_and_keep_growing())
+    :unravel_and_keep_growing(piece) => if piece == @piece_number() {
+      @use_bench(bench => bench.unravel_and_keep_growing())
+    }
   }
 }
 
@@ -129,16 +143,17 @@ fn coral_from(bench: Bench, colorway: Colorway) -> Coral {
   }
 }
 
-// What a move other than a purchase does to a bench.
-spec fn played(earlier: Tally, move: Move) -> Tally {
+// What a move other than a purchase does to the bench of the piece with this number.
+spec fn played(earlier: Tally, number: Int, move: Move) -> Tally {
   match move {
     :tap => earlier.tap()
     :buy_yarn(meters) => earlier.buy_yarn(meters)
     :buy_whats_short => earlier.buy_whats_short()
     :finish => earlier.finish()
-    :unravel_and_finish(round) => earlier.unravel_and_finish(round)
+    :unravel_and_finish(piece, round) if piece == number => earlier.unravel_and_finish(round)
     :keep_growing => earlier.keep_growing()
-    :unravel_and_keep_growing => earlier.unravel_and_keep_growing()
+    :unravel_and_keep_growing(piece) if piece == number => earlier.unravel_and_keep_growing()
+    :unravel_and_finish(_, _) | :unravel_and_keep_growing(_) => earlier
     :cast_on(_) | :dye(_) | :buy(_) => earlier
   }
 }
@@ -181,11 +196,11 @@ spec fn keeps_the_piece(earlier: Game, later: Game) -> Bool {
       or earns(stitches_on_offer(before), later.reef.corals[earlier.reef.corals.size].pearls))
 }
 
-spec fn gives_up_the_round(move: Move, bench: Bench) -> Bool {
+spec fn gives_up_the_round(move: Move, piece: Int, bench: Bench) -> Bool {
   :working(underway) = bench.stage else return false
   match underway.quote.kind {
-    :ruffle => move == :unravel_and_finish(underway.quote.number)
-    :edging => move == :unravel_and_keep_growing
+    :ruffle => move == :unravel_and_finish(piece, underway.quote.number)
+    :edging => move == :unravel_and_keep_growing(piece)
   }
 }
 

@@ -57,6 +57,24 @@ test "casting on again doesn't replace the piece on the bench" {
   expect game.bench?.piece.pattern == :brain
 }
 
+test "unraveling a piece that has gone to the reef leaves the next one alone" {
+  var game = Game()
+  _ = make_piece(edit game, :brain, 10)
+  game.play(:cast_on(:brain))
+  while game.bench is some(bench) and bench.piece_ahead().round_count() < 6 { game.pass_time(500) }
+  var before = copy game
+  game.play(:unravel_and_finish(1, 6))
+  expect game == before
+
+  game.play(:unravel_and_finish(2, 6))
+  while game.bench is some(bench) and bench.stage is :between(_) { game.pass_time(500) }
+  before = game
+  game.play(:unravel_and_keep_growing(1))
+  expect game == before and game.bench is some(bench) and bench.stage.is_working_on(:edging)
+  game.play(:unravel_and_keep_growing(2))
+  expect game.bench?.is_finishing == false
+}
+
 test "in every pattern, it's possible to stop too soon and too late" {
   (pattern, early, best, late) = each(
     (Pattern.brain, 5, 10, 14),
@@ -106,7 +124,7 @@ test "the richest reef can be played flat out or left for years, and its piece i
   is_watched = each(true, false)
   while is_watched and game.bench is some(bench) {
     game.play(:keep_growing)
-    game.play(:unravel_and_keep_growing)
+    game.play(:unravel_and_keep_growing(game.piece_number()))
     play_a_second(edit game)
   }
 

@@ -78,12 +78,13 @@ fn change_plan(bench: Bench) {
 action ask_to_unravel_the_edging() {
   skip if running
 
+  piece = session.game.piece_number()
   if await dialog.confirm(
     "Unravel the edging and keep growing?",
     detail: "You'll get the edging's yarn back, but not its time.",
     accept: "Unravel and keep growing",
   ) {
-    session.play(:unravel_and_keep_growing)
+    session.play(:unravel_and_keep_growing(piece))
   }
 }
 
@@ -99,13 +100,14 @@ view UnravelButton(bench: Bench) {
 action ask_to_unravel(round: Int, pearls: Int) {
   skip if running
 
+  piece = session.game.piece_number()
   detail = "You'll get this round's yarn back, but not its time or its pay. The edging comes next, for {words.counted(pearls, "pearl")}."
   if await dialog.confirm(
     "Unravel round {round} and finish?",
     detail: detail,
     accept: "Unravel and finish",
   ) {
-    session.play(:unravel_and_finish(round))
+    session.play(:unravel_and_finish(piece, round))
   }
 }
 
