@@ -21,7 +21,9 @@ claim before session.start_over() { dialog.confirm returned true }
 
 // The same goes for unraveling.
 claim before session.play(move) {
-  if move is :unravel_and_finish(_, _) | :unravel_and_keep_growing(_) { dialog.confirm returned true }
+  if move is :unravel_and_finish(_, _) | :unravel_and_keep_growing(_) {
+    dialog.confirm returned true
+  }
 }
 
 // The game catches up only to times that the clock gave, and moves are made in just one place.

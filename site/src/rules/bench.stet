@@ -9,6 +9,7 @@ import ./kit { Item, Kit, is_delivered, raised }
 import ./leaps
 import ./pattern { Pattern }
 import ./piece { Piece, pearls_for, ring_stitches }
+import ./plan { Plan }
 import ./quote { Kind, Quote, work_per_stitch, yarn_per_stitch }
 import ./rulebook { tally }
 
@@ -43,6 +44,7 @@ pub type Bench {
   // This is the work that has gone into finding the next scrap.
   pub readonly combed: Int = 0,
   pub readonly elapsed_ms: Int = 0,
+  pub readonly plan: Plan? = none,
 }
   claim @buttons >= 0 and @yarn >= 0 and @elapsed_ms >= 0 and 0 <= @combed < work_per_scrap
   claim if @stage is :between(pause_left) { 0 <= pause_left <= pause_ms }
@@ -95,6 +97,11 @@ pub fn Bench.piece_ahead(self) -> Piece {
   var piece = @piece
   if @stage.is_working_on(:ruffle) { piece.grow() }
   piece
+}
+
+// How many rounds have begun, not counting an edging.
+pub fn Bench.rounds_begun(self) -> Int {
+  @piece.round_count() + if @stage.is_working_on(:ruffle) { 1 } else { 0 }
 }
 
 // The round that will begin next. After the edging has begun there isn't one, and this is the
@@ -185,6 +192,25 @@ pub fn Bench.finish(edit self) {
   if @stage is :between(_) { @stage = :between(pause_ms) }
 }
 
+pub fn Bench.set_plan(edit self, plan: Plan) {
+  claim identical(tally(self), tally(old self).set_plan(plan))
+
+  @plan = plan
+  @finish_if_planned()
+}
+
+pub fn Bench.drop_plan(edit self) {
+  claim identical(self, Bench { ..old self, plan: none })
+
+  @plan = none
+}
+
+fn Bench.finish_if_planned(edit self) {
+  claim identical(tally(self), tally(old self).finish_if_planned())
+
+  if @plan is some(plan) and @rounds_begun() >= plan.last_round { @finish() }
+}
+
 // Gives up on a round that has turned out too long, and goes straight to the edging. If that round
 // has closed meanwhile, a later one is left alone, and the edging follows it.
 pub fn Bench.unravel_and_finish(edit self, round: Int) {
@@ -197,7 +223,7 @@ pub fn Bench.unravel_and_finish(edit self, round: Int) {
   @is_finishing = true
 }
 
-// Calls off an edging that hasn't begun.
+// Calls off an edging that hasn't begun, and any plan with it.
 pub fn Bench.keep_growing(edit self) {
   claim identical(tally(self), tally(old self).keep_growing())
   claim identical(@piece, old @piece) and @buttons == old @buttons
@@ -205,6 +231,7 @@ pub fn Bench.keep_growing(edit self) {
   if not @is_finishing or @stage.is_working_on(:edging) or @stage is :finished { return }
   if @piece_ahead().fills_the_sea() { return }
   @is_finishing = false
+  @plan = none
   if @stage is :between(_) { @stage = :between(pause_ms) }
 }
 
@@ -398,6 +425,7 @@ fn Bench.begin_round(edit self) {
   @yarn -= quote.yarn()
   @stage = :working(Underway { quote })
   if @piece_ahead().fills_the_sea() { @finish() }
+  @finish_if_planned()
 }
 
 // A round pays what it was quoted when it closes, and nothing before then.

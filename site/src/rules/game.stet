@@ -9,8 +9,9 @@ import ./harms {
 }
 import ./kit { Item, is_delivered }
 import ./pattern { Pattern }
+import ./plan { Plan }
 import ./reef { Coral, Reef }
-import ./rulebook { Tally, cast_on, tally }
+import ./rulebook { Tally, cast_on, is_within_limits, tally }
 
 // Everything that a player can do. A move that isn't possible at the time does nothing. Unraveling
 // waits for a yes, so it gives the number of the piece that was asked about.
@@ -25,6 +26,8 @@ pub type Move =
   | unravel_and_finish(piece: Int, round: Int)
   | keep_growing
   | unravel_and_keep_growing(piece: Int)
+  | set_plan(Plan)
+  | drop_plan
 
 // There's no bench while the player is choosing the next pattern.
 pub type Game {
@@ -44,6 +47,8 @@ pub fn Game.new() -> Game { Game {} }
 
 // The place on the reef that the piece on the bench will take, counting from 1.
 pub fn Game.piece_number(self) -> Int { @reef.corals.size + 1 }
+
+fn Game.allows(self, plan: Plan) -> Bool { @bench is some(bench) and plan.refusal(bench) is none }
 
 pub fn Game.play(edit self, move: Move) {
   // A new piece gets the reef's bonuses, and nothing from the piece before it.
@@ -108,6 +113,8 @@ pub fn Game.play(edit self, move: Move) {
     :unravel_and_keep_growing(piece) => if piece == @piece_number() {
       @use_bench(bench => bench.unravel_and_keep_growing())
     }
+    :set_plan(plan) => if @allows(plan) { @use_bench(bench => bench.set_plan(plan)) }
+    :drop_plan => @use_bench(bench => bench.drop_plan())
   }
 }
 
@@ -154,6 +161,12 @@ spec fn played(earlier: Tally, number: Int, move: Move) -> Tally {
     :keep_growing => earlier.keep_growing()
     :unravel_and_keep_growing(piece) if piece == number => earlier.unravel_and_keep_growing()
     :unravel_and_finish(_, _) | :unravel_and_keep_growing(_) => earlier
+    :set_plan(plan) => if is_within_limits(plan, earlier) {
+      earlier.set_plan(plan)
+    } else {
+      earlier
+    }
+    :drop_plan => Tally { ..earlier, plan: none }
     :cast_on(_) | :dye(_) | :buy(_) => earlier
   }
 }

@@ -5,6 +5,7 @@ import ./amounts { buttons_for, hired, plus, total_speed, work_for, yarn_for }
 import ./bench { Bench }
 import ./kit { Helper, Kit }
 import ./pattern { Pattern }
+import ./plan { Plan }
 import ./quote { Kind }
 
 pub spec data Job { kind: Kind, stitches: Int, pay: Int, work_left: Int }
@@ -24,6 +25,7 @@ pub spec data Tally {
   yarn: Int,
   combed: Int,
   elapsed_ms: Int,
+  plan: Plan?,
 }
 
 pub spec fn tally(bench: Bench) -> Tally {
@@ -49,6 +51,7 @@ pub spec fn tally(bench: Bench) -> Tally {
     yarn: bench.yarn,
     combed: bench.combed,
     elapsed_ms: bench.elapsed_ms,
+    plan: bench.plan,
   }
 }
 
@@ -111,7 +114,7 @@ pub spec fn Tally.begin(self) -> Tally {
     phase: :working(job),
     yarn: @yarn - job.yarn(),
     is_finishing: @is_finishing or job.stitches >= 100_000_000_000,
-  }
+  }.finish_if_planned()
 }
 
 // Buttons come only from here, as a round closes. Work that's left over is lost.
@@ -151,6 +154,14 @@ pub spec fn Tally.finish(self) -> Tally {
   }
 }
 
+// Once a plan's last round has begun or closed, it's as if the player had chosen to finish.
+pub spec fn Tally.finish_if_planned(self) -> Tally {
+  begun = if @is_working_on(:ruffle) { @round_count + 1 } else { @round_count }
+  if @plan is some(plan) and begun >= plan.last_round { @finish() } else { self }
+}
+
+pub spec fn Tally.set_plan(self, plan: Plan) -> Tally { Tally { ..self, plan }.finish_if_planned() }
+
 pub spec fn Tally.unravel(self) -> Tally {
   returned = if @phase is :working(job) { job.yarn() } else { 0 }
   Tally { ..self, phase: :pausing(1000), yarn: @yarn + returned }
@@ -168,7 +179,11 @@ pub spec fn Tally.keep_growing(self) -> Tally {
 
 pub spec fn Tally.unravel_and_keep_growing(self) -> Tally {
   if not @is_finishing or @phase is :finished or @edge_ahead() >= 100_000_000_000 { return self }
-  Tally { ..if @is_working_on(:ruffle) { self } else { @unravel() }, is_finishing: false }
+  Tally {
+    ..if @is_working_on(:ruffle) { self } else { @unravel() },
+    is_finishing: false,
+    plan: none,
+  }
 }
 
 // Once their pause is over, helpers begin the next round if they can get all its yarn.
@@ -213,5 +228,19 @@ pub spec fn cast_on(pattern: Pattern, kit: Kit) -> Tally {
     yarn: 500,
     combed: 0,
     elapsed_ms: 0,
+    plan: none,
   }
+}
+
+// A plan's last round lies between the first that earns a pearl and the one that fills the sea.
+pub spec fn is_within_limits(plan: Plan, bench: Tally) -> Bool {
+  (first, last) = match bench.pattern {
+    :brain => (4, 34)
+    :cauliflower => (6, 59)
+    :lettuce => (7, 82)
+    :carnation => (9, 130)
+    :trumpet => (11, 201)
+  }
+
+  first <= plan.last_round <= last
 }

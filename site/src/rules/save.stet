@@ -3,8 +3,8 @@
 import json { Json }
 import ./bench { Bench }
 import ./game { Game, has_waited }
-import ./pattern { Pattern }
 import ./piece { Piece }
+import ./plan { rounds_to_fill_the_sea }
 import ./reef { Coral, could_come_from_a_reef }
 
 // These are far beyond what play reaches, and far short of an Int's limit. A piece that fills the
@@ -13,8 +13,6 @@ const most_pearls = 1_000_000_000
 const most_buttons = 10_000_000_000_000_000
 const most_yarn = 100 * most_buttons
 const longest_ms = 1_000_000_000_000_000_000
-
-const most_rounds: List<Int> = Pattern.all.map(pattern => rounds_to_fill_the_sea(pattern))
 
 pub data Save { game: Game, played_until: Moment }
 pub Save is Json
@@ -28,7 +26,7 @@ pub fn read(text: Str) -> Save? {
 }
 
 fn could_be_finished(coral: Coral) -> Bool {
-  coral.round_count <= most_rounds[Int(coral.pattern)]
+  coral.round_count <= rounds_to_fill_the_sea(coral.pattern)
     and coral.pearls <= most_pearls
     and coral.stitches >= 0
     and coral.elapsed_ms >= 0
@@ -38,19 +36,14 @@ fn could_be_reached(bench: Bench) -> Bool {
   (pattern, round_count) = (bench.piece.pattern, bench.piece.round_count())
   pay = if bench.stage is :working(underway) { underway.quote.pay } else { 0 }
   could_come_from_a_reef(bench.kit.bonuses)
-    and round_count <= most_rounds[Int(pattern)]
+    and round_count <= rounds_to_fill_the_sea(pattern)
     and bench.piece == Piece.grown(pattern, round_count)
     and (bench.is_finishing or not bench.piece_ahead().fills_the_sea())
     and not (bench.piece.fills_the_sea() and bench.stage.is_working_on(:ruffle))
     and max(bench.buttons, pay) <= most_buttons
     and bench.yarn <= most_yarn
     and bench.elapsed_ms <= longest_ms
-}
-
-fn rounds_to_fill_the_sea(pattern: Pattern) -> Int {
-  var piece = Piece(pattern)
-  while not piece.fills_the_sea() { piece.grow() }
-  piece.round_count()
+    and bench.plan?.refusal(bench) is none
 }
 
 // If the clock has been put back, the game carries on from where it was. Each moment is rounded by
