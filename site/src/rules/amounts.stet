@@ -1,6 +1,6 @@
 // The amounts that the game promises, for claims to use. They're written out again here, with their
 // own numbers and none of the code's helpers, so that one slip can't change both.
-import ./kit { Bonuses, Fiber, Helper, Hook, Item, Kit, Percent }
+import ./kit { Bonuses, Fiber, Headcount, Helper, Hook, Item, Kit, Percent }
 import ./pattern { Pattern }
 import ./quote { Kind }
 import ./reef { Reef }
@@ -10,34 +10,73 @@ pub spec fn plus(amount: Int, percent: Int) -> Int { amount + amount * percent /
 
 pub spec fn hired(kit: Kit, helper: Helper) -> Int { kit.helpers.get(helper) else 0 }
 
+// A kit without its Map, which a claim couldn't add to.
+pub spec data Gear {
+  hook: Hook,
+  fiber: Fiber,
+  shrimps: Headcount,
+  crabs: Headcount,
+  seahorses: Headcount,
+  squid: Headcount,
+  octopuses: Headcount,
+  has_otter: Bool,
+  bonuses: Bonuses,
+}
+
+pub spec fn gear_of(kit: Kit) -> Gear {
+  Gear {
+    hook: kit.hook,
+    fiber: kit.fiber,
+    shrimps: kit.helpers.get(:shrimp) else 0,
+    crabs: kit.helpers.get(:crab) else 0,
+    seahorses: kit.helpers.get(:seahorse) else 0,
+    squid: kit.helpers.get(:squid) else 0,
+    octopuses: kit.helpers.get(:octopus) else 0,
+    has_otter: kit.has_otter,
+    bonuses: kit.bonuses,
+  }
+}
+
+pub spec fn Gear.hired(self, helper: Helper) -> Int {
+  match helper {
+    :shrimp => @shrimps
+    :crab => @crabs
+    :seahorse => @seahorses
+    :squid => @squid
+    :octopus => @octopuses
+  }
+}
+
+pub spec fn Gear.has_helpers(self) -> Bool {
+  @shrimps + @crabs + @seahorses + @squid + @octopuses > 0
+}
+
+pub spec fn total_speed(kit: Kit) -> Int { gear_of(kit).speed() }
+
 // A speed is also the work that's done in a millisecond, of the 10,000 that a stitch takes. The
 // hook and the reef's pearls speed up everyone, and the trumpet's gift speeds up the helpers
 // further. The total is rounded up.
-pub spec fn total_speed(kit: Kit) -> Int {
+pub spec fn Gear.speed(self) -> Int {
   opaque
 
   claim result > 0
 
-  exact = hooked(kit, 20) * 100
-    + crew_speed(kit, :shrimp)
-    + crew_speed(kit, :crab)
-    + crew_speed(kit, :seahorse)
-    + crew_speed(kit, :squid)
-    + crew_speed(kit, :octopus)
+  exact = @hooked(20) * 100
+    + @shrimps * @exact_speed_of(:shrimp)
+    + @crabs * @exact_speed_of(:crab)
+    + @seahorses * @exact_speed_of(:seahorse)
+    + @squid * @exact_speed_of(:squid)
+    + @octopuses * @exact_speed_of(:octopus)
   exact.ceil_div(10_000)
 }
 
-spec fn hooked(kit: Kit, speed: Int) -> Int {
-  (speed * kit.hook.percent / 100) * (100 + kit.bonuses.speed)
-}
-
-spec fn crew_speed(kit: Kit, helper: Helper) -> Int {
-  hired(kit, helper) * exact_speed_of(kit, helper)
+spec fn Gear.hooked(self, speed: Int) -> Int {
+  (speed * @hook.percent / 100) * (100 + @bonuses.speed)
 }
 
 // This is 10,000 times one helper's speed.
-pub spec fn exact_speed_of(kit: Kit, helper: Helper) -> Int {
-  hooked(kit, helper.speed) * (100 + kit.bonuses.helper_speed)
+pub spec fn Gear.exact_speed_of(self, helper: Helper) -> Int {
+  @hooked(helper.speed) * (100 + @bonuses.helper_speed)
 }
 
 // An item costs its listed price, less the reef's bargain on helpers or on tools.
@@ -52,6 +91,65 @@ pub spec fn costs(item: Item, kit: Kit, price: Int) -> Bool {
     }
     :helper(helper) => price == less(asking(helper.first_price, hired(kit, helper)), on_helpers)
     :otter => price == less(100, on_helpers)
+  }
+}
+
+// The same as a number, which is 0 for an item that's sold out or on a shelf that isn't open.
+pub spec fn Gear.price(self, item: Item) -> Int {
+  opaque
+
+  (on_tools, on_helpers, top) = (@bonuses.tool_bargain, @bonuses.helper_bargain, @bonuses.top_shelf)
+  match item {
+    :next_hook if Hook.all.get(Int(@hook) + 1) is some(hook) and hook.shelf <= top =>
+      less(hook.price, on_tools)
+    :next_fiber if Fiber.all.get(Int(@fiber) + 1) is some(fiber) and fiber.shelf <= top =>
+      less(fiber.price, on_tools)
+    :helper(helper) if @hired(helper) < 40 and helper.shelf <= top =>
+      less(asking(helper.first_price, @hired(helper)), on_helpers)
+    :otter if not @has_otter and 0 <= top => less(100, on_helpers)
+    else => 0
+  }
+}
+
+// The otter buys the first thing in the shop that's as dear as any that it can afford.
+pub spec fn Gear.best_buy(self, buttons: Int, wants_fiber: Bool) -> Item? {
+  opaque
+
+  claim if result is some(item) { 0 < @price(item) <= buttons }
+
+  hook = @price_within(buttons, :next_hook)
+  fiber = if wants_fiber { @price_within(buttons, :next_fiber) } else { 0 }
+  shrimp = @price_within(buttons, :helper(:shrimp))
+  crab = @price_within(buttons, :helper(:crab))
+  seahorse = @price_within(buttons, :helper(:seahorse))
+  squid = @price_within(buttons, :helper(:squid))
+  octopus = @price_within(buttons, :helper(:octopus))
+  top = max(max(max(hook, fiber), max(shrimp, crab)), max(max(seahorse, squid), octopus))
+  if top <= 0 { return none }
+  if hook == top { return :next_hook }
+  if fiber == top { return :next_fiber }
+  if shrimp == top { return :helper(:shrimp) }
+  if crab == top { return :helper(:crab) }
+  if seahorse == top { return :helper(:seahorse) }
+  if squid == top { :helper(:squid) } else { :helper(:octopus) }
+}
+
+spec fn Gear.price_within(self, buttons: Int, item: Item) -> Int {
+  if @price(item) <= buttons { @price(item) } else { 0 }
+}
+
+pub spec fn Gear.with_another(self, item: Item) -> Gear {
+  opaque
+
+  match item {
+    :next_hook => Gear { ..self, hook: Hook.all.get(Int(@hook) + 1) else @hook }
+    :next_fiber => Gear { ..self, fiber: Fiber.all.get(Int(@fiber) + 1) else @fiber }
+    :helper(:shrimp) => Gear { ..self, shrimps: min(@shrimps + 1, 40) }
+    :helper(:crab) => Gear { ..self, crabs: min(@crabs + 1, 40) }
+    :helper(:seahorse) => Gear { ..self, seahorses: min(@seahorses + 1, 40) }
+    :helper(:squid) => Gear { ..self, squid: min(@squid + 1, 40) }
+    :helper(:octopus) => Gear { ..self, octopuses: min(@octopuses + 1, 40) }
+    :otter => Gear { ..self, has_otter: true }
   }
 }
 

@@ -3,7 +3,7 @@ import json { Json }
 import ./amounts { total_speed, work_for }
 import ./harms {
   begins_only_with_yarn, earns_only_by_closing, gets_no_free_yarn, keeps_closed_rounds,
-  keeps_its_offer, keeps_its_work,
+  keeps_its_kit, keeps_its_offer, keeps_its_work,
 }
 import ./kit { Item, Kit, is_delivered, raised }
 import ./leaps
@@ -197,6 +197,7 @@ pub fn Bench.set_plan(edit self, plan: Plan) {
 
   @plan = plan
   @finish_if_planned()
+  @go_shopping()
 }
 
 pub fn Bench.drop_plan(edit self) {
@@ -209,6 +210,16 @@ fn Bench.finish_if_planned(edit self) {
   claim identical(tally(self), tally(old self).finish_if_planned())
 
   if @plan is some(plan) and @rounds_begun() >= plan.last_round { @finish() }
+}
+
+// The next round's yarn comes first, so that the otter never leaves the helpers short of it.
+fn Bench.go_shopping(edit self) {
+  claim identical(tally(self), tally(old self).go_shopping())
+
+  if @plan?.otter_shops != true { return }
+  @buy_whats_short()
+  if @shortfall() > 0 { return }
+  while @kit.dearest(@buttons, not @is_finishing) is some(item) { _ = @buy(item) }
 }
 
 // Gives up on a round that has turned out too long, and goes straight to the edging. If that round
@@ -257,7 +268,7 @@ pub fn Bench.tap(edit self) {
 
   work = raised(work_per_stitch + tap_ms * @kit.speed(), @kit.bonuses.tap)
   match @stage {
-    :working(_) => @stitch(work)
+    :working(_) => @work(work)
     :between(_) => {
       if @kit.has_otter { @buy_whats_short() }
       if @shortfall() == 0 { @begin_round() } else { @comb_beach(work) }
@@ -270,7 +281,7 @@ pub fn Bench.tap(edit self) {
 pub fn Bench.pass_time(edit self, ms: Int) {
   require ms >= 0
   claim identical(tally(self), tally(old self).after(ms))
-  claim gets_no_free_yarn(old self, self, ms * total_speed(@kit))
+  claim gets_no_free_yarn(old self, self, ms * total_speed(old @kit))
   claim terminates
 
   // However long the wait, a round closes when the time that it shows runs out, and not before.
@@ -283,8 +294,8 @@ pub fn Bench.pass_time(edit self, ms: Int) {
   var left = ms
   while left > 0 and @stage is not :finished {
     invariant left >= 0 and identical(tally(self).after(left), tally(old self).after(ms))
-    invariant identical(@kit, old @kit)
-      and gets_no_free_yarn(old self, self, (ms - left) * total_speed(@kit))
+    invariant keeps_its_kit(old self, self)
+      and gets_no_free_yarn(old self, self, (ms - left) * total_speed(old @kit))
     decreases (left, if @stage is :between(_) { 1 } else { 0 })
 
     used = @step(left)
@@ -298,8 +309,8 @@ pub fn Bench.pass_time(edit self, ms: Int) {
 // Goes as far as the next thing that happens, or for `ms` at most, and returns how long that was.
 fn Bench.step(edit self, ms: Int) -> Int {
   require ms > 0
-  claim 0 <= result <= ms and identical(@kit, old @kit)
-  claim gets_no_free_yarn(old self, self, result * total_speed(@kit))
+  claim 0 <= result <= ms and keeps_its_kit(old self, self)
+  claim gets_no_free_yarn(old self, self, result * total_speed(old @kit))
   claim result > 0 or (old @stage is :between(_) and @stage is :working(_))
   claim if old @stage is not :finished {
     identical(tally(self).aged(result).after(ms - result), tally(old self).after(ms))
@@ -329,7 +340,7 @@ fn Bench.step(edit self, ms: Int) -> Int {
         leaps.time_adds_up(tally(self), used, ms - used)
       }
 
-      @stitch(used * @kit.speed())
+      @work(used * @kit.speed())
       used
     }
     :between(0) => @get_going(ms)
@@ -426,6 +437,15 @@ fn Bench.begin_round(edit self) {
   @stage = :working(Underway { quote })
   if @piece_ahead().fills_the_sea() { @finish() }
   @finish_if_planned()
+}
+
+fn Bench.work(edit self, amount: Int) {
+  require amount >= 0
+  claim identical(tally(self), tally(old self).work(amount))
+
+  closed = @piece.round_count()
+  @stitch(amount)
+  if @piece.round_count() > closed { @go_shopping() }
 }
 
 // A round pays what it was quoted when it closes, and nothing before then.

@@ -1,6 +1,6 @@
 // The whole game: the reef, which lasts, and the bench, which starts over with each piece.
 import json { Json }
-import ./amounts { earns, is_starting_kit }
+import ./amounts { earns, gear_of, is_starting_kit }
 import ./bench { Bench }
 import ./colorway { Colorway }
 import ./harms {
@@ -56,7 +56,7 @@ pub fn Game.play(edit self, move: Move) {
     if move is :cast_on(pattern) {
       @bench is some(bench)
         and is_starting_kit(bench.kit, old @reef)
-        and identical(tally(bench), cast_on(pattern, bench.kit))
+        and identical(tally(bench), cast_on(pattern, gear_of(bench.kit)))
     } else {
       @bench is none
     }
@@ -89,7 +89,7 @@ pub fn Game.play(edit self, move: Move) {
       @bench is some(later)
         and is_delivered(item, earlier.kit, later.kit)
         and comes_to(
-          Tally { ..tally(earlier), kit: later.kit, buttons: earlier.buttons - price },
+          Tally { ..tally(earlier), kit: gear_of(later.kit), buttons: earlier.buttons - price },
           old @reef,
           self,
         )

@@ -27,6 +27,13 @@ pub spec fn keeps_its_work(earlier: Bench, later: Bench) -> Bool {
     and after.work_done >= before.work_done
 }
 
+// Left alone, a bench gets nothing new for its kit unless a plan has the otter shop, as a round
+// closes.
+pub spec fn keeps_its_kit(earlier: Bench, later: Bench) -> Bool {
+  identical(later.kit, earlier.kit)
+    or (earlier.plan is some(plan) and plan.otter_shops and not closed_nothing(earlier, later))
+}
+
 // The yarn on hand, and what's set aside for the round.
 spec fn yarn_held(bench: Bench) -> Int {
   :working(underway) = bench.stage else return bench.yarn

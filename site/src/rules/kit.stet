@@ -1,7 +1,7 @@
 // What buttons can buy, and how fast it makes the work go. Speeds are in tenths of a stitch a
 // second, so that they can be whole numbers. The shop starts with shelf 0, and the reef opens more.
 import json { Json }
-import ./amounts { asking, costs, exact_speed_of, hired, total_speed }
+import ./amounts { asking, costs, gear_of, hired, total_speed }
 
 pub const own_speed = 20
 pub const most_of_a_helper = 40
@@ -44,6 +44,10 @@ pub Helper is Json
 // The otter doesn't stitch. It fetches yarn from the shop when the helpers run short.
 pub type Item = next_hook | next_fiber | helper(Helper) | otter
 
+// What the otter shops for under a plan, from the top of the shop down.
+const otters_list: List<Item> =
+  [Item.next_hook, :next_fiber] + Helper.all.map(it => Item.helper(it))
+
 pub type Percent = Int where 0 <= it <= 1_000_000
 
 // What the reef adds to a piece that's begun beside it.
@@ -81,7 +85,7 @@ pub fn Kit.has_helpers(self) -> Bool { Helper.all.any(helper => @count(helper) >
 
 // How fast one such helper works with this kit, rounded down.
 pub fn Kit.speed_of(self, helper: Helper) -> Int {
-  claim result > 0 and result == exact_speed_of(self, helper) / 10_000
+  claim result > 0 and result == gear_of(self).exact_speed_of(helper) / 10_000
 
   @exact_speed(helper.speed, @bonuses.helper_speed) / speed_parts
 }
@@ -128,6 +132,7 @@ pub fn Kit.shelf(self, item: Item) -> Int? {
 pub fn Kit.price(self, item: Item) -> Int? {
   claim if result is some(price) { price > 0 and costs(item, self, price) }
   claim (result is not none) == is_on_sale(item, self)
+  claim (result else 0) == gear_of(self).price(item)
 
   if (try @shelf(item)) > @bonuses.top_shelf { return none }
   match item {
@@ -149,9 +154,24 @@ pub spec fn is_on_sale(item: Item, kit: Kit) -> Bool {
   }
 }
 
+// The dearest hook, fiber or helper that these buttons can buy. A tie goes to the higher one.
+pub fn Kit.dearest(self, buttons: Int, wants_fiber: Bool) -> Item? {
+  claim result == gear_of(self).best_buy(buttons, wants_fiber)
+
+  var dearest: Item? = none, highest = 0
+  for item in otters_list {
+    if item == :next_fiber and not wants_fiber { continue }
+    if @price(item) is some(price) and highest < price <= buttons {
+      (dearest, highest) = (item, price)
+    }
+  }
+
+  dearest
+}
+
 pub fn Kit.add(edit self, item: Item) {
   require @price(item) is not none
-  claim is_delivered(item, old self, self)
+  claim is_delivered(item, old self, self) and gear_of(self) == gear_of(old self).with_another(item)
 
   match item {
     :next_hook => @hook = @hook.next() else panic("there's no better hook")

@@ -1,6 +1,4 @@
 // Why the bench may leap from one event to the next, where the rulebook takes every millisecond.
-import ./amounts { hired, total_speed }
-import ./kit { Helper }
 import ./rulebook { Job, Tally }
 
 // Time has the same effect however it's cut up.
@@ -12,10 +10,8 @@ pub proof fn time_adds_up(start: Tally, first: Int, second: Int) {
 }
 
 pub proof fn leap_while_working(start: Tally, ms: Int) {
-  require start.phase is :working(job)
-    and 0 < ms
-    and (ms - 1) * total_speed(start.kit) < job.work_left
-  claim identical(start.after(ms), start.stitch(ms * total_speed(start.kit)).aged(ms))
+  require start.phase is :working(job) and 0 < ms and (ms - 1) * start.kit.speed() < job.work_left
+  claim identical(start.after(ms), start.work(ms * start.kit.speed()).aged(ms))
 
   if ms > 1 { leap_while_working(start, ms - 1) }
 }
@@ -31,18 +27,16 @@ pub proof fn leap_while_pausing(start: Tally, ms_left: Int, ms: Int) {
 pub proof fn leap_while_combing(start: Tally, ms: Int) {
   require start.phase == :pausing(0) and 0 <= start.combed < 30_000 and ms >= 0
   require if start.kit.has_otter { 0 <= start.buttons < start.kit.fiber.meter_price }
-  require if ms > 0 {
-    start.comb((ms - 1) * total_speed(start.kit)).shortfall() > 0
-  }
+  require if ms > 0 { start.comb((ms - 1) * start.kit.speed()).shortfall() > 0 }
 
-  claim identical(start.after(ms), start.comb(ms * total_speed(start.kit)).aged(ms))
+  claim identical(start.after(ms), start.comb(ms * start.kit.speed()).aged(ms))
 
   if ms > 0 { leap_while_combing(start, ms - 1) }
 }
 
 pub proof fn leap_while_idle(start: Tally, ms: Int) {
   require start.phase == :pausing(0) and start.shortfall() == 0 and ms >= 0
-  require every helper: Helper { hired(start.kit, helper) <= 0 }
+  require not start.kit.has_helpers()
   claim identical(start.after(ms), start.aged(ms))
 
   if ms > 0 { leap_while_idle(start, ms - 1) }
@@ -68,13 +62,11 @@ pub proof fn closes_on_time(start: Tally, job: Job, ms: Int) {
   require start.phase == :working(job) and job.work_left > 0 and ms >= 0
 
   spec later = start.after(ms)
-  claim (ms >= job.work_left.ceil_div(total_speed(start.kit)))
+  claim (ms >= job.work_left.ceil_div(start.kit.speed()))
     == (later.phase is :finished or later.round_count > start.round_count)
 
   if ms > 0 {
     closes_on_time(start, job, ms - 1)
-    if ms > 1 and (ms - 1) * total_speed(start.kit) < job.work_left {
-      leap_while_working(start, ms - 1)
-    }
+    if ms > 1 and (ms - 1) * start.kit.speed() < job.work_left { leap_while_working(start, ms - 1) }
   }
 }

@@ -1,4 +1,6 @@
 import ./game { Game, Move, game_of }
+import ./bench { wide_bench }
+import ./kit { Bonuses, Kit }
 import ./reef { Reef, reef_of }
 
 // There's a shrimp and an otter beside this reef, and every gift.
@@ -94,4 +96,84 @@ test "keeping growing drops the plan, but only if it calls off the finish" {
   game.play(:unravel_and_keep_growing(6))
   wait_for_round(edit game, 9)
   expect bench_of(game).plan is none and not bench_of(game).is_finishing
+}
+
+test "shopping needs an otter, which may have been bought" {
+  plan = Plan { last_round: 8, otter_shops: true }
+  var game = game_of(Reef {}, wide_bench(:cauliflower, Kit {}, 6, buttons: 100))
+  game.play(:set_plan(plan))
+  expect bench_of(game).plan is none and plan.refusal(bench_of(game)) == :needs_an_otter
+  game.play(:buy(:otter))
+  game.play(:set_plan(plan))
+  expect bench_of(game).plan == plan
+}
+
+fn wait_for_close(edit game: Game, round: Int) {
+  while bench_of(game).piece.round_count() < round { game.pass_time(1) }
+}
+
+test "the otter shops at the moment that a round closes, before the next is quoted" {
+  var game = planned(mixed_reef(), Plan { last_round: 25, otter_shops: true })
+  wait_for_close(edit game, 2)
+  second = bench_of(game)
+  expect second.kit.count(:shrimp) == 2 and second.buttons == 2 and second.last_pay == 9
+  expect second.next_quote().yarn() == 200
+    and second.next_quote().ms(second.kit).ceil_div(100) == 23
+
+  wait_for_close(edit game, 4)
+  fourth = bench_of(game)
+  expect fourth.kit.hook == :bamboo and fourth.buttons == 5 and fourth.shortfall() == 0
+  expect fourth.next_quote().yarn() == 450
+    and fourth.next_quote().ms(fourth.kit).ceil_div(100) == 34
+}
+
+test "the otter also shops when a tap closes the round" {
+  var game = planned(mixed_reef(), Plan { last_round: 25, otter_shops: true })
+  while bench_of(game).piece.round_count() < 2 { game.play(:tap) }
+  expect bench_of(game).kit.count(:shrimp) == 2 and bench_of(game).buttons == 2
+}
+
+test "a plan that's set late finishes the piece, and the otter buys the edging's yarn and no fiber" {
+  var game = planned(mixed_reef(), none)
+  game.pass_time(3_600_000)
+  before = bench_of(game)
+  expect before.rounds_begun() == 18 and before.buttons == 26_979
+
+  game.play(:set_plan(Plan { last_round: 10, otter_shops: true }))
+  after = bench_of(game)
+  expect after.is_finishing and after.yarn - before.yarn == 261_500 and after.buttons == 12
+  expect (after.kit.count(:seahorse), after.kit.count(:crab), after.kit.count(:shrimp)) == (4, 2, 7)
+  expect after.kit.hook == :bamboo and after.kit.fiber == :cotton
+}
+
+// Sets a plan with shopping on a piece that has this much yarn, and needs 19.2 m for its next
+// round.
+fn after_shopping(kit: Kit, yarn: Size, buttons: Size) -> Bench {
+  var bench = wide_bench(:brain, Kit { ..kit, has_otter: true }, 96, yarn: yarn, buttons: buttons)
+  bench.set_plan(Plan { last_round: 20, otter_shops: true })
+  bench
+}
+
+test "an otter that can't get all the yarn buys nothing else" {
+  // A shrimp would cost 1 of the 14 buttons that are left.
+  kit = Kit { fiber: :moonlight, bonuses: Bonuses { helper_bargain: 900 } }
+  bench = after_shopping(kit, 0, 29)
+  expect bench.yarn == 100 and bench.buttons == 14 and not bench.kit.has_helpers()
+}
+
+test "a tie goes to what's higher in the shop" {
+  // The bamboo hook costs 10 with this bargain, as the first shrimp does.
+  tool = after_shopping(Kit { bonuses: Bonuses { tool_bargain: 200 } }, 2000, 10)
+  expect tool.kit.hook == :bamboo and not tool.kit.has_helpers()
+
+  // And with this one, the second shrimp and the first crab both cost 1.
+  var kit = Kit { bonuses: Bonuses { helper_bargain: 15_000 } }
+  kit.helpers[:shrimp] = 1
+  expect after_shopping(kit, 2000, 1).kit.count(:shrimp) == 2
+}
+
+test "a rich otter buys up the open shelves, and nothing from the others" {
+  kit = after_shopping(Kit {}, 2000, 1_000_000_000_000).kit
+  expect kit.hook == :shell and kit.fiber == :wool
+  expect (kit.count(:shrimp), kit.count(:crab), kit.count(:seahorse)) == (40, 40, 0)
 }

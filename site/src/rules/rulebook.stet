@@ -1,9 +1,8 @@
 // The bench's rules once more, as plainly and slowly as they can be put. None of this is built. The
 // game's claims say that each move has just the effect that's written here, so buttons and yarn
 // have no other source. It calls none of the code's helpers, and has to stay that way.
-import ./amounts { buttons_for, hired, plus, total_speed, work_for, yarn_for }
+import ./amounts { Gear, buttons_for, gear_of, plus, work_for, yarn_for }
 import ./bench { Bench }
-import ./kit { Helper, Kit }
 import ./pattern { Pattern }
 import ./plan { Plan }
 import ./quote { Kind }
@@ -15,7 +14,7 @@ pub spec type Phase = pausing(ms_left: Int) | working(Job) | finished
 // All that matters about a bench. `edge` and `total` count the rounds that have closed.
 pub spec data Tally {
   pattern: Pattern,
-  kit: Kit,
+  kit: Gear,
   round_count: Int,
   edge: Int,
   total: Int,
@@ -31,7 +30,7 @@ pub spec data Tally {
 pub spec fn tally(bench: Bench) -> Tally {
   Tally {
     pattern: bench.piece.pattern,
-    kit: bench.kit,
+    kit: gear_of(bench.kit),
     round_count: bench.piece.rounds.size - 1,
     edge: bench.piece.rounds[bench.piece.rounds.size - 1].stitches,
     total: bench.piece.total_stitches,
@@ -106,6 +105,24 @@ pub spec fn Tally.comb(self, work: Int) -> Tally {
   }
 }
 
+// If the plan says so, the otter buys the next round's yarn, and once that's all on hand, the rest.
+pub spec fn Tally.go_shopping(self) -> Tally {
+  if not (@plan is some(plan) and plan.otter_shops) { return self }
+  stocked = @buy_whats_short()
+  if stocked.shortfall() > 0 { stocked } else { stocked.spend_the_rest() }
+}
+
+pub spec fn Tally.spend_the_rest(self) -> Tally {
+  decreases max(@buttons, 0)
+
+  item = @kit.best_buy(@buttons, not @is_finishing) else return self
+  Tally {
+    ..self,
+    kit: @kit.with_another(item),
+    buttons: @buttons - @kit.price(item),
+  }.spend_the_rest()
+}
+
 // A round takes all its yarn as it begins. One that fills the sea is the last before the edging.
 pub spec fn Tally.begin(self) -> Tally {
   job = @next_job()
@@ -135,10 +152,16 @@ pub spec fn Tally.stitch(self, work: Int) -> Tally {
   }
 }
 
+// The otter shops at the moment that a round closes.
+pub spec fn Tally.work(self, amount: Int) -> Tally {
+  later = @stitch(amount)
+  if later.round_count > @round_count { later.go_shopping() } else { later }
+}
+
 // A tap is worth a stitch and 150 ms of everyone's work, before the carnation's gift.
 pub spec fn Tally.tap(self) -> Tally {
-  work = plus(10_000 + 150 * total_speed(@kit), @kit.bonuses.tap)
-  if @phase is not :pausing(_) { return @stitch(work) }
+  work = plus(10_000 + 150 * @kit.speed(), @kit.bonuses.tap)
+  if @phase is not :pausing(_) { return @work(work) }
   stocked = @send_otter()
   if stocked.shortfall() == 0 { stocked.begin() } else { stocked.comb(work) }
 }
@@ -160,7 +183,9 @@ pub spec fn Tally.finish_if_planned(self) -> Tally {
   if @plan is some(plan) and begun >= plan.last_round { @finish() } else { self }
 }
 
-pub spec fn Tally.set_plan(self, plan: Plan) -> Tally { Tally { ..self, plan }.finish_if_planned() }
+pub spec fn Tally.set_plan(self, plan: Plan) -> Tally {
+  Tally { ..self, plan }.finish_if_planned().go_shopping()
+}
 
 pub spec fn Tally.unravel(self) -> Tally {
   returned = if @phase is :working(job) { job.yarn() } else { 0 }
@@ -190,8 +215,7 @@ pub spec fn Tally.unravel_and_keep_growing(self) -> Tally {
 pub spec fn Tally.get_going(self) -> Tally {
   if @phase != :pausing(0) { return self }
   stocked = @send_otter()
-  has_helpers = any helper: Helper { hired(@kit, helper) > 0 }
-  if has_helpers and stocked.shortfall() == 0 { stocked.begin() } else { stocked }
+  if @kit.has_helpers() and stocked.shortfall() == 0 { stocked.begin() } else { stocked }
 }
 
 pub spec fn Tally.aged(self, ms: Int) -> Tally { Tally { ..self, elapsed_ms: @elapsed_ms + ms } }
@@ -199,9 +223,9 @@ pub spec fn Tally.aged(self, ms: Int) -> Tally { Tally { ..self, elapsed_ms: @el
 // One millisecond, with nobody at the page.
 pub spec fn Tally.tick(self) -> Tally {
   ready = @get_going()
-  speed = total_speed(@kit)
+  speed = @kit.speed()
   match ready.phase {
-    :working(_) => ready.stitch(speed).aged(1)
+    :working(_) => ready.work(speed).aged(1)
     :pausing(0) if ready.shortfall() > 0 => ready.comb(speed).aged(1)
     :pausing(0) => ready.aged(1)
     :pausing(ms_left) => Tally { ..ready, phase: :pausing(ms_left - 1) }.aged(1)
@@ -215,7 +239,7 @@ pub spec fn Tally.after(self, ms: Int) -> Tally {
 }
 
 // A piece starts as a ring of six, with five meters of yarn and no buttons.
-pub spec fn cast_on(pattern: Pattern, kit: Kit) -> Tally {
+pub spec fn cast_on(pattern: Pattern, kit: Gear) -> Tally {
   Tally {
     pattern,
     kit,
@@ -242,5 +266,5 @@ pub spec fn is_within_limits(plan: Plan, bench: Tally) -> Bool {
     :trumpet => (11, 201)
   }
 
-  first <= plan.last_round <= last
+  first <= plan.last_round <= last and (bench.kit.has_otter or not plan.otter_shops)
 }
