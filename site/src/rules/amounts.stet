@@ -188,6 +188,17 @@ pub spec fn earns(stitches: Int, pearls: Int) -> Bool {
   pearls > 0 and cube(pearls + 4) <= stitches < cube(pearls + 5)
 }
 
+// The same as a number. Each stitch brings one more pearl at most.
+pub spec fn pearls_earned(stitches: Int) -> Int {
+  opaque
+
+  claim earns(stitches, result)
+
+  if stitches < 125 { return 0 }
+  before = pearls_earned(stitches - 1)
+  if cube(before + 5) <= stitches { before + 1 } else { before }
+}
+
 pub spec fn cube(number: Int) -> Int { number * number * number }
 
 // A piece starts with the plainest hook and fiber, and with all that the reef gives.

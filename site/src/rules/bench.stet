@@ -86,7 +86,9 @@ fn Stage.yarn_set_aside(self) -> Int {
   if self is :working(underway) { underway.quote.yarn() } else { 0 }
 }
 
-pub fn Bench.new(pattern: Pattern, take kit: Kit) -> Bench { Bench { piece: Piece(pattern), kit } }
+pub fn Bench.new(pattern: Pattern, take kit: Kit, plan: Plan? = none) -> Bench {
+  Bench { piece: Piece(pattern), kit, plan }
+}
 
 // The piece as it will be once the round that's underway has closed.
 pub fn Bench.piece_ahead(self) -> Piece {

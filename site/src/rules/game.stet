@@ -12,6 +12,7 @@ import ./pattern { Pattern }
 import ./plan { Plan }
 import ./reef { Coral, Reef }
 import ./rulebook { Tally, cast_on, is_within_limits, tally }
+import ./world { world_of }
 
 // Everything that a player can do. A move that isn't possible at the time does nothing. Unraveling
 // waits for a yes, so it gives the number of the piece that was asked about.
@@ -38,7 +39,7 @@ pub type Game {
   // A finished piece is never left lying on the bench.
   claim if @bench is some(bench) { bench.stage is not :finished }
   // These hold for every way of changing a game, including any that's added later.
-  claim every pub method { is_kept(old @reef, @reef) }
+  claim every pub method { is_kept(old self, self) }
   claim every pub method { keeps_the_piece(old self, self) }
 
 pub Game is Json
@@ -48,7 +49,9 @@ pub fn Game.new() -> Game { Game {} }
 // The place on the reef that the piece on the bench will take, counting from 1.
 pub fn Game.piece_number(self) -> Int { @reef.corals.size + 1 }
 
-fn Game.allows(self, plan: Plan) -> Bool { @bench is some(bench) and plan.refusal(bench) is none }
+fn Game.allows(self, plan: Plan) -> Bool {
+  @bench is some(bench) and plan.refusal(bench, @reef) is none
+}
 
 pub fn Game.play(edit self, move: Move) {
   // A new piece gets the reef's bonuses, and nothing from the piece before it.
@@ -56,16 +59,18 @@ pub fn Game.play(edit self, move: Move) {
     if move is :cast_on(pattern) {
       @bench is some(bench)
         and is_starting_kit(bench.kit, old @reef)
-        and identical(tally(bench), cast_on(pattern, gear_of(bench.kit)))
+        and identical(tally(bench), cast_on(pattern, gear_of(bench.kit), none))
     } else {
       @bench is none
     }
   }
 
   // A move has just the effect that the rulebook gives it.
-  claim if old @bench is some(earlier) and move is not :buy(_) {
-    comes_to(played(tally(earlier), old @reef.corals.size + 1, move), old @reef, self)
+  claim if old @bench is some(earlier) and move is not :buy(_) | :dye(_) {
+    comes_to(played(tally(earlier), old @reef, move), old self, self)
   }
+
+  claim if move is :dye(colorway) { identical(self, Game { ..old self, colorway }) }
 
   // No move begins a round on yarn that wasn't on hand or paid for.
   claim if old @bench is some(earlier) and @bench is some(later) {
@@ -90,7 +95,7 @@ pub fn Game.play(edit self, move: Move) {
         and is_delivered(item, earlier.kit, later.kit)
         and comes_to(
           Tally { ..tally(earlier), kit: gear_of(later.kit), buttons: earlier.buttons - price },
-          old @reef,
+          old self,
           self,
         )
     } else {
@@ -122,16 +127,28 @@ pub fn Game.pass_time(edit self, ms: Int) {
   require ms >= 0
   claim has_waited(old self, self, ms)
 
-  @use_bench(bench => bench.pass_time(ms))
+  // The time that one piece doesn't need goes to the next.
+  var left = ms
+  while left > 0 and @bench is not none {
+    @use_bench(bench => {
+      began = bench.elapsed_ms
+      bench.pass_time(left)
+      left -= bench.elapsed_ms - began
+    })
+  }
 }
 
-// Changes the bench, and moves its piece to the reef if that finished it.
+// Changes the bench, and moves its piece to the reef if that finished it. A plan then casts on
+// the next.
 fn Game.use_bench(edit self, change: fn(edit Bench)) {
   var bench = @bench.take() else return
   change(edit bench)
   if bench.stage is :finished {
     @reef.corals.push(coral_from(bench, @colorway))
     @colorway = @colorway.next()
+    if bench.plan?.rest() is some(rest) {
+      @bench = Bench(bench.piece.pattern, @reef.starting_kit(), plan: rest)
+    }
   } else {
     @bench = bench
   }
@@ -150,8 +167,9 @@ fn coral_from(bench: Bench, colorway: Colorway) -> Coral {
   }
 }
 
-// What a move other than a purchase does to the bench of the piece with this number.
-spec fn played(earlier: Tally, number: Int, move: Move) -> Tally {
+// What a move other than a purchase does to the bench beside this reef.
+spec fn played(earlier: Tally, reef: Reef, move: Move) -> Tally {
+  (number, pearls) = (reef.corals.size + 1, reef.corals.sum(coral => coral.pearls))
   match move {
     :tap => earlier.tap()
     :buy_yarn(meters) => earlier.buy_yarn(meters)
@@ -161,7 +179,7 @@ spec fn played(earlier: Tally, number: Int, move: Move) -> Tally {
     :keep_growing => earlier.keep_growing()
     :unravel_and_keep_growing(piece) if piece == number => earlier.unravel_and_keep_growing()
     :unravel_and_finish(_, _) | :unravel_and_keep_growing(_) => earlier
-    :set_plan(plan) => if is_within_limits(plan, earlier) {
+    :set_plan(plan) => if is_within_limits(plan, earlier, pearls) {
       earlier.set_plan(plan)
     } else {
       earlier
@@ -171,42 +189,30 @@ spec fn played(earlier: Tally, number: Int, move: Move) -> Tally {
   }
 }
 
-// The game's bench stands at `outcome`, beside the reef that it had. But if that's a finished
-// piece, the bench is clear, and the piece is the reef's one new coral.
-pub spec fn comes_to(outcome: Tally, reef: Reef, game: Game) -> Bool {
-  if outcome.phase is not :finished {
-    return game.reef == reef and game.bench is some(bench) and identical(tally(bench), outcome)
-  }
-
-  game.bench is none
-    and game.reef.corals.last() is some(coral)
-    and game.reef.corals == reef.corals + [coral]
-    and coral.pattern == outcome.pattern
-    and coral.round_count == outcome.round_count
-    and coral.stitches == outcome.total
-    and earns(outcome.total, coral.pearls)
-    and coral.elapsed_ms == outcome.elapsed_ms
+// The bench has come to `outcome`, and nothing else has changed but by its piece joining the reef.
+spec fn comes_to(outcome: Tally, earlier: Game, later: Game) -> Bool {
+  identical(world_of(later), world_of(earlier).with_bench(outcome))
 }
 
 // Every one of these milliseconds has had its effect, and nothing else has.
 pub spec fn has_waited(earlier: Game, later: Game, ms: Int) -> Bool {
-  bench = earlier.bench else return identical(later, earlier)
-  comes_to(tally(bench).after(ms), earlier.reef, later)
+  identical(world_of(later), world_of(earlier).after(ms))
+    and (earlier.bench is not none or identical(later, earlier))
 }
 
 // A piece keeps its closed rounds, earns only by closing another, and leaves the bench only for the
 // reef. If the player had chosen to finish it, it gets the pearls that were on offer.
 spec fn keeps_the_piece(earlier: Game, later: Game) -> Bool {
   before = earlier.bench else return later.reef == earlier.reef
-  if later.bench is some(after) {
-    return keeps_closed_rounds(before, after)
+  if later.reef.corals.size <= earlier.reef.corals.size {
+    return later.bench is some(after)
+      and keeps_closed_rounds(before, after)
       and earns_only_by_closing(before, after)
       and later.reef == earlier.reef
   }
 
-  later.reef.corals.size == earlier.reef.corals.size + 1
-    and (not before.is_finishing
-      or earns(stitches_on_offer(before), later.reef.corals[earlier.reef.corals.size].pearls))
+  not before.is_finishing
+    or earns(stitches_on_offer(before), later.reef.corals[earlier.reef.corals.size].pearls)
 }
 
 spec fn gives_up_the_round(move: Move, piece: Int, bench: Bench) -> Bool {
@@ -217,8 +223,14 @@ spec fn gives_up_the_round(move: Move, piece: Int, bench: Bench) -> Bool {
   }
 }
 
-// The reef is permanent. It has all the corals that it had, and one more at most.
-spec fn is_kept(earlier: Reef, later: Reef) -> Bool {
-  earlier.corals.size <= later.corals.size <= earlier.corals.size + 1
-    and later.corals[..earlier.corals.size] == earlier.corals
+// The reef is permanent. It has all the corals that it had, and no more new ones than were planned.
+spec fn is_kept(earlier: Game, later: Game) -> Bool {
+  kept = earlier.reef.corals
+  kept.size <= later.reef.corals.size <= kept.size + pieces_left(earlier)
+    and later.reef.corals[..kept.size] == kept
+}
+
+spec fn pieces_left(game: Game) -> Int {
+  bench = game.bench else return 0
+  if bench.plan is some(plan) { plan.pieces } else { 1 }
 }

@@ -1,6 +1,6 @@
 // How a piece grows, a round at a time.
 import json { Json }
-import ./amounts { cube, earns }
+import ./amounts { cube, earns, pearls_earned }
 import ./pattern { Pattern }
 
 pub const ring_stitches = 6
@@ -87,7 +87,7 @@ pub fn Piece.pearls(self) -> Int { pearls_for(@total_stitches) }
 
 // Twice the pearls take about eight times the stitches, so there's always a time to stop.
 pub fn pearls_for(total_stitches: Int) -> Int {
-  claim result >= 0 and earns(total_stitches, result)
+  claim result >= 0 and earns(total_stitches, result) and result == pearls_earned(total_stitches)
 
   max(cube_root(total_stitches) - 4, 0)
 }

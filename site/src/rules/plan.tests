@@ -1,7 +1,7 @@
 import ./game { Game, Move, game_of }
 import ./bench { wide_bench }
 import ./kit { Bonuses, Kit }
-import ./reef { Reef, reef_of }
+import ./reef { Coral, Reef, reef_of }
 
 // There's a shrimp and an otter beside this reef, and every gift.
 pub fn mixed_reef() -> Reef { reef_of(Pattern.all.map(pattern => (pattern, 20))) }
@@ -102,7 +102,7 @@ test "shopping needs an otter, which may have been bought" {
   plan = Plan { last_round: 8, otter_shops: true }
   var game = game_of(Reef {}, wide_bench(:cauliflower, Kit {}, 6, buttons: 100))
   game.play(:set_plan(plan))
-  expect bench_of(game).plan is none and plan.refusal(bench_of(game)) == :needs_an_otter
+  expect bench_of(game).plan is none and plan.refusal(bench_of(game), Reef {}) == :needs_an_otter
   game.play(:buy(:otter))
   game.play(:set_plan(plan))
   expect bench_of(game).plan == plan
@@ -176,4 +176,65 @@ test "a rich otter buys up the open shelves, and nothing from the others" {
   kit = after_shopping(Kit {}, 2000, 1_000_000_000_000).kit
   expect kit.hook == :shell and kit.fiber == :wool
   expect (kit.count(:shrimp), kit.count(:crab), kit.count(:seahorse)) == (40, 40, 0)
+}
+
+pub const five_pieces = Plan { last_round: 25, pieces: 5, otter_shops: true }
+
+fn new_corals(game: Game) -> List<Coral> { game.reef.corals[mixed_reef().corals.size..] }
+
+test "a second piece needs the jellyfish" {
+  plan = Plan { last_round: 8, pieces: 2 }
+  expect bench_of(planned(reef_of([(:brain, 79)]), plan)).plan is none
+  expect bench_of(planned(reef_of([(:brain, 80)]), plan)).plan == plan
+}
+
+test "five pieces follow one another, each in the next color and faster than the last" {
+  var game = planned(mixed_reef(), five_pieces)
+  game.pass_time(8 * 3_600_000)
+  corals = new_corals(game)
+  expect game.bench is none and corals.all(it => it.pearls == 72 and it.pattern == :cauliflower)
+  expect corals.map(it => it.elapsed_ms) == [468_795, 333_925, 263_048, 192_178, 170_167]
+  expect corals.map(it => it.colorway) == [:coral, :lagoon, :anemone, :sunfish, :kelp]
+}
+
+test "at the moment that an edging closes, the next piece starts as any new one does" {
+  var game = planned(mixed_reef(), five_pieces)
+  game.pass_time(468_794)
+  expect new_corals(game).is_empty()
+  if each(true, false) { game.play(:tap) } else { game.pass_time(1) }
+
+  var by_hand = planned(game.reef, Plan { ..five_pieces, pieces: 4 })
+  by_hand.play(:dye(:lagoon))
+  expect game == by_hand and game.reef.pearls() == 172 and bench_of(game).stage == :between(1000)
+}
+
+test "finishing sooner by hand, with or without unraveling, ends only that piece early" {
+  (move, pearls) = each((Move.finish, 9), (Move.unravel_and_finish(6, 12), 7))
+  var game = planned(mixed_reef(), five_pieces)
+  wait_for_round(edit game, 12)
+  game.play(move)
+  game.pass_time(day_ms)
+  expect new_corals(game).map(it => it.pearls) == [pearls, 72, 72, 72, 72]
+}
+
+test "after keeping growing, the otter buys only yarn, and the piece grows past the last round" {
+  var game = planned(mixed_reef(), five_pieces)
+  wait_for_round(edit game, 12)
+  for move in [Move.finish, :keep_growing] { game.play(move) }
+  kit = bench_of(game).kit
+  game.pass_time(day_ms)
+  bench = bench_of(game)
+  expect bench.plan is none and bench.kit == kit and bench.piece.round_count() > 25
+}
+
+test "under a plan, time has the same effect however it's cut up" (
+  waits: List<u16>,
+  pieces: PieceCount,
+  otter_shops: Bool,
+) {
+  var in_steps = planned(mixed_reef(), Plan { last_round: 6, pieces, otter_shops })
+  var at_once = copy in_steps
+  for wait in waits { in_steps.pass_time(wait) }
+  at_once.pass_time(waits.sum(wait => Int(wait)))
+  expect in_steps == at_once
 }

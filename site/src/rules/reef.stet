@@ -1,9 +1,10 @@
 // The finished pieces, and what they give to every later one.
 import json { Json }
-import ./amounts { are_bonuses_of, is_gift, is_starting_kit }
+import ./amounts { are_bonuses_of, gear_of, is_gift, is_starting_kit }
 import ./colorway { Colorway }
 import ./kit { Bonuses, Kit }
 import ./pattern { Pattern }
+import ./world { finds_on, gear_beside }
 
 // Pearls beyond this many add nothing to a bonus, so that no speed outgrows an Int.
 pub const most_pearls_counted = 1_000_000
@@ -80,6 +81,7 @@ pub fn could_come_from_a_reef(bonuses: Bonuses) -> Bool {
 
 pub fn Reef.starting_kit(self) -> Kit {
   claim result.bonuses == @bonuses() and is_starting_kit(result, self)
+  claim gear_of(result) == gear_beside(finds_on(self))
 
   var kit = Kit { bonuses: @bonuses(), has_otter: @has(:jellyfish) }
   if @has(:clownfish) { kit.helpers[:shrimp] = 1 }

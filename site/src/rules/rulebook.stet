@@ -239,7 +239,7 @@ pub spec fn Tally.after(self, ms: Int) -> Tally {
 }
 
 // A piece starts as a ring of six, with five meters of yarn and no buttons.
-pub spec fn cast_on(pattern: Pattern, kit: Gear) -> Tally {
+pub spec fn cast_on(pattern: Pattern, kit: Gear, plan: Plan?) -> Tally {
   Tally {
     pattern,
     kit,
@@ -252,12 +252,12 @@ pub spec fn cast_on(pattern: Pattern, kit: Gear) -> Tally {
     yarn: 500,
     combed: 0,
     elapsed_ms: 0,
-    plan: none,
+    plan,
   }
 }
 
 // A plan's last round lies between the first that earns a pearl and the one that fills the sea.
-pub spec fn is_within_limits(plan: Plan, bench: Tally) -> Bool {
+pub spec fn is_within_limits(plan: Plan, bench: Tally, pearls: Int) -> Bool {
   (first, last) = match bench.pattern {
     :brain => (4, 34)
     :cauliflower => (6, 59)
@@ -266,5 +266,7 @@ pub spec fn is_within_limits(plan: Plan, bench: Tally) -> Bool {
     :trumpet => (11, 201)
   }
 
-  first <= plan.last_round <= last and (bench.kit.has_otter or not plan.otter_shops)
+  first <= plan.last_round <= last
+    and (pearls >= 80 or plan.pieces == 1)
+    and (bench.kit.has_otter or not plan.otter_shops)
 }

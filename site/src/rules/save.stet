@@ -5,7 +5,7 @@ import ./bench { Bench }
 import ./game { Game, has_waited }
 import ./piece { Piece }
 import ./plan { rounds_to_fill_the_sea }
-import ./reef { Coral, could_come_from_a_reef }
+import ./reef { Coral, Reef, could_come_from_a_reef }
 
 // These are far beyond what play reaches, and far short of an Int's limit. A piece that fills the
 // sea earns some 10,000 pearls, and with the richest reef under 2 * 10^15 buttons.
@@ -21,7 +21,7 @@ pub Save is Json
 pub fn read(text: Str) -> Save? {
   save = try json.try_decode<Save>(text)
   if not save.game.reef.corals.all(could_be_finished) { return none }
-  if save.game.bench is some(bench) and not could_be_reached(bench) { return none }
+  if save.game.bench is some(bench) and not could_be_reached(bench, save.game.reef) { return none }
   save
 }
 
@@ -32,7 +32,7 @@ fn could_be_finished(coral: Coral) -> Bool {
     and coral.elapsed_ms >= 0
 }
 
-fn could_be_reached(bench: Bench) -> Bool {
+fn could_be_reached(bench: Bench, reef: Reef) -> Bool {
   (pattern, round_count) = (bench.piece.pattern, bench.piece.round_count())
   pay = if bench.stage is :working(underway) { underway.quote.pay } else { 0 }
   could_come_from_a_reef(bench.kit.bonuses)
@@ -43,7 +43,7 @@ fn could_be_reached(bench: Bench) -> Bool {
     and max(bench.buttons, pay) <= most_buttons
     and bench.yarn <= most_yarn
     and bench.elapsed_ms <= longest_ms
-    and bench.plan?.refusal(bench) is none
+    and bench.plan?.refusal(bench, reef) is none
 }
 
 // If the clock has been put back, the game carries on from where it was. Each moment is rounded by

@@ -1,6 +1,7 @@
 import json
 import ./game { Move, game_of, play_a_second }
 import ./pattern { Pattern }
+import ./plan { Plan, five_pieces, mixed_reef, planned }
 import ./reef { reef_of }
 
 test "any game reads back as it was saved" (pattern: Pattern, moves: List<(Move, u16)>) {
@@ -38,6 +39,36 @@ test "the slowest game reads back too, over thousands of years" {
     expect_to_read_back(game)
     wait_ms = min(2 * wait_ms, 10_000_000_000_000)
   }
+}
+
+test "a plan reads back at each step, whatever the player does meanwhile" (
+  moves: List<(Move, u16)>,
+) {
+  var game = planned(mixed_reef(), Plan { ..five_pieces, last_round: 6 })
+  for (move, wait) in moves {
+    game.play(move)
+    game.pass_time(wait)
+    expect_to_read_back(game)
+  }
+}
+
+test "a save with a plan that couldn't have been set is refused" {
+  (honest, edited) = each(
+    (`"last_round":8`, `"last_round":5`),
+    (`"last_round":8`, `"last_round":60`),
+    (`"pieces":1`, `"pieces":0`),
+    (`"pieces":1`, `"pieces":2`),
+    (`"otter_shops":false`, `"otter_shops":true`),
+  )
+  game = planned(reef_of([(:brain, 15)]), Plan { last_round: 8 })
+  text = json.encode(Save { game, played_until: Moment.epoch() })
+  expect read(text) is not none and read(text.replace(honest, edited)) is none
+}
+
+test "a save from before there were plans opens with none" {
+  text = `{"game":{"reef":{"corals":[]},"bench":{"piece":{"pattern":"brain","rounds":[{"stitches":6,"increases":0},{"stitches":12,"increases":6}],"total_stitches":18},"kit":{"hook":"driftwood","fiber":"cotton","helpers":[],"has_otter":false,"bonuses":{"speed":0,"pay":0,"helper_speed":0,"tap":0,"helper_bargain":0,"tool_bargain":0,"top_shelf":0}},"stage":{"working":{"quote":{"kind":"ruffle","number":2,"round":{"stitches":24,"increases":12},"pay":18},"work_done":10000}},"is_finishing":false,"buttons":7,"last_pay":7,"yarn":140,"yarn_received":500,"combed":0,"elapsed_ms":7500},"colorway":"coral"},"played_until":"1970-01-01T00:00:07.500Z"}`
+  save = read(text) else panic("the save was refused")
+  expect save.game.bench is some(bench) and bench.plan is none and bench.piece.edge() == 12
 }
 
 test "a clock that's put back neither undoes work nor holds it up" {
