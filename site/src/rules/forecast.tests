@@ -1,0 +1,94 @@
+import ./bench { stocked_bench, wide_bench }
+import ./game { Move, game_of }
+import ./kit { Kit }
+import ./pattern { Pattern }
+import ./plan {
+  PieceCount, bench_of, five_pieces, mixed_reef, planned, rounds_to_earn_a_pearl,
+  rounds_to_fill_the_sea,
+}
+import ./reef { Reef, reef_of }
+
+fn figures(forecast: Forecast?) -> (Int, Int)? { forecast.map(it => (it.pearls, it.ms)) }
+
+test "a new game's plan needs a helper" {
+  expect if_set(planned(Reef {}, none), Plan { last_round: each(6, 59) }) is none
+}
+
+test "the forecast counts the wait for scraps" {
+  game = planned(reef_of([(:brain, 15)]), none)
+  expect figures(if_set(game, Plan { last_round: 8 })) == (3, 982_148)
+}
+
+test "the forecast counts every piece, purchase and new bonus, and then what's left of them" {
+  var game = planned(mixed_reef(), five_pieces)
+  expect figures(left_alone(game)) == (360, 1_428_113)
+  expect left_alone(game)?.pearls_a_minute().to_fixed(1) == "15.1"
+
+  game.pass_time(600_000)
+  expect left_alone(game) == Forecast { pearls: 288, ms: 828_113, spent_ms: 600_000 - 468_795 }
+  expect left_alone(game)?.pearls_a_minute().to_fixed(1) == "18.0"
+}
+
+test "the forecast counts what the otter buys as the plan is set" {
+  var game = planned(mixed_reef(), none)
+  game.pass_time(3_600_000)
+  expect figures(if_set(game, Plan { last_round: 10, otter_shops: true })) == (25, 49_874)
+}
+
+test "no helper is needed for an edging that has begun, or if the otter will hire one" {
+  var edged = game_of(Reef {}, wide_bench(:brain, Kit {}, 96))
+  edged.play(:set_plan(Plan { last_round: 4 }))
+  expect left_alone(edged) is none
+  edged.play(:tap)
+  expect figures(left_alone(edged)) == (1, 144_000)
+
+  // 10 buttons hire a shrimp, but 30 go on the bamboo hook.
+  (buttons, goes_on) = each((9, false), (10, true), (30, false))
+  game = game_of(Reef {}, stocked_bench(:brain, Kit { has_otter: true }, buttons))
+  expect (if_set(game, Plan { last_round: 4, otter_shops: true }) is not none) == goes_on
+}
+
+fn expect_to_come_true(take game: Game) {
+  forecast = left_alone(game) else panic("there's no forecast")
+  pearls = game.reef.pearls() + forecast.pearls
+  game.pass_time(forecast.ms / 3)
+  game.pass_time(forecast.ms - forecast.ms / 3 - 1)
+  expect game.bench is not none and left_alone(game)?.ms == 1
+  game.pass_time(1)
+  expect game.bench is none and game.reef.pearls() == pearls
+}
+
+test "whatever the player has done, a plan that's left alone brings just what was forecast" (
+  pattern: Pattern,
+  moves: List<(Move, u16)>,
+  more_rounds: u8,
+  pieces: PieceCount,
+  otter_shops: Bool,
+) {
+  var game = game_of(mixed_reef(), none)
+  game.play(:cast_on(pattern))
+  for (move, wait) in moves {
+    game.play(move)
+    game.pass_time(wait)
+  }
+
+  game.play(:cast_on(pattern))
+  last_round = rounds_to_earn_a_pearl(bench_of(game).piece.pattern) + more_rounds % 30
+  game.play(:set_plan(Plan { last_round, pieces, otter_shops }))
+  expect_to_come_true(game)
+}
+
+test "the slowest plans and the richest fill the sea as forecast, long before forever" {
+  pattern = each(Pattern.all)
+  (pearls, pieces, otter_shops) =
+    each((15, 1, false), (80, 5, false), (80, 5, true), (5_000_000, 5, true))
+  var game = game_of(
+    reef_of(if pearls > 80 { Pattern.all.map(it => (it, pearls)) } else { [(:lettuce, pearls)] }),
+    none,
+  )
+  game.play(:cast_on(pattern))
+  game.play(:set_plan(Plan { last_round: rounds_to_fill_the_sea(pattern), pieces, otter_shops }))
+  expect bench_of(game).plan is not none
+    and (left_alone(game)?.ms else forever_ms) < forever_ms / 500
+  expect_to_come_true(game)
+}
