@@ -203,7 +203,7 @@ h1 { margin: 0; font-size: 1.5rem; font-style: italic; color: inherit }
   touch-action: manipulation;
 }
 
-.cards button:not(.primary) { background: #ecdcbd; color: var(--ink) }
+.cards button:not(.primary), #plan button, .planner button:not(.primary) { background: #ecdcbd; color: var(--ink) }
 .cards button:not(.primary):enabled:hover { background: #e3cda3 }
 .cards button.wanted:enabled { background: #ffd36b; box-shadow: 0 0 0 2px #a8701a }
 #work { font-size: 1.05rem }
@@ -235,6 +235,65 @@ progress::-moz-progress-bar { background: var(--twist) }
 .announcement { padding: 10px 16px; border-radius: 12px; background: rgb(6 34 52 / 0.6) }
 .announcement h2 { margin: 0; font-size: 1.2rem; color: #ffdf94 }
 .announcement p { margin: 0 }
+
+/* The plan. Its strip keeps its height, as the cards do. */
+
+#plan {
+  display: flex;
+  align-items: center;
+  justify-content: space-between;
+  gap: 8px;
+  height: 60px;
+  margin-bottom: 10px;
+  padding: 0 10px 0 16px;
+}
+
+#plan.chosen { outline-color: var(--primary) }
+#plan h2 { margin: 0; font-size: 1.05rem; line-height: 1.2 }
+#plan p { margin: 0; font-size: 0.85rem; line-height: 1.2; color: var(--faded-ink) }
+#plan button { flex: none; min-height: 44px }
+
+/* The form hangs from the top, so that a longer hint doesn't move the buttons above it. */
+dialog:has(.planner) {
+  width: min(25rem, 100vw - 16px);
+  max-width: none;
+  margin-top: max(8px, 50svh - 300px);
+  background: var(--linen);
+}
+
+.planner { display: grid; gap: 5px }
+.planner h2 { margin: 0 0 4px }
+.planner button { min-height: 44px; touch-action: manipulation }
+.planner footer { margin-top: 6px }
+.planner > label:has(input) { min-height: 36px; margin-top: 6px; align-items: center }
+
+.stepper { display: flex; gap: 6px }
+.stepper button { width: 56px; flex: none; font-size: 1.3rem }
+.stepper input { min-width: 0; flex: 1; height: 44px; font-size: 1.2rem; text-align: center }
+
+.pieces { display: flex; gap: 6px; margin: 8px 0 0; padding: 0; border: 0 }
+.pieces legend { margin-bottom: 5px; padding: 0; font-family: var(--font-sans) }
+
+.pieces label {
+  position: relative;
+  display: flex;
+  flex: 1;
+  align-items: center;
+  justify-content: center;
+  gap: 0;
+  height: 44px;
+  border-radius: var(--radius);
+  background: var(--felt);
+  font-weight: 700;
+}
+
+.pieces input { position: absolute; inset: 0; width: 100%; height: 100%; margin: 0; opacity: 0 }
+.pieces label:has(:checked) { background: var(--primary); color: white }
+.pieces label:has(:disabled) { opacity: 0.45 }
+.pieces label:has(:focus-visible) { box-shadow: 0 0 0 2px var(--linen), 0 0 0 4px var(--ink) }
+
+#forecast { display: grid; align-items: center; min-height: 68px; margin-top: 8px; padding: 8px 14px }
+#forecast p { margin: 0 }
 
 /* The side panel */
 
@@ -342,6 +401,9 @@ progress::-moz-progress-bar { background: var(--twist) }
     height: auto;
   }
 
+  /* The plan's strip takes its room from the sea, so that the cards stay in sight. */
+  .game:has(#plan) { grid-template-rows: max(230px, 46svh - 70px) auto auto }
+
   .side { min-height: 60svh; border-top: 2px dashed var(--thread); border-left: 0 }
   .panel { overflow: visible }
 
@@ -366,6 +428,10 @@ progress::-moz-progress-bar { background: var(--twist) }
   .announcement { padding: 6px 12px; font-size: 0.85rem }
   .announcement h2 { font-size: 1rem }
   .workbench { padding: 10px }
+  #plan { margin-bottom: 8px; padding-inline: 14px 8px }
+  #plan h2 { font-size: 0.95rem }
+  #plan p { font-size: 0.78rem; text-wrap: wrap }
+  #plan button { padding-inline: 9px }
   .cards { grid-template-columns: minmax(0, 1fr); gap: 8px }
   .cards section { height: 172px; gap: 3px; padding: 12px 14px }
   .picker footer { position: sticky; bottom: 0; padding-block: 8px; background: var(--linen) }

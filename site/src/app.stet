@@ -1,6 +1,7 @@
 import widgets/dialog
 import widgets/toasts
 import widgets/tooltips
+import ./rules/forecast
 import ./rules/game { Game }
 import ./rules/save { Save }
 import ./session
@@ -8,6 +9,7 @@ import ./views/finishing { Announcement, Finishing }
 import ./views/keys
 import ./views/painting { Painted, Painting }
 import ./views/patterns { PatternPicker }
+import ./views/planning { PlanStrip }
 import ./views/purse { Purse }
 import ./views/rounds { NextRound, ThisRound }
 import ./views/side { Side }
@@ -27,9 +29,10 @@ claim before session.play(move) {
 }
 
 // The game catches up only to times that the clock gave, and moves are made in just one place.
+// A forecast plays a copy of the game, and gives back only figures.
 claim before Save.catch_up(_, now) { Clock.now returned now }
-claim never uses Game.pass_time except [Save.catch_up]
-claim never uses Game.play except [session.play]
+claim never uses Game.pass_time except [Save.catch_up, forecast.left_alone]
+claim never uses Game.play except [session.play, forecast.if_set]
 
 view Page() {
   <main
@@ -50,6 +53,7 @@ view Page() {
     </div>
     <div class="workbench">
       if session.game.bench is some(bench) {
+        <PlanStrip bench={bench}/>
         <div class="cards">
           <ThisRound bench={bench}/><NextRound bench={bench}/><Finishing bench={bench}/>
         </div>

@@ -89,8 +89,8 @@ test "the keyboard can reach the piece, and each arrow turns it" {
   tab = open_still(game_with(:brain))
   wait(3s)
 
-  // The Stitch button has the focus, and the sound button lies between it and the canvas.
-  for _ in 0..2 { tab.press("shift+tab") }
+  // The Stitch button has the focus, and the plan's button and the sound's lie on the way.
+  for _ in 0..3 { tab.press("shift+tab") }
   expect tab.is_focused(css("canvas"))
   for arrow in ["left", "up", "right", "down"] {
     before = look_across(tab)
