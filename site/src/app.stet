@@ -29,10 +29,10 @@ claim before session.play(move) {
 }
 
 // The game catches up only to times that the clock gave, and moves are made in just one place.
-// A forecast plays a copy of the game, and gives back only figures.
+// A forecast plays a copy of the game, and gives no game back.
 claim before Save.catch_up(_, now) { Clock.now returned now }
-claim never uses Game.pass_time except [Save.catch_up, forecast.left_alone]
-claim never uses Game.play except [session.play, forecast.if_set]
+claim never uses Game.pass_time except [Save.catch_up, forecast.later_pieces]
+claim never uses Game.play except [session.play, forecast.first_piece_under]
 
 view Page() {
   <main

@@ -1,27 +1,32 @@
 // What a plan will bring. Nothing in the game is random, so this just plays a copy of it to the
 // end.
-import ./game { Game }
+import ./game { Game, coral_from }
+import ./pattern { Pattern }
 import ./plan { Plan }
-import ./world { world_of }
+import ./reef { Coral, Reef }
+import ./world { World, world_of }
 
 // This is 30 million years. The slowest plan takes less than 1% of that.
 const forever_ms = 1_000_000_000_000_000_000
 
 // `ms` is the time until the last edging closes, and `spent_ms` what this piece has already taken.
-pub data Forecast { pearls: Int, ms: Int, spent_ms: Int }
+pub data Forecast { pearls: Int = 0, ms: Int = 0, spent_ms: Int = 0 }
 
-// This is none if the work would stop, which only a want of helpers makes it do.
-pub fn left_alone(game: Game) -> Forecast? {
-  spec world = world_of(game)
-  claim (result is none) == (game.bench is none or world.after(forever_ms).bench is not none)
+pub fn Forecast.pearls_a_minute(self) -> F64 { F64(@pearls) * 60_000.0 / F64(@spent_ms + @ms) }
 
-  // The bench is cleared at that very millisecond, and by then just those pearls have come.
-  claim if result is some(forecast) {
-    world.after(forecast.ms - 1).bench is not none
-      and world.after(forecast.ms).bench is none
-      and world.after(forecast.ms).pearls() == world.pearls() + forecast.pearls
-      and game.bench?.elapsed_ms == forecast.spent_ms
-  }
+// The bench is cleared at that very millisecond, and by then just those pearls have come. There's
+// no forecast only if that doesn't happen, and only a want of helpers stops it.
+spec fn comes_true(expected: Forecast?, world: World) -> Bool {
+  bench = world.bench else return expected is none
+  forecast = expected else return world.after(forever_ms).bench is not none
+  world.after(forecast.ms - 1).bench is not none
+    and world.after(forecast.ms).bench is none
+    and world.after(forecast.ms).pearls() == world.pearls() + forecast.pearls
+    and forecast.spent_ms == bench.elapsed_ms
+}
+
+fn left_alone(game: Game) -> Forecast? {
+  claim comes_true(result, world_of(game))
 
   spent_ms = try game.bench?.elapsed_ms
   var later = copy game
@@ -35,10 +40,46 @@ pub fn left_alone(game: Game) -> Forecast? {
   }
 }
 
-// The forecast as it would be if this plan were set now.
-pub fn if_set(take game: Game, plan: Plan) -> Forecast? {
-  game.play(:set_plan(plan))
-  left_alone(game)
+// The largest plan has a thousand rounds, which is too many to play at every tick and tap. So the
+// page takes these three steps itself, and takes the second again only when the sequel changes.
+pub fn in_steps(game: Game) -> Forecast? {
+  claim comes_true(result, world_of(game))
+
+  first = first_piece(game)
+  later = later_pieces(copy first?.sequel)
+  joined(first, later)
 }
 
-pub fn Forecast.pearls_a_minute(self) -> F64 { F64(@pearls) * 60_000.0 / F64(@spent_ms + @ms) }
+// All that the later pieces depend on. It leaves out how long this one took, which each tap
+// changes.
+pub data Sequel { reef: Reef, pattern: Pattern, plan: Plan }
+
+pub data FirstPiece { forecast: Forecast, sequel: Sequel? }
+
+pub fn first_piece(game: Game) -> FirstPiece? {
+  var bench = copy (try game.bench)
+  spent_ms = bench.elapsed_ms
+  bench.pass_time(forever_ms)
+  if bench.stage is not :finished { return none }
+  coral = coral_from(bench, game.colorway)
+  forecast = Forecast { pearls: coral.pearls, ms: coral.elapsed_ms - spent_ms, spent_ms }
+  plan = bench.plan?.rest() else return FirstPiece { forecast, sequel: none }
+  reef = Reef { corals: game.reef.corals + [Coral { ..coral, elapsed_ms: 0 }] }
+  FirstPiece { forecast, sequel: Sequel { reef, pattern: coral.pattern, plan } }
+}
+
+// The same, if this plan were set now.
+pub fn first_piece_under(plan: Plan, take game: Game) -> FirstPiece? {
+  game.play(:set_plan(plan))
+  first_piece(game)
+}
+
+pub fn later_pieces(sequel: Sequel?) -> Forecast? {
+  Sequel { reef, pattern, plan } = sequel else return Forecast {}
+  left_alone(Game.under_plan(reef, pattern, plan))
+}
+
+pub fn joined(first: FirstPiece?, later: Forecast?) -> Forecast? {
+  (now, then) = (try first?.forecast, try later)
+  Forecast { ..now, pearls: now.pearls + then.pearls, ms: now.ms + then.ms }
+}

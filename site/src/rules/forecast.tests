@@ -10,6 +10,11 @@ import ./reef { Reef, reef_of }
 
 fn figures(forecast: Forecast?) -> (Int, Int)? { forecast.map(it => (it.pearls, it.ms)) }
 
+fn if_set(game: Game, plan: Plan) -> Forecast? {
+  first = first_piece_under(plan, game)
+  joined(first, later_pieces(copy first?.sequel))
+}
+
 test "a new game's plan needs a helper" {
   expect if_set(planned(Reef {}, none), Plan { last_round: each(6, 59) }) is none
 }
@@ -21,12 +26,12 @@ test "the forecast counts the wait for scraps" {
 
 test "the forecast counts every piece, purchase and new bonus, and then what's left of them" {
   var game = planned(mixed_reef(), five_pieces)
-  expect figures(left_alone(game)) == (360, 1_428_113)
-  expect left_alone(game)?.pearls_a_minute().to_fixed(1) == "15.1"
+  expect figures(in_steps(game)) == (360, 1_428_113)
+  expect in_steps(game)?.pearls_a_minute().to_fixed(1) == "15.1"
 
   game.pass_time(600_000)
-  expect left_alone(game) == Forecast { pearls: 288, ms: 828_113, spent_ms: 600_000 - 468_795 }
-  expect left_alone(game)?.pearls_a_minute().to_fixed(1) == "18.0"
+  expect in_steps(game) == Forecast { pearls: 288, ms: 828_113, spent_ms: 600_000 - 468_795 }
+  expect in_steps(game)?.pearls_a_minute().to_fixed(1) == "18.0"
 }
 
 test "the forecast counts what the otter buys as the plan is set" {
@@ -38,9 +43,9 @@ test "the forecast counts what the otter buys as the plan is set" {
 test "no helper is needed for an edging that has begun, or if the otter will hire one" {
   var edged = game_of(Reef {}, wide_bench(:brain, Kit {}, 96))
   edged.play(:set_plan(Plan { last_round: 4 }))
-  expect left_alone(edged) is none
+  expect in_steps(edged) is none
   edged.play(:tap)
-  expect figures(left_alone(edged)) == (1, 144_000)
+  expect figures(in_steps(edged)) == (1, 144_000)
 
   // 10 buttons hire a shrimp, but 30 go on the bamboo hook.
   (buttons, goes_on) = each((9, false), (10, true), (30, false))
@@ -48,12 +53,20 @@ test "no helper is needed for an edging that has begun, or if the otter will hir
   expect (if_set(game, Plan { last_round: 4, otter_shops: true }) is not none) == goes_on
 }
 
+test "the later pieces needn't be played again after a wait, a tap or a purchase" {
+  var game = planned(mixed_reef(), five_pieces)
+  before = first_piece(game)
+  game.pass_time(100_000)
+  for move in [Move.tap, :buy_yarn(1)] { game.play(move) }
+  expect before?.sequel is not none and first_piece(game)?.sequel == before?.sequel
+}
+
 fn expect_to_come_true(take game: Game) {
-  forecast = left_alone(game) else panic("there's no forecast")
+  forecast = in_steps(game) else panic("there's no forecast")
   pearls = game.reef.pearls() + forecast.pearls
   game.pass_time(forecast.ms / 3)
   game.pass_time(forecast.ms - forecast.ms / 3 - 1)
-  expect game.bench is not none and left_alone(game)?.ms == 1
+  expect game.bench is not none and in_steps(game)?.ms == 1
   game.pass_time(1)
   expect game.bench is none and game.reef.pearls() == pearls
 }
@@ -88,7 +101,6 @@ test "the slowest plans and the richest fill the sea as forecast, long before fo
   )
   game.play(:cast_on(pattern))
   game.play(:set_plan(Plan { last_round: rounds_to_fill_the_sea(pattern), pieces, otter_shops }))
-  expect bench_of(game).plan is not none
-    and (left_alone(game)?.ms else forever_ms) < forever_ms / 500
+  expect bench_of(game).plan is not none and (in_steps(game)?.ms else forever_ms) < forever_ms / 500
   expect_to_come_true(game)
 }

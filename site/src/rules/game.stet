@@ -46,6 +46,11 @@ pub Game is Json
 
 pub fn Game.new() -> Game { Game {} }
 
+// A game in which a plan has just cast on a piece beside this reef.
+pub fn Game.under_plan(take reef: Reef, pattern: Pattern, plan: Plan) -> Game {
+  Game { bench: Bench(pattern, reef.starting_kit(), plan: plan), reef }
+}
+
 // The place on the reef that the piece on the bench will take, counting from 1.
 pub fn Game.piece_number(self) -> Int { @reef.corals.size + 1 }
 
@@ -154,7 +159,7 @@ fn Game.use_bench(edit self, change: fn(edit Bench)) {
   }
 }
 
-fn coral_from(bench: Bench, colorway: Colorway) -> Coral {
+pub fn coral_from(bench: Bench, colorway: Colorway) -> Coral {
   proved require bench.stage is :finished
 
   Coral {

@@ -1,7 +1,7 @@
 // The strip that shows the plan that's running, and the form in which one is chosen.
 import widgets/dialog
 import ../rules/bench { Bench }
-import ../rules/forecast { Forecast }
+import ../rules/forecast { FirstPiece, Forecast }
 import ../rules/game { Move }
 import ../rules/pattern { Pattern }
 import ../rules/plan {
@@ -20,7 +20,9 @@ pub view PlanStrip(bench: Bench) {
     <div>
       if bench.plan is some(plan) {
         <h2>"Plan: to round {plan.last_round}, {words.counted(plan.pieces, "piece")} left"</h2>
-        <p>{in_a_line(forecast.left_alone(session.game))}</p>
+        <WholePlan first={forecast.first_piece(session.game)}>
+          view shown(expected) { <p>{in_a_line(expected)}</p> }
+        </WholePlan>
       } else {
         <h2>"No plan"</h2>
         <p>"Tell the helpers when to stop."</p>
@@ -35,6 +37,14 @@ pub view PlanStrip(bench: Bench) {
       <PlanForm bench={bench} on.done={@is_choosing = false}/>
     </dialog.Dialog>
   }
+}
+
+// These are the steps of forecast.in_steps. A live value is worked out only when its inputs change.
+view WholePlan(first: FirstPiece?, shown: view(Forecast?)) {
+  live sequel = first?.sequel
+  live later = forecast.later_pieces(@sequel)
+
+  shown(forecast.joined(first, @later))
 }
 
 fn in_a_line(expected: Forecast?) -> Text {
@@ -100,7 +110,9 @@ view PlanForm(bench: Bench, on.done) {
       if @refusal is some(refusal) {
         <p class="danger" role="alert">{reason(refusal, bench.piece.pattern)}</p>
       } else if @draft is some(plan) {
-        <Figures expected={forecast.if_set(session.game, plan)}/>
+        <WholePlan first={forecast.first_piece_under(plan, session.game)}>
+          view shown(expected) { <Figures expected={expected}/> }
+        </WholePlan>
       } else {
         <p class="danger" role="alert">"Give the last round as a whole number."</p>
       }

@@ -1,5 +1,6 @@
 import test_tabs { BrowserTab, css, role, wait }
 import ../helpers { card, cast_on, open_saved, purse, saved_in }
+import ../rules/game { game_of }
 import ../rules/plan { five_pieces, mixed_reef, planned }
 import ../rules/reef { reef_of }
 import ./painting { Painting, Unpainted }
@@ -130,4 +131,22 @@ test "the largest plan's strip and form fit a phone, with targets that suit a fi
     expect box.height >= 44.0 and box.width >= 44.0
     expect 0.0 <= box.x and box.x + box.width <= 360.0 and box.y + box.height <= 640.0
   }
+}
+
+// Trumpet coral takes the most rounds to fill the sea. `stet profile` can time this test's steps.
+test "the largest plan's forecast keeps up with taps, the clock and the form" {
+  set_time_limit(120s)
+  var game = game_of(mixed_reef(), none)
+  game.play(:cast_on(:trumpet))
+  game.play(:set_plan(Plan { last_round: 201, pieces: 5, otter_shops: true }))
+  tab = open_saved(game)
+  wait(3s)
+  for _ in 0..3 { tab.press("s") }
+  expect card(tab, "plan")[1] == in_a_line(forecast.in_steps(saved_in(tab).game))
+  tab.click("Change…")
+  tab.click("One round fewer")
+  wait(3s)
+  shown = forecast_in(tab)
+  tab.click("Set the plan")
+  expect card(tab, "plan")[1] == "{shown[0]} pearls in {shown[1]}, {shown[2]} a minute"
 }
