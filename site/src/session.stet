@@ -1,6 +1,7 @@
 // The game that's being played, the clock that drives it, and its place in the browser's storage.
 import storage
 import widgets/toasts
+import ./news
 import ./rules/game { Game, Move }
 import ./rules/pattern { Pattern }
 import ./rules/save { Save, read }
@@ -14,6 +15,10 @@ live saved = storage.slot("ruffle", no_save, from_text: read, on.outside_change:
 var current = @saved.value
 
 pub live game = @current.game
+
+// How many corals the player has heard of, and whether any since then came with nobody looking.
+var corals_announced = @saved.value.game.reef.corals.size
+var has_missed_corals = false
 
 // This is the pattern that's being looked at while there's nothing on the bench.
 pub var chosen_pattern = Pattern.cauliflower
@@ -56,7 +61,33 @@ fn tick(now: Moment) {
   was_put_back = now < @current.played_until or now < @saved.value.played_until
   rounds_before = rounds_closed(@game)
   @current.catch_up(now)
-  if was_put_back or rounds_closed(@game) != rounds_before { save_progress(now) }
+  if was_put_back { save_progress(now) }
+  if @game.reef.corals.size != @corals_announced {
+    announce(now)
+  } else if not was_put_back and rounds_closed(@game) != rounds_before {
+    save_progress(now)
+  }
+}
+
+// A hidden tab keeps its news, and saves no progress meanwhile. So if the browser discards that
+// tab, the next to open finds the same news as it catches up.
+fn announce(now: Moment) {
+  if not Window.is_visible() {
+    @has_missed_corals = true
+    return
+  }
+
+  save_progress(now)
+  count = @game.reef.corals.size - @corals_announced
+  if count > 1 or (count == 1 and @has_missed_corals) {
+    toasts.show(news.of_absence(@game.reef, count), duration: 15s)
+  } else if count == 1 and @game.bench is not none {
+    // With no next piece, the announcement that hangs in the water says this.
+    toasts.show(news.of_latest(@game.reef), kind: :success, duration: 8s)
+  }
+
+  @corals_announced = @game.reef.corals.size
+  @has_missed_corals = false
 }
 
 // Saves the time that has passed in this tab. But a tab can miss another's save, which then wins.
@@ -76,6 +107,11 @@ fn welcome_back() {
       kind: :error,
       duration: 0s,
     )
+  }
+
+  if @game.reef.corals.size > @corals_announced {
+    @has_missed_corals = true
+    return announce(Clock.now())
   }
 
   closed = (rounds_closed(@game) else 0) - (rounds_closed(@saved.value.game) else 0)

@@ -43,9 +43,13 @@ pub fn Reef.has(self, visitor: Visitor) -> Bool { @pearls() >= visitor.pearls }
 
 pub fn Reef.next_visitor(self) -> Visitor? { Visitor.all.first_where(it => not @has(it)) }
 
-// The visitors that the latest coral brought.
-pub fn Reef.newcomers(self) -> List<Visitor> {
-  before = @pearls() - (@corals.last()?.pearls else 0)
+pub fn Reef.latest_pearls(self, count: Int) -> Int {
+  @corals[max(@corals.size - count, 0)..].sum(coral => coral.pearls)
+}
+
+// The visitors that the latest corals brought.
+pub fn Reef.newcomers(self, count: Int = 1) -> List<Visitor> {
+  before = @pearls() - @latest_pearls(count)
   Visitor.all.filter(visitor => before < visitor.pearls <= @pearls())
 }
 

@@ -55,3 +55,5 @@ test "a large crew of slow helpers gets all of the reef's bonuses" {
   // The player's 2 stitches a second, and the shrimps' 40 with 5% more, and 9% on both, are 47.96.
   expect kit.speed() == 480
 }
+
+expect reef_of([(:brain, 15), (:brain, 70), (:brain, 1)]).newcomers(count: 2) == [:jellyfish]

@@ -1,5 +1,6 @@
 // The card on which the player decides when to stop.
 import widgets/dialog
+import ../news
 import ../rules/bench { Bench }
 import ../rules/piece { stitches_for_a_pearl }
 import ../session
@@ -117,10 +118,8 @@ pub view Announcement() {
   coral = reef.corals.last() else return
 
   <div class="announcement" role="status">
-    <h2>"{coral.pattern.title} joins the reef"</h2>
-    <p>
-      "{words.counted(coral.pearls, "pearl")} for {words.count(coral.stitches)} stitches, in {words.time(coral.elapsed_ms)}."
-    </p>
-    for visitor in reef.newcomers() { <p>"The {visitor.title.lower_ascii()} has moved in."</p> }
+    <h2>{news.headline(coral)}</h2>
+    <p>{news.earnings(coral)}</p>
+    for visitor in reef.newcomers() { <p>{news.arrival(visitor)}</p> }
   </div>
 }
