@@ -7,6 +7,7 @@ import ./rules/bench { Bench, wide_bench }
 import ./rules/game { game_of }
 import ./rules/kit { Bonuses, Fiber, Headcount, Helper, Hook, Kit }
 import ./rules/pattern { Pattern }
+import ./rules/plan { Plan, bench_of, five_pieces, mixed_reef, planned }
 import ./rules/reef { Reef, could_come_from_a_reef, reef_of }
 import ./rules/save { Save }
 import ./views/painting { Painting, Unpainted }
@@ -141,6 +142,55 @@ test "helpers who close a round in a moment still leave each quote on screen for
   }
 
   for number in 1..=4 { expect (sightings.get("Next: round {number}") else 0) >= 9 }
+}
+
+test "under a plan, the quote that's shown counts what the otter has just bought" {
+  (closed, yarn, time) = each((2, "2 m", "2.3 s"), (4, "4.5 m", "3.4 s"))
+  var game = planned(mixed_reef(), five_pieces)
+  while bench_of(game).piece.round_count() < closed { game.pass_time(1) }
+  tab = open_saved(game)
+  expect card(tab, "next-round")[0] == "Next: round {closed + 1}"
+    and terms(tab, "next-round")[..2] == [yarn, time]
+}
+
+test "under a plan, every round of every piece is quoted before it begins, as it then takes" {
+  set_time_limit(120s)
+  tab = open_saved(planned(reef_of([(:brain, 600)]), Plan {
+    last_round: 7,
+    pieces: 2,
+    otter_shops: true,
+  }))
+
+  var quoted = List<Text>(), was_working = false, begun = 0
+  wait(50ms)
+  while tab.count(css("#next-round")) == 1 {
+    is_working = tab.is_visible("Stitch")
+    if is_working and not was_working {
+      // The time that's left is within one look of the time that was quoted at the last.
+      (name, time) = (quoted[0].replace("Next: ", ""), ms_in(quoted[3]))
+      left = ms_in(tab.texts(css("#this-round h2 small"))[0].replace(" left", ""))
+      expect card(tab, "this-round")[0].lower_ascii().starts_with("{name} ")
+        and 0 <= time - left <= 100
+      begun += 1
+    }
+
+    (quoted, was_working) = (card(tab, "next-round"), is_working)
+    wait(100ms)
+  }
+
+  expect begun == 2 * 8
+}
+
+test "a plan's next piece has its first round quoted before the edging closes" {
+  var game = planned(mixed_reef(), five_pieces)
+  game.pass_time(468_700)
+  tab = open_saved(game)
+  promised = card(tab, "next-round")[..5]
+  tab.click("Stitch")
+
+  // 172 pearls and the trumpet's 22% make 8.8 stitches a second, where 100 made 6.5.
+  expect promised == ["Next: round 1", "6 + 3 increases = 9 stitches", "0.9 m", "1.1 s", "5"]
+  expect card(tab, "next-round") == promised and tab.is_visible("Begin round 1")
 }
 
 // Whoever has what the page asks for has enough, and isn't asked for 1% too much.

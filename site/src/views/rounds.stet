@@ -1,5 +1,6 @@
 // The cards for the round that's underway and for the one that comes next.
 import ../rules/bench { Bench, Underway }
+import ../rules/forecast
 import ../rules/quote { Quote }
 import ../session
 import ../words
@@ -75,15 +76,28 @@ view Waiting(bench: Bench) {
 pub view NextRound(bench: Bench) {
   <section id="next-round" class="patch" aria-label="Next round">
     if bench.stage.is_working_on(:edging) {
-      <h2>"Next: the reef"</h2>
-      <p class="note">
-        "The edging is the last round. Your buttons, yarn, tools and helpers go with the piece, and you'll start a new one with its pearls."
-      </p>
+      <AfterTheEdging/>
     } else {
       <Terms quote={bench.next_quote()} bench={bench}/>
       <BuyWhatsShort bench={bench}/>
     }
   </section>
+}
+
+// Under a plan, the tap after the one that closes an edging begins a round, so that's quoted now.
+view AfterTheEdging() {
+  if forecast.first_piece(session.game)?.sequel is some(sequel) {
+    next = Bench(sequel.pattern, sequel.reef.starting_kit())
+    <Terms quote={next.next_quote()} bench={next}/>
+    <p class="note">
+      "That's on the plan's next piece. Your buttons, yarn, tools and helpers go with this one."
+    </p>
+  } else {
+    <h2>"Next: the reef"</h2>
+    <p class="note">
+      "The edging is the last round. Your buttons, yarn, tools and helpers go with the piece, and you'll start a new one with its pearls."
+    </p>
+  }
 }
 
 view Terms(quote: Quote, bench: Bench) {
