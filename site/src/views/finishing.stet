@@ -80,9 +80,10 @@ action ask_to_unravel_the_edging() {
   skip if running
 
   piece = session.game.piece_number()
+  warning = if session.game.bench?.plan is none { "" } else { " This drops the plan." }
   if await dialog.confirm(
     "Unravel the edging and keep growing?",
-    detail: "You'll get the edging's yarn back, but not its time.",
+    detail: "You'll get the edging's yarn back, but not its time.{warning}",
     accept: "Unravel and keep growing",
   ) {
     session.play(:unravel_and_keep_growing(piece))

@@ -1,8 +1,9 @@
 import test_tabs { BrowserTab, css, role, wait }
-import ../helpers { card, cast_on, game_with, kit_with_shrimp, open_saved, purse }
+import ../helpers { card, cast_on, game_with, kit_with_shrimp, open_saved, purse, saved_in }
 import ../rules/bench { wide_bench }
 import ../rules/game { game_of }
 import ../rules/kit { Kit }
+import ../rules/plan { Plan, bench_of, five_pieces, mixed_reef, planned, wait_for_round }
 import ../rules/reef { Reef }
 import ./painting { Painting, Unpainted }
 
@@ -162,4 +163,50 @@ test "whatever takes the place of the cards ignores taps for a moment, and no lo
   expect tab.count(css(".workbench :is(button, input, select):enabled")) == 0
   wait(1500ms)
   expect tab.count(css(".workbench :disabled")) == 0
+}
+
+fn open_in_a_plans_twelfth_round() -> BrowserTab {
+  var game = planned(mixed_reef(), five_pieces)
+  wait_for_round(edit game, 12)
+  open_saved(game)
+}
+
+test "finishing by hand keeps the plan, and keeping growing drops it" {
+  tab = open_in_a_plans_twelfth_round()
+  tab.click("Finish after this")
+  expect card(tab, "finishing")[0] == "Finishing for 9 pearls"
+  expect card(tab, "plan")[1].starts_with("{9 + 4 * 72} pearls in ")
+  tab.click("Keep growing")
+  expect card(tab, "plan")[0] == "No plan" and tab.is_visible("Next: round 13")
+}
+
+// Leaves the question open until the plan's second piece shows this, and then says yes.
+fn expect_a_late_yes_to_do_nothing(tab: BrowserTab, heading: Str, yes: Str) {
+  while not (tab.has_text(css("#plan"), "4 pieces left")
+      and card(tab, "this-round")[0].starts_with(heading)) {
+    wait(1s)
+  }
+
+  before = tab.texts(css(".purse, .workbench"))
+  tab.click(yes)
+  bench = bench_of(saved_in(tab).game)
+  expect tab.texts(css(".purse, .workbench")) == before and bench.stage is :working(_)
+}
+
+test "a yes to unraveling a round does nothing to the same round of the next piece" {
+  set_time_limit(120s)
+  tab = open_in_a_plans_twelfth_round()
+  tab.click("Unravel…")
+  expect_a_late_yes_to_do_nothing(tab, "Round 12 ", "Unravel and finish")
+  expect not bench_of(saved_in(tab).game).is_finishing
+}
+
+test "unraveling an edging warns that it drops the plan, and a late yes spares the next piece's" {
+  set_time_limit(120s)
+  var game = planned(mixed_reef(), Plan { ..five_pieces, last_round: 6 })
+  while not bench_of(game).stage.is_working_on(:edging) { game.pass_time(100) }
+  tab = open_saved(game)
+  tab.click("Keep growing…")
+  expect tab.has_text(css("dialog"), "but not its time. This drops the plan.")
+  expect_a_late_yes_to_do_nothing(tab, "The edging ", "Unravel and keep growing")
 }

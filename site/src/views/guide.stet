@@ -27,6 +27,10 @@ pub view Guide() {
         <b>"Finish in time."</b>
         " The edging takes three times the yarn and time of the last round. Then the piece joins your reef, and its pearls speed up all later work. The buttons and all that you bought go with it."
       </li>
+      <li>
+        <b>"Leave a plan."</b>
+        " Choose the last round beforehand, and the helpers finish the piece for you, even while you're away. An otter can do the shopping, and the jellyfish lets you plan up to five pieces. Finishing sooner ends only this piece, but Keep growing drops the plan."
+      </li>
     </ol>
     <p>
       "Drag the piece to turn it, or Tab to it and use the arrow keys. Can you bring the whale to your reef?"

@@ -38,3 +38,7 @@ test "starting over asks first, and then erases everything" {
   tab.click(role(:tab, "Reef"))
   expect tab.is_visible("Cast on six stitches") and tab.count(css(".visitors .locked")) == 5
 }
+
+test "the guide mentions plans" {
+  expect open_tab("/").has_text(css(".guide"), "Leave a plan.")
+}
