@@ -3,7 +3,7 @@ import json { Json }
 import ./amounts { total_speed, work_for }
 import ./harms {
   begins_only_with_yarn, earns_only_by_closing, gets_no_free_yarn, keeps_closed_rounds,
-  keeps_its_kit, keeps_its_offer, keeps_its_work,
+  keeps_its_kit, keeps_its_offer, keeps_its_work, shops_with_care, stops_as_planned,
 }
 import ./kit { Item, Kit, is_delivered, raised }
 import ./leaps
@@ -67,6 +67,7 @@ pub type Bench {
   // steps, which are covered, and the rulebook says how much yarn a tap finds.
   claim every method { keeps_closed_rounds(old self, self) }
   claim every method { earns_only_by_closing(old self, self) }
+  claim every method { stops_as_planned(self) or not stops_as_planned(old self) }
   claim every method except [pass_time] { begins_only_with_yarn(old self, self) }
   claim every pub method except [tap, pass_time] { gets_no_free_yarn(old self, self, 0) }
   claim every method except [unravel_and_finish, keep_growing, unravel_and_keep_growing, unravel] {
@@ -217,11 +218,23 @@ fn Bench.finish_if_planned(edit self) {
 // The next round's yarn comes first, so that the otter never leaves the helpers short of it.
 fn Bench.go_shopping(edit self) {
   claim identical(tally(self), tally(old self).go_shopping())
+  claim identical(@piece, old @piece) and @stage == old @stage and @buttons <= old @buttons
+  claim gets_no_free_yarn(old self, self, 0)
+  claim shops_with_care(old self, self)
+  claim terminates
 
   if @plan?.otter_shops != true { return }
   @buy_whats_short()
   if @shortfall() > 0 { return }
-  while @kit.dearest(@buttons, not @is_finishing) is some(item) { _ = @buy(item) }
+  spec stocked = self
+  while @kit.dearest(@buttons, not @is_finishing) is some(item) {
+    invariant identical(tally(self).spend_the_rest(), tally(stocked).spend_the_rest())
+    invariant identical(self, Bench { ..stocked, kit: @kit, buttons: @buttons })
+    invariant @buttons <= stocked.buttons and (not @is_finishing or @kit.fiber == stocked.kit.fiber)
+    decreases @buttons
+
+    _ = @buy(item)
+  }
 }
 
 // Gives up on a round that has turned out too long, and goes straight to the edging. If that round
@@ -298,6 +311,7 @@ pub fn Bench.pass_time(edit self, ms: Int) {
     invariant left >= 0 and identical(tally(self).after(left), tally(old self).after(ms))
     invariant keeps_its_kit(old self, self)
       and gets_no_free_yarn(old self, self, (ms - left) * total_speed(old @kit))
+    invariant stops_as_planned(self) or not stops_as_planned(old self)
     decreases (left, if @stage is :between(_) { 1 } else { 0 })
 
     used = @step(left)
@@ -419,6 +433,7 @@ fn Bench.combing_ms(self) -> Int {
 fn Bench.comb_beach(edit self, work: Int) {
   require work >= 0
   claim identical(tally(self), tally(old self).comb(work))
+  claim gets_no_free_yarn(old self, self, work)
   claim if work >= old @combing_ms() * old @kit.speed() { @yarn >= old @yarn + old @shortfall() }
 
   total = @combed + work
@@ -430,6 +445,13 @@ fn Bench.comb_beach(edit self, work: Int) {
 fn Bench.begin_round(edit self) {
   proved require @stage is :between(_) and @next_quote().yarn() <= @yarn
   claim identical(tally(self), tally(old self).begin())
+  claim identical(self, Bench {
+    ..old self,
+    stage: @stage,
+    yarn: @yarn,
+    is_finishing: @is_finishing,
+  })
+
   claim @stage == :working(Underway { quote: old @next_quote() })
   claim @yarn == old @yarn - old @next_quote().yarn()
   claim @stage is :working(underway) and underway.ms_left(@kit) == old @next_quote().ms(@kit)

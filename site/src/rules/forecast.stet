@@ -4,7 +4,9 @@ import ./game { Game, coral_from }
 import ./pattern { Pattern }
 import ./plan { Plan }
 import ./reef { Coral, Reef }
-import ./world { World, world_of }
+import ./rulebook { cast_on, tally }
+import ./world { World, finds_on, gear_beside, world_of }
+import ./world_leaps { are_alike }
 
 // This is 30 million years. The slowest plan takes less than 1% of that.
 const forever_ms = 1_000_000_000_000_000_000
@@ -33,6 +35,8 @@ fn left_alone(game: Game) -> Forecast? {
   later.pass_time(forever_ms)
   if later.bench is not none { return none }
   corals = later.reef.corals[game.reef.corals.size..]
+  proof world_leaps.cleared_on_time(world_of(game), forever_ms)
+  prove later.reef.corals == game.reef.corals + corals
   Forecast {
     pearls: corals.sum(coral => coral.pearls),
     ms: corals.sum(coral => coral.elapsed_ms) - spent_ms,
@@ -47,6 +51,10 @@ pub fn in_steps(game: Game) -> Forecast? {
 
   first = first_piece(game)
   later = later_pieces(copy first?.sequel)
+  proof if first is some(piece) and piece.sequel is some(sequel) {
+    pieces_add_up(world_of(game), piece.forecast, sequel.world(), later)
+  }
+
   joined(first, later)
 }
 
@@ -54,17 +62,33 @@ pub fn in_steps(game: Game) -> Forecast? {
 // changes.
 pub data Sequel { reef: Reef, pattern: Pattern, plan: Plan }
 
+spec fn Sequel.world(self) -> World {
+  finds = finds_on(@reef)
+  World { finds, bench: cast_on(@pattern, gear_beside(finds), @plan), colorway: :coral }
+}
+
 pub data FirstPiece { forecast: Forecast, sequel: Sequel? }
 
 pub fn first_piece(game: Game) -> FirstPiece? {
+  spec world = world_of(game)
+  claim if result is some(first) and first.sequel is some(sequel) {
+    leads_to(world, first.forecast, sequel.world())
+  } else if result is some(first) {
+    comes_true(first.forecast, world)
+  } else {
+    comes_true(none, world)
+  }
+
   var bench = copy (try game.bench)
   spent_ms = bench.elapsed_ms
+  proof world_leaps.leap_over_a_piece(world, tally(bench), forever_ms)
   bench.pass_time(forever_ms)
   if bench.stage is not :finished { return none }
   coral = coral_from(bench, game.colorway)
   forecast = Forecast { pearls: coral.pearls, ms: coral.elapsed_ms - spent_ms, spent_ms }
   plan = bench.plan?.rest() else return FirstPiece { forecast, sequel: none }
   reef = Reef { corals: game.reef.corals + [Coral { ..coral, elapsed_ms: 0 }] }
+  proof world_leaps.same_pearls_same_gear(world.with_bench(tally(bench)).finds, finds_on(reef))
   FirstPiece { forecast, sequel: Sequel { reef, pattern: coral.pattern, plan } }
 }
 
@@ -75,6 +99,8 @@ pub fn first_piece_under(plan: Plan, take game: Game) -> FirstPiece? {
 }
 
 pub fn later_pieces(sequel: Sequel?) -> Forecast? {
+  claim if sequel is some(it) { comes_true(result, it.world()) } else { result == Forecast {} }
+
   Sequel { reef, pattern, plan } = sequel else return Forecast {}
   left_alone(Game.under_plan(reef, pattern, plan))
 }
@@ -82,4 +108,40 @@ pub fn later_pieces(sequel: Sequel?) -> Forecast? {
 pub fn joined(first: FirstPiece?, later: Forecast?) -> Forecast? {
   (now, then) = (try first?.forecast, try later)
   Forecast { ..now, pearls: now.pearls + then.pearls, ms: now.ms + then.ms }
+}
+
+// After the time and the pearls of the first piece's forecast, the world is as good as `next`.
+spec fn leads_to(world: World, first: Forecast, next: World) -> Bool {
+  first.ms > 0
+    and world.bench is some(bench)
+    and first.spent_ms == bench.elapsed_ms
+    and next.bench is not none
+    and next.pearls() == world.pearls() + first.pearls
+    and are_alike(world.after(first.ms), next)
+}
+
+proof fn pieces_add_up(world: World, first: Forecast, next: World, later: Forecast?) {
+  require leads_to(world, first, next) and comes_true(later, next)
+  claim if later is some(rest) {
+    world.after(first.ms + rest.ms - 1).bench is not none
+      and world.after(first.ms + rest.ms).bench is none
+      and world.after(first.ms + rest.ms).pearls() == world.pearls() + first.pearls + rest.pearls
+  } else {
+    world.after(forever_ms).bench is not none
+  }
+
+  if later is some(rest) {
+    prove rest.ms > 0
+    world_leaps.stay_alike(world.after(first.ms), next, rest.ms - 1)
+    world_leaps.stay_alike(world.after(first.ms), next, rest.ms)
+    world_leaps.time_adds_up(world, first.ms, rest.ms - 1)
+    world_leaps.time_adds_up(world, first.ms, rest.ms)
+  } else {
+    world_leaps.stay_alike(world.after(first.ms), next, forever_ms)
+    world_leaps.time_adds_up(world, first.ms, forever_ms)
+    world_leaps.time_adds_up(world, forever_ms, first.ms)
+    if world.after(forever_ms).bench is none {
+      world_leaps.empty_stays(world.after(forever_ms), first.ms)
+    }
+  }
 }

@@ -13,6 +13,7 @@ import ./plan { Plan }
 import ./reef { Coral, Reef }
 import ./rulebook { Tally, cast_on, is_within_limits, tally }
 import ./world { world_of }
+import ./world_leaps
 
 // Everything that a player can do. A move that isn't possible at the time does nothing. Unraveling
 // waits for a yes, so it gives the number of the piece that was asked about.
@@ -132,15 +133,42 @@ pub fn Game.pass_time(edit self, ms: Int) {
   require ms >= 0
   claim has_waited(old self, self, ms)
 
-  // The time that one piece doesn't need goes to the next.
   var left = ms
   while left > 0 and @bench is not none {
-    @use_bench(bench => {
-      began = bench.elapsed_ms
-      bench.pass_time(left)
-      left -= bench.elapsed_ms - began
-    })
+    invariant left >= 0 and identical(world_of(self).after(left), world_of(old self).after(ms))
+    invariant is_kept(old self, self) and keeps_the_piece(old self, self)
+    invariant @reef.corals.size + pieces_left(self) == old @reef.corals.size + pieces_left(old self)
+    invariant identical(self, old self) or left == 0 or @reef.corals.size > old @reef.corals.size
+    invariant old @bench is not none or identical(self, old self)
+    decreases left
+
+    left -= @work_on_the_piece(left)
   }
+
+  proof if @bench is none { world_leaps.empty_stays(world_of(self), left) }
+}
+
+// Goes as far as the reef, or for `ms` at most, and returns how long that was.
+fn Game.work_on_the_piece(edit self, ms: Int) -> Int {
+  require ms > 0 and @bench is not none
+  claim 0 < result <= ms and (result == ms or @reef.corals.size > old @reef.corals.size)
+  claim identical(world_of(self).after(ms - result), world_of(old self).after(ms))
+  claim is_kept(old self, self) and keeps_the_piece(old self, self)
+  claim @reef.corals.size + pieces_left(self) == old @reef.corals.size + pieces_left(old self)
+
+  proof if @bench is some(bench) {
+    world_leaps.leap_over_a_piece(world_of(self), tally(bench), ms)
+  }
+
+  var used = 0
+  @use_bench(bench => {
+    began = bench.elapsed_ms
+    bench.pass_time(ms)
+    used = bench.elapsed_ms - began
+  })
+
+  proof world_leaps.time_adds_up(world_of(old self), used, ms - used)
+  used
 }
 
 // Changes the bench, and moves its piece to the reef if that finished it. A plan then casts on

@@ -34,6 +34,22 @@ pub spec fn keeps_its_kit(earlier: Bench, later: Bench) -> Bool {
     or (earlier.plan is some(plan) and plan.otter_shops and not closed_nothing(earlier, later))
 }
 
+// The otter shops only if the plan says so, buys nothing for the kit while the next round is short
+// of yarn, and wastes no buttons on a fiber for a piece that's finishing.
+pub spec fn shops_with_care(earlier: Bench, later: Bench) -> Bool {
+  if not (earlier.plan is some(plan) and plan.otter_shops) { return identical(later, earlier) }
+  (identical(later.kit, earlier.kit) or later.shortfall() == 0)
+    and (not earlier.is_finishing or later.kit.fiber == earlier.kit.fiber)
+}
+
+// No round follows the last that a plan allows, so long as the piece would earn a pearl.
+pub spec fn stops_as_planned(bench: Bench) -> Bool {
+  plan = bench.plan else return true
+  is_ruffling = bench.stage is :working(underway) and underway.quote.kind == :ruffle
+  begun = bench.piece.rounds.size - if is_ruffling { 0 } else { 1 }
+  bench.is_finishing or begun < plan.last_round or stitches_on_offer(bench) < 125
+}
+
 // The yarn on hand, and what's set aside for the round.
 spec fn yarn_held(bench: Bench) -> Int {
   :working(underway) = bench.stage else return bench.yarn

@@ -13,7 +13,27 @@ pub proof fn leap_while_working(start: Tally, ms: Int) {
   require start.phase is :working(job) and 0 < ms and (ms - 1) * start.kit.speed() < job.work_left
   claim identical(start.after(ms), start.work(ms * start.kit.speed()).aged(ms))
 
-  if ms > 1 { leap_while_working(start, ms - 1) }
+  if ms > 1 {
+    leap_while_working(start, ms - 1)
+    shopping_is_timeless(start.stitch(ms * start.kit.speed()), ms - 1)
+  }
+}
+
+// What the otter buys doesn't depend on how long the piece has taken.
+proof fn shopping_is_timeless(start: Tally, ms: Int) {
+  claim identical(start.aged(ms).go_shopping(), start.go_shopping().aged(ms))
+
+  spending_is_timeless(start.buy_whats_short(), ms)
+}
+
+proof fn spending_is_timeless(start: Tally, ms: Int) {
+  decreases max(start.buttons, 0)
+  claim identical(start.aged(ms).spend_the_rest(), start.spend_the_rest().aged(ms))
+
+  if start.kit.best_buy(start.buttons, not start.is_finishing) is some(item) {
+    buttons = start.buttons - start.kit.price(item)
+    spending_is_timeless(Tally { ..start, kit: start.kit.with_another(item), buttons }, ms)
+  }
 }
 
 pub proof fn leap_while_pausing(start: Tally, ms_left: Int, ms: Int) {

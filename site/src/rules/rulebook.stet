@@ -107,6 +107,15 @@ pub spec fn Tally.comb(self, work: Int) -> Tally {
 
 // If the plan says so, the otter buys the next round's yarn, and once that's all on hand, the rest.
 pub spec fn Tally.go_shopping(self) -> Tally {
+  opaque
+
+  claim identical(result, Tally {
+    ..self,
+    kit: result.kit,
+    buttons: result.buttons,
+    yarn: result.yarn,
+  })
+
   if not (@plan is some(plan) and plan.otter_shops) { return self }
   stocked = @buy_whats_short()
   if stocked.shortfall() > 0 { stocked } else { stocked.spend_the_rest() }
@@ -114,6 +123,7 @@ pub spec fn Tally.go_shopping(self) -> Tally {
 
 pub spec fn Tally.spend_the_rest(self) -> Tally {
   decreases max(@buttons, 0)
+  claim identical(result, Tally { ..self, kit: result.kit, buttons: result.buttons })
 
   item = @kit.best_buy(@buttons, not @is_finishing) else return self
   Tally {

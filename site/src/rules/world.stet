@@ -104,6 +104,9 @@ pub spec fn gear_beside(finds: [Find]) -> Gear {
 spec fn gift(finds: [Find], pattern: Pattern) -> Int {
   claim 0 <= result <= 5000
 
-  pearls = finds.sum(find => if find.pattern == pattern { find.pearls } else { 0 })
-  (25 * pearls.clamp(0, 1_000_000)).isqrt()
+  (25 * pearls_of(finds, pattern).clamp(0, 1_000_000)).isqrt()
+}
+
+pub spec fn pearls_of(finds: [Find], pattern: Pattern) -> Int {
+  finds.sum(find => if find.pattern == pattern { find.pearls } else { 0 })
 }
