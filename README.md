@@ -15,6 +15,7 @@ It's written in Stet, whose pages are experimental. It has been tried only in Ch
 2. Begin a round. It stitches itself, and tapping the piece, the Stitch button or **S** hurries it. It pays buttons when it closes, and longer rounds pay more for each stitch.
 3. Buy yarn (**Y** buys what the next round lacks), hooks, finer fibers and helpers. Helpers begin rounds for you, even while the page is closed, and the otter buys their yarn.
 4. Finish the piece with an edging, which takes three times the yarn and time of the last round. The piece joins your reef and earns pearls, and you start again with nothing but the reef's bonuses.
+5. Or decide beforehand when to stop, and leave the helpers a plan.
 
 Each pearl makes all work 1% faster, each kind of coral has a gift of its own, and visitors to the reef bring new things to the shop. The last of them is the whale. Drag the piece to turn it, or Tab to it and use the arrow keys. The game is saved in the browser.
 
@@ -28,7 +29,8 @@ While a piece is on the bench, you can set, replace or drop a plan. It's saved, 
 - **The forecast** gives the pearls still to come, the time until the last edging closes, and the pearls a minute, which also counts the time that this piece has taken. It counts every pause, wait for scraps, purchase and new bonus, and assumes that you do nothing more. If the work would stop for want of a helper, it says so, and gives no figures.
 - Finishing sooner by hand ends only this piece early. Keep growing drops the plan, and setting or dropping a plan never calls off a finish.
 - A yes to a question about unraveling does nothing if that piece has since gone to the reef.
-- Each piece is announced as it joins the reef. After an absence, the page says how many joined, their pearls, and any visitor who moved in.
+- Each piece is announced as it joins the reef. After an absence, the page says how many joined, their pearls, and any visitor who moved in. Time in a hidden tab counts as an absence.
+- The strip above the cards shows the plan and its forecast. During an edging that another piece will follow, the next card quotes that piece's first round.
 
 ## The rules that it keeps
 
@@ -44,26 +46,32 @@ These are proved, for any game and a wait of any length. They hold of the calls 
 - A purchase goes through just when it's on sale and you can pay. It costs its price, and delivers that item and no other. Buttons and yarn never go below zero.
 - The work on a round is kept until it closes, unless you unravel that round.
 - A piece leaves the bench only for the reef, with the pearls that its stitches earn. Once you've chosen to finish, those are the pearls that were on offer, unless you unravel or keep growing.
-- A new piece starts with all the reef's bonuses, and nothing from the piece before it.
+- A new piece starts with all the reef's bonuses, and nothing from the piece before it but what's left of the plan.
 - The pearls and the trumpet's gift speed up the work by at least their percentages, for any crew.
 - No move and no passing of time removes or changes a coral on the reef. A new coral never shrinks a coral's gift or drives off a visitor.
+- **Left alone, a plan brings exactly the pearls forecast, and its last edging closes at the very millisecond forecast,** however the wait is cut up. There's no forecast only if the plan wouldn't end in 30 million years. That this takes a want of helpers is only tested.
+- A plan is set just when it's within its limits. Its last round, its pieces and the otter's shopping then go as "Plans" says, and no more pieces reach the reef than were planned. That each pattern's limits are its first round with a pearl, and the one that fills the sea, is only tested.
+- The otter buys nothing for the kit unless a plan says so, and never while the next round is short of yarn.
+- Setting or dropping a plan never calls off a finish, and a yes to unraveling a piece that's already on the reef changes nothing.
 - On the page, starting over and unraveling run only after a yes, and a game catches up only to a time that the clock gave.
 
 The proofs stop here:
 
-- Most of them show that the code does just what rulebook.stet and amounts.stet say, so they can't show that those are the right rules. The claims in harms.stet don't rest on the rulebook. The tables of patterns, hooks, fibers and helpers are taken as given.
+- Most of them show that the code does just what rulebook.stet, world.stet and amounts.stet say, so they can't show that those are the right rules. The claims in harms.stet don't rest on the rulebook. The tables of patterns, hooks, fibers and helpers are taken as given.
 - They say nothing of a call that panics, as one does if a sum overflows. That's checked at run time.
 - They don't cover what's drawn, the colors, or which game the page loads and stores. The claims about a yes don't say which question it answered.
+- The forecast is proved of `forecast.in_steps`. The page takes those three steps itself, so that it can keep the slow one's answer, and that's only tested.
 
 These are only tested:
 
 - **A round's yarn cost and time are shown before it begins.** Page tests read the cards and the table of rounds ahead, with generated kits and edges of up to billions of stitches, and compare them with what the round then takes. No cost, price or wait for scraps reads as less than it is. Others read back the shop, the reef and some of the canvas's pixels.
+- Under a plan too, each round is quoted before it begins, the next piece's first included. Tests read back the forecast, the reasons for a refusal, the announcements and the news after an absence, and set a plan by keyboard and on a phone's screen.
 - Each button makes the move that it names, and amounts are worded as they're described below.
 - The page loads the newest save and catches up on all of an absence, from an hour to 400 days. Two tabs play one game, and one that has missed the other's save doesn't overwrite it.
 - Whatever you've spent, you can still finish. In each pattern, a bot earns fewer pearls a minute by stopping early or late.
 - No sum overflows, even with the richest reef or after ten years away.
 
-A save is checked as it's read. One whose stitches or yarn don't add up, or that has a bonus or an amount far beyond what play reaches, is set aside, and the player is told. It's tested that the richest and the slowest games read back, and that a save with any one number at an extreme is either set aside or can be played on.
+A save is checked as it's read. One whose stitches or yarn don't add up, or that has a plan outside the limits, or a bonus or an amount far beyond what play reaches, is set aside, and the player is told. It's tested that the richest and the slowest games read back, and that a save with any one number at an extreme is either set aside or can be played on.
 
 The chimes have been run, but not listened to.
 
@@ -95,10 +103,11 @@ These were ours to choose:
 | In site/src | |
 |-|-|
 | rules/ | The game and its claims, with no vars or views. Start at piece.stet and bench.stet. |
-| rules/rulebook.stet, amounts.stet | The rules once more, a millisecond at a time, for the claims to compare with. A change to a rule goes here too. Never share code between these and the game. |
-| rules/harms.stet, leaps.stet | What must never happen to a bench, and the lemmas about time. |
+| rules/rulebook.stet, world.stet, amounts.stet | The rules once more, a millisecond at a time, for the claims to compare with. A change to a rule goes here too. Never share code between these and the game. |
+| rules/plan.stet, forecast.stet | A plan's limits, and what it will bring. bench.stet and game.stet carry it out. |
+| rules/harms.stet, leaps.stet, world_leaps.stet | What must never happen to a bench, and the lemmas about time. |
 | picture/ | The drawing. folds.stet grows a loop on a sphere until it buckles, fabric.stet lays stitches along it, and marks.stet and yarn.stet paint them. |
 | views/ | The cards, the panels and the canvas. |
-| session.stet | The clock and the save. |
+| session.stet, news.stet | The clock, the save, and the announcements. |
 
 The page uses Stet's look, tabs, dialog, toasts, tooltips, shortcuts, icons, data_table and gestures. It leaves out extra/zoomable, which pans and zooms a flat picture, since dragging here turns a solid one.
