@@ -229,7 +229,6 @@ fn Bench.go_shopping(edit self) {
   spec stocked = self
   while @kit.dearest(@buttons, not @is_finishing) is some(item) {
     invariant identical(tally(self).spend_the_rest(), tally(stocked).spend_the_rest())
-    invariant identical(self, Bench { ..stocked, kit: @kit, buttons: @buttons })
     invariant @buttons <= stocked.buttons and (not @is_finishing or @kit.fiber == stocked.kit.fiber)
     decreases @buttons
 
@@ -311,7 +310,6 @@ pub fn Bench.pass_time(edit self, ms: Int) {
     invariant left >= 0 and identical(tally(self).after(left), tally(old self).after(ms))
     invariant keeps_its_kit(old self, self)
       and gets_no_free_yarn(old self, self, (ms - left) * total_speed(old @kit))
-    invariant stops_as_planned(self) or not stops_as_planned(old self)
     decreases (left, if @stage is :between(_) { 1 } else { 0 })
 
     used = @step(left)

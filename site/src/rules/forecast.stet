@@ -131,17 +131,10 @@ proof fn pieces_add_up(world: World, first: Forecast, next: World, later: Foreca
   }
 
   if later is some(rest) {
-    prove rest.ms > 0
     world_leaps.stay_alike(world.after(first.ms), next, rest.ms - 1)
     world_leaps.stay_alike(world.after(first.ms), next, rest.ms)
-    world_leaps.time_adds_up(world, first.ms, rest.ms - 1)
-    world_leaps.time_adds_up(world, first.ms, rest.ms)
   } else {
     world_leaps.stay_alike(world.after(first.ms), next, forever_ms)
     world_leaps.time_adds_up(world, first.ms, forever_ms)
-    world_leaps.time_adds_up(world, forever_ms, first.ms)
-    if world.after(forever_ms).bench is none {
-      world_leaps.empty_stays(world.after(forever_ms), first.ms)
-    }
   }
 }

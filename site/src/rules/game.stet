@@ -136,10 +136,8 @@ pub fn Game.pass_time(edit self, ms: Int) {
   var left = ms
   while left > 0 and @bench is not none {
     invariant left >= 0 and identical(world_of(self).after(left), world_of(old self).after(ms))
-    invariant is_kept(old self, self) and keeps_the_piece(old self, self)
     invariant @reef.corals.size + pieces_left(self) == old @reef.corals.size + pieces_left(old self)
     invariant identical(self, old self) or left == 0 or @reef.corals.size > old @reef.corals.size
-    invariant old @bench is not none or identical(self, old self)
     decreases left
 
     left -= @work_on_the_piece(left)

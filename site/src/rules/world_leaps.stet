@@ -63,10 +63,7 @@ pub proof fn cleared_on_time(world: World, ms: Int) {
     used > 0 and identical(world.after(used), later) and world.after(used - 1).bench is not none
   }
 
-  if ms > 0 {
-    cleared_on_time(world, ms - 1)
-    if world.after(ms - 1).bench is some(bench) { one_tick(bench) }
-  }
+  if ms > 0 { cleared_on_time(world, ms - 1) }
 }
 
 // The corals that are already there matter only for their pearls.
