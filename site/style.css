@@ -404,6 +404,9 @@ dialog:has(.planner) {
   /* The plan's strip takes its room from the sea, so that the cards stay in sight. */
   .game:has(#plan) { grid-template-rows: max(230px, 46svh - 70px) auto auto }
 
+  /* A toast floats in the sea, since at the bottom it would hide the next round's quote. */
+  .toasts { --toasts-inset: 112px 1rem auto auto }
+
   .side { min-height: 60svh; border-top: 2px dashed var(--thread); border-left: 0 }
   .panel { overflow: visible }
 

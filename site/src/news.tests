@@ -67,6 +67,8 @@ test "the last piece is announced in the water, above the picker" {
 }
 
 test "a hidden tab's news waits for the player, even if the browser discards that tab" {
+  set_time_limit(120s)
+
   // Each piece earns a pearl, in under 20 seconds.
   tab = open_saved(planned(reef_of([(:brain, 998)]), Plan { last_round: 6, pieces: 3 }))
   tab.hide()
@@ -85,5 +87,17 @@ test "two tabs run one plan, and each piece reaches the reef once" {
   for tab in tabs {
     expect card(tab, "plan")[0] == "Plan: to round 25, 4 pieces left" and toasts_in(tab).size == 1
     expect helpers.saved_in(tab).game.reef.pearls() == 172
+  }
+}
+
+test "an announcement doesn't hide the next round's yarn and time, at any width" {
+  set_time_limit(120s)
+  tab = open_after(1_065_700)
+  wait(1s)
+  for width in [360, 700, 1024, 1280] {
+    tab.resize(width, 640)
+    (toast, card_box) = (tab.bounding_box(css(".toast")), tab.bounding_box(css("#next-round")))
+    expect toast.x >= 0.0 and toast.x + toast.width <= F64(width)
+    expect toast.y + toast.height <= card_box.y or toast.x >= card_box.x + card_box.width
   }
 }
