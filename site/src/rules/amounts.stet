@@ -51,7 +51,11 @@ pub spec fn Gear.has_helpers(self) -> Bool {
   @shrimps + @crabs + @seahorses + @squid + @octopuses > 0
 }
 
-pub spec fn total_speed(kit: Kit) -> Int { gear_of(kit).speed() }
+pub spec fn total_speed(kit: Kit) -> Int {
+  claim result > 0
+
+  gear_of(kit).speed()
+}
 
 // A speed is also the work that's done in a millisecond, of the 10,000 that a stitch takes. The
 // hook and the reef's pearls speed up everyone, and the trumpet's gift speeds up the helpers
