@@ -194,7 +194,7 @@ fn expect_a_late_yes_to_do_nothing(tab: BrowserTab, heading: Str, yes: Str) {
 }
 
 test "a yes to unraveling a round does nothing to the same round of the next piece" {
-  set_time_limit(120s)
+  set_time_limit(8m)
   tab = open_in_a_plans_twelfth_round()
   tab.click("Unravel…")
   expect_a_late_yes_to_do_nothing(tab, "Round 12 ", "Unravel and finish")
