@@ -26,11 +26,15 @@ While a piece is on the bench, you can set, replace or drop a plan. It's saved, 
 - **The last round** is any after which the piece would earn a pearl, up to the one that fills the sea. As it begins, or at once if it has already begun or closed, the piece is finishing, just as if you had pressed Finish.
 - **There are 1 to 5 pieces,** counting this one, and more than one needs the jellyfish. As an edging closes, the next piece is cast on, in the same pattern and the next color, with the bonuses of the coral just finished. After the last, the plan is gone and the picker is shown.
 - **The otter can do the shopping,** if you have one. It shops when the plan is set, and as each round closes. First it buys what the next round's yarn lacks. If that's all on hand, it buys the dearest hook, fiber or helper that it can afford, until it can afford none. A tie goes to the one higher in the shop, and it buys no fiber for a piece that's finishing.
+- **The helpers can work straight on,** which is off unless it's chosen, and needs no visitor or purchase. As a round closes they skip their second's rest, and go on to the next round, the edging, or combing for its yarn. The choice carries on to the later pieces. The Finishing card's pearls a minute count the time saved.
+  - The pause before a piece's first round stays, and so does the one that starts when you finish or keep growing between rounds, or unravel.
+  - Setting, replacing or dropping a plan leaves a pause to run out. But a plan whose last round has already closed is like pressing Finish, which starts the pause again.
+  - Each round is still quoted before it begins. So after a round that takes less than 0.2 s at your speed, the helpers wait out the rest of that 0.2 s. And if the otter will buy something as this round closes, the next card's quote already counts it.
 - **The forecast** gives the pearls still to come, the time until the last edging closes, and the pearls a minute, which also counts the time that this piece has taken. It counts every pause, wait for scraps, purchase and new bonus, and assumes that you do nothing more. If the work would stop for want of a helper, it says so, and gives no figures.
 - Finishing sooner by hand ends only this piece early. Keep growing drops the plan, and setting or dropping a plan never calls off a finish.
 - A yes to a question about unraveling does nothing if that piece has since gone to the reef.
 - Each piece is announced as it joins the reef. After an absence, the page says how many joined, their pearls, and any visitor who moved in. Time in a hidden tab counts as an absence.
-- The strip above the cards shows the plan and its forecast. During an edging that another piece will follow, the next card quotes that piece's first round.
+- The strip above the cards shows the plan, whether it's straight on, and its forecast. During an edging that another piece will follow, the next card quotes that piece's first round.
 
 ## The rules that it keeps
 
@@ -89,8 +93,8 @@ These were ours to choose:
 - The count toward the next increase carries over from round to round. Otherwise a ring of six could never grow at one in eight.
 - When yarn is short, everyone combs the beach for scraps, at a third of their stitching speed. So nobody is ever stuck.
 - For a second and a half after a piece is finished, the next can't be chosen, so that a late tap chooses nothing.
-- Helpers pause for a second before each round, so its quote is on screen however fast they are.
-- A quoted time is for the speed that you have then. Taps and purchases shorten it.
+- Helpers pause for a second before each round, so its quote is on screen however fast they are. Working straight on, it's there for the round before, and that's made up to 0.2 s, since the page looks at the clock every 0.1 s.
+- A quoted time is for the speed that you have then, unless it says that it's after shopping. Taps and purchases shorten it.
 - Everyone's speed together is rounded up to a tenth of a stitch a second, so the reef never gives less speed than it says.
 - Times are shown rounded up. Yarn from 100 m, and counts from a million, are rounded by less than 1%: up for a cost, and down for anything else. So if you seem to have enough, you do.
 - A round that's too long can be unraveled, in order to finish sooner. Its yarn comes back, but its time doesn't. If it closes before you've said yes, nothing is unraveled, and the edging follows whatever is underway. An edging can be unraveled too, in order to keep growing.
