@@ -118,12 +118,19 @@ pub fn Bench.next_quote(self) -> Quote {
 
 pub fn Bench.edging_quote(self) -> Quote { Quote(:edging, @piece_ahead(), @kit) }
 
+pub fn Bench.works_straight_on(self) -> Bool { @plan?.works_straight_on == true }
+
+// How long the helpers rest once a round has closed.
+fn Bench.rest_ms(self) -> Int {
+  if @works_straight_on() { 0 } else { pause_ms }
+}
+
 // How long until the piece is on the reef, if the edging comes next and doesn't wait for yarn.
 pub fn Bench.ms_to_finish(self) -> Int {
   edging_ms = @edging_quote().ms(@kit)
   match @stage {
     :working(underway) if underway.quote.kind == :edging => underway.ms_left(@kit)
-    :working(underway) => underway.ms_left(@kit) + pause_ms + edging_ms
+    :working(underway) => underway.ms_left(@kit) + @rest_ms() + edging_ms
     :between(pause_left) => pause_left + edging_ms
     :finished => 0
   }
@@ -499,7 +506,7 @@ fn Bench.stitch(edit self, work: Int) {
   match quote.kind {
     :ruffle => {
       @piece.grow()
-      @stage = :between(pause_ms)
+      @stage = :between(@rest_ms())
     }
     :edging => @stage = :finished
   }

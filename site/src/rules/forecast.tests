@@ -4,7 +4,7 @@ import ./kit { Kit }
 import ./pattern { Pattern }
 import ./plan {
   PieceCount, bench_of, five_pieces, mixed_reef, planned, rounds_to_earn_a_pearl,
-  rounds_to_fill_the_sea,
+  rounds_to_fill_the_sea, straight_on,
 }
 import ./reef { Reef, reef_of }
 
@@ -32,6 +32,24 @@ test "the forecast counts every piece, purchase and new bonus, and then what's l
   game.pass_time(600_000)
   expect in_steps(game) == Forecast { pearls: 288, ms: 828_113, spent_ms: 600_000 - 468_795 }
   expect in_steps(game)?.pearls_a_minute().to_fixed(1) == "18.0"
+}
+
+test "the forecast counts the time that's saved by working straight on" {
+  (plan, pearls, ms, rate) = each(
+    (straight_on, 3, 137_773, "1.3"),
+    (Plan { last_round: 8 }, 3, 145_773, "1.2"),
+    (Plan { ..straight_on, pieces: 2 }, 6, 273_475, "1.3"),
+  )
+  expected = if_set(planned(mixed_reef(), none), plan)
+  expect figures(expected) == (pearls, ms) and expected?.pearls_a_minute().to_fixed(1) == rate
+}
+
+test "five trumpet corals to round 87 take 35 minutes, and working straight on saves all 435 rests" {
+  var game = game_of(mixed_reef(), none)
+  game.play(:cast_on(:trumpet))
+  plan = Plan { ..five_pieces, last_round: 87 }
+  expect if_set(game, plan)?.ms == 2_077_146
+  expect if_set(game, Plan { ..plan, works_straight_on: true })?.ms == 2_077_146 - 435_000
 }
 
 test "the forecast counts what the otter buys as the plan is set" {
@@ -77,6 +95,7 @@ test "whatever the player has done, a plan that's left alone brings just what wa
   more_rounds: u8,
   pieces: PieceCount,
   otter_shops: Bool,
+  works_straight_on: Bool,
 ) {
   var game = game_of(mixed_reef(), none)
   game.play(:cast_on(pattern))
@@ -87,7 +106,7 @@ test "whatever the player has done, a plan that's left alone brings just what wa
 
   game.play(:cast_on(pattern))
   last_round = rounds_to_earn_a_pearl(bench_of(game).piece.pattern) + more_rounds % 30
-  game.play(:set_plan(Plan { last_round, pieces, otter_shops }))
+  game.play(:set_plan(Plan { last_round, pieces, otter_shops, works_straight_on }))
   expect_to_come_true(game)
 }
 
@@ -100,7 +119,8 @@ test "the slowest plans and the richest fill the sea as forecast, long before fo
     none,
   )
   game.play(:cast_on(pattern))
-  game.play(:set_plan(Plan { last_round: rounds_to_fill_the_sea(pattern), pieces, otter_shops }))
+  (last_round, works_straight_on) = (rounds_to_fill_the_sea(pattern), each(false, true))
+  game.play(:set_plan(Plan { last_round, pieces, otter_shops, works_straight_on }))
   expect bench_of(game).plan is not none and (in_steps(game)?.ms else forever_ms) < forever_ms / 500
   expect_to_come_true(game)
 }

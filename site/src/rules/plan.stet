@@ -9,7 +9,13 @@ pub const most_pieces = 5
 pub type PieceCount = Int where 1 <= it <= most_pieces
 
 // `pieces` counts the one on the bench.
-pub data Plan { last_round: Int, pieces: PieceCount = 1, otter_shops: Bool = false }
+pub data Plan {
+  last_round: Int,
+  pieces: PieceCount = 1,
+  otter_shops: Bool = false,
+  works_straight_on: Bool = false,
+}
+
 pub Plan is Json
 
 // Why a plan can't be set.

@@ -231,10 +231,142 @@ test "under a plan, time has the same effect however it's cut up" (
   waits: List<u16>,
   pieces: PieceCount,
   otter_shops: Bool,
+  works_straight_on: Bool,
 ) {
-  var in_steps = planned(mixed_reef(), Plan { last_round: 6, pieces, otter_shops })
+  var in_steps =
+    planned(mixed_reef(), Plan { last_round: 6, pieces, otter_shops, works_straight_on })
   var at_once = copy in_steps
   for wait in waits { in_steps.pass_time(wait) }
   at_once.pass_time(waits.sum(wait => Int(wait)))
   expect in_steps == at_once
+}
+
+pub const straight_on = Plan { last_round: 8, works_straight_on: true }
+
+// Waits until the piece on the bench has taken this long.
+fn wait_until(edit game: Game, ms: Int) { game.pass_time(ms - bench_of(game).elapsed_ms) }
+
+// A round that begins at some moment is underway a millisecond later.
+fn expect_to_begin(edit game: Game, round: Int, ms: Int) {
+  wait_until(edit game, ms)
+  expect bench_of(game).stage == :between(0)
+  game.pass_time(1)
+  expect bench_of(game).stage is :working(underway) and underway.quote.number == round
+}
+
+fn expect_to_close(edit game: Game, round: Int, ms: Int) {
+  wait_until(edit game, ms - 1)
+  expect bench_of(game).piece.round_count() == round - 1
+  game.pass_time(1)
+  expect bench_of(game).piece.round_count() == round
+}
+
+fn expect_to_join_the_reef(edit game: Game, ms: Int) {
+  count = game.reef.corals.size
+  wait_until(edit game, ms - 1)
+  expect game.reef.corals.size == count
+  game.pass_time(1)
+  expect game.reef.corals.size == count + 1 and game.reef.corals[count].stitches == 442
+}
+
+test "working straight on saves a second for each round" {
+  (works_straight_on, ms) = each((true, 137_773), (false, 145_773))
+  var game = planned(mixed_reef(), Plan { last_round: 8, works_straight_on })
+  expect_to_join_the_reef(edit game, ms)
+  expect game.bench is none and game.reef.pearls() == 103
+}
+
+test "working straight on, each round begins as the last closes, and so does the edging" {
+  var game = planned(mixed_reef(), straight_on)
+  expect_to_begin(edit game, 1, 1000)
+  expect_to_close(edit game, 1, 2385)
+  expect_to_begin(edit game, 2, 2385)
+  expect_to_close(edit game, 2, 4385)
+  expect_to_close(edit game, 8, 68_080)
+  game.pass_time(1)
+  bench = bench_of(game)
+  expect bench.stage.is_working_on(:edging) and bench.buttons == 307 and bench.yarn == 10
+}
+
+test "the next piece is worked straight on too, after the pause before its first round" {
+  var game = planned(mixed_reef(), Plan { ..straight_on, pieces: 2 })
+  expect_to_join_the_reef(edit game, 137_773)
+  expect bench_of(game).plan == straight_on and bench_of(game).elapsed_ms == 0
+  expect_to_begin(edit game, 1, 1000)
+  expect_to_join_the_reef(edit game, 135_702)
+  game.play(:cast_on(:cauliflower))
+  expect not bench_of(game).works_straight_on()
+}
+
+test "working straight on, helpers who are short of yarn start combing at once" {
+  var game = planned(reef_of([(:brain, 15)]), straight_on)
+  expect_to_close(edit game, 3, 13_002)
+  expect bench_of(game).yarn == 80 and bench_of(game).combed == 0
+  game.pass_time(1)
+  expect bench_of(game).combed > 0
+  expect_to_begin(edit game, 4, 31_860)
+  expect_to_join_the_reef(edit game, 974_148)
+}
+
+test "a plan that's set or replaced during a pause leaves it to run out" {
+  var game = planned(mixed_reef(), each(none, some(Plan { last_round: 20 })))
+  wait_until(edit game, 2900)
+  game.play(:set_plan(straight_on))
+  expect_to_begin(edit game, 2, 3385)
+  expect_to_join_the_reef(edit game, 138_773)
+}
+
+test "the rests come back once the plan is dropped, or replaced by one that has them" {
+  var game = planned(mixed_reef(), straight_on)
+  wait_until(edit game, 15_000)
+  game.play(each(Move.drop_plan, Move.set_plan(Plan { last_round: 8 })))
+  expect_to_close(edit game, 5, 19_002)
+  expect_to_begin(edit game, 6, 20_002)
+}
+
+test "a plan that's dropped at the moment that a round closes starts no pause" {
+  var game = planned(mixed_reef(), straight_on)
+  wait_until(edit game, 2385)
+  game.play(:drop_plan)
+  expect_to_begin(edit game, 2, 2385)
+}
+
+test "working straight on, finishing or keeping growing between rounds still starts a pause" {
+  (closed, move) = each(
+    (7, Move.finish),
+    (7, Move.set_plan(Plan { ..straight_on, last_round: 7 })),
+    (8, Move.keep_growing),
+  )
+  var game = planned(mixed_reef(), straight_on)
+  wait_for_close(edit game, closed)
+  game.play(move)
+  expect bench_of(game).stage == :between(1000)
+}
+
+test "working straight on, unraveling still starts a pause" {
+  (ms, move) =
+    each((60_000, Move.unravel_and_finish(6, 8)), (70_000, Move.unravel_and_keep_growing(6)))
+  var game = planned(mixed_reef(), straight_on)
+  wait_until(edit game, ms)
+  game.play(move)
+  expect bench_of(game).stage == :between(1000)
+}
+
+test "working straight on, the otter buys the same things as each round closes" {
+  var resting = planned(mixed_reef(), five_pieces)
+  var hurrying = planned(mixed_reef(), Plan { ..five_pieces, works_straight_on: true })
+  for round in 1..=12 {
+    wait_for_close(edit resting, round)
+    wait_for_close(edit hurrying, round)
+    (slow, fast) = (bench_of(resting), bench_of(hurrying))
+    expect fast.kit == slow.kit and fast.buttons == slow.buttons and fast.yarn == slow.yarn
+    expect fast.elapsed_ms == slow.elapsed_ms - 1000 * (round - 1)
+  }
+}
+
+test "the time to finish counts the rest before the edging only if it will be taken" {
+  (works_straight_on, ms) = each((true, 137_773), (false, 145_773))
+  var game = planned(mixed_reef(), Plan { last_round: 8, works_straight_on })
+  wait_until(edit game, 60_000)
+  expect bench_of(game).ms_to_finish() == ms - 60_000
 }

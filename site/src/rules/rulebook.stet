@@ -153,9 +153,10 @@ pub spec fn Tally.stitch(self, work: Int) -> Tally {
 
   paid = Tally { ..self, buttons: @buttons + job.pay }
   if job.kind == :edging { return Tally { ..paid, phase: :finished } }
+  goes_straight_on = @plan is some(plan) and plan.works_straight_on
   Tally {
     ..paid,
-    phase: :pausing(1000),
+    phase: :pausing(if goes_straight_on { 0 } else { 1000 }),
     round_count: @round_count + 1,
     edge: job.stitches,
     total: @total + job.stitches,
