@@ -144,6 +144,22 @@ test "helpers who close a round in a moment still leave each quote on screen for
   for number in 1..=4 { expect (sightings.get("Next: round {number}") else 0) >= 9 }
 }
 
+test "working straight on, helpers who close a round in a moment still let each quote be shown" {
+  var kit = Kit { hook: :trident }
+  kit.helpers[:octopus] = 40
+  var game = game_of(Reef {}, wide_bench(:trumpet, kit, 6))
+  game.play(:set_plan(Plan { last_round: 11, works_straight_on: true }))
+  tab = open_saved(game)
+  var shown = List<Text>()
+  while tab.count(css("#next-round")) == 1 {
+    heading = card(tab, "next-round")[0]
+    if not shown.has(heading) and heading != "Next: the reef" { shown.push(heading) }
+    wait(100ms)
+  }
+
+  expect shown == List.filled_by(11, i => "Next: round {i + 1}") + ["Next: the edging"]
+}
+
 test "under a plan, the quote that's shown counts what the otter has just bought" {
   (closed, yarn, time) = each((2, "2 m", "2.3 s"), (4, "4.5 m", "3.4 s"))
   var game = planned(mixed_reef(), five_pieces)

@@ -48,6 +48,7 @@ fn load() {
 }
 
 // A hidden tab's timers are slowed, so the game goes by the clock and not by counting ticks.
+// A quote may be up for as little as bench.shortest_showing_ms, so ticks have to come faster.
 task keep_time {
   load()
   welcome_back()

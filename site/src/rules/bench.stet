@@ -21,6 +21,10 @@ const tap_ms = 150
 // Helpers rest this long before each round, so that its quote can be read however fast they are.
 pub const pause_ms = 1000
 
+// Working straight on, they still leave each quote up this long. It's two of the page's ticks, so
+// the quote is drawn even if a tick is late.
+const shortest_showing_ms = 200
+
 // Finding a stitch's worth of yarn on the beach takes as long as working three stitches.
 const work_per_scrap = 3 * work_per_stitch
 
@@ -120,9 +124,10 @@ pub fn Bench.edging_quote(self) -> Quote { Quote(:edging, @piece_ahead(), @kit) 
 
 pub fn Bench.works_straight_on(self) -> Bool { @plan?.works_straight_on == true }
 
-// How long the helpers rest once a round has closed.
-fn Bench.rest_ms(self) -> Int {
-  if @works_straight_on() { 0 } else { pause_ms }
+// How long the helpers rest once this round has closed. The next is quoted while it's underway, so
+// working straight on, they wait only if it's too quick for that quote to be shown.
+fn Bench.rest_after(self, round: Quote) -> Int {
+  if @works_straight_on() { max(shortest_showing_ms - round.ms(@kit), 0) } else { pause_ms }
 }
 
 // How long until the piece is on the reef, if the edging comes next and doesn't wait for yarn.
@@ -130,7 +135,7 @@ pub fn Bench.ms_to_finish(self) -> Int {
   edging_ms = @edging_quote().ms(@kit)
   match @stage {
     :working(underway) if underway.quote.kind == :edging => underway.ms_left(@kit)
-    :working(underway) => underway.ms_left(@kit) + @rest_ms() + edging_ms
+    :working(underway) => underway.ms_left(@kit) + @rest_after(underway.quote) + edging_ms
     :between(pause_left) => pause_left + edging_ms
     :finished => 0
   }
@@ -506,7 +511,7 @@ fn Bench.stitch(edit self, work: Int) {
   match quote.kind {
     :ruffle => {
       @piece.grow()
-      @stage = :between(@rest_ms())
+      @stage = :between(@rest_after(quote))
     }
     :edging => @stage = :finished
   }

@@ -246,12 +246,12 @@ pub const straight_on = Plan { last_round: 8, works_straight_on: true }
 // Waits until the piece on the bench has taken this long.
 fn wait_until(edit game: Game, ms: Int) { game.pass_time(ms - bench_of(game).elapsed_ms) }
 
-// A round that begins at some moment is underway a millisecond later.
+// A round that begins at some moment has had its first work a millisecond later.
 fn expect_to_begin(edit game: Game, round: Int, ms: Int) {
   wait_until(edit game, ms)
-  expect bench_of(game).stage == :between(0)
+  expect bench_of(game).stage == :between(0) and bench_of(game).rounds_begun() == round - 1
   game.pass_time(1)
-  expect bench_of(game).stage is :working(underway) and underway.quote.number == round
+  expect bench_of(game).rounds_begun() == round
 }
 
 fn expect_to_close(edit game: Game, round: Int, ms: Int) {
@@ -369,4 +369,22 @@ test "the time to finish counts the rest before the edging only if it will be ta
   var game = planned(mixed_reef(), Plan { last_round: 8, works_straight_on })
   wait_until(edit game, 60_000)
   expect bench_of(game).ms_to_finish() == ms - 60_000
+}
+
+test "working straight on, only a round of less than 200 ms is followed by a wait, which makes it up" {
+  // With these pearls, the first round's 9 stitches take this long.
+  (pearls, round_ms, begins_ms) =
+    each((1394, 201, 1201), (1400, 200, 1200), (1410, 199, 1200), (1_000_000, 1, 1200))
+  var game = planned(reef_of([(:brain, pearls)]), straight_on)
+  expect_to_close(edit game, 1, 1000 + round_ms)
+  expect_to_begin(edit game, 2, begins_ms)
+}
+
+test "the time to finish counts the wait after a quick last round" {
+  // At 603 stitches a second, round 6 takes 112 ms, and its edging 334.
+  var game = planned(reef_of([(:brain, 20_000)]), Plan { ..straight_on, last_round: 6 })
+  expect_to_begin(edit game, 6, 2000)
+  expect bench_of(game).ms_to_finish() == 199 + 334
+  game.pass_time(199 + 334)
+  expect game.bench is none and game.reef.corals[1].elapsed_ms == 2534
 }

@@ -144,6 +144,14 @@ pub spec fn Tally.begin(self) -> Tally {
   }.finish_if_planned()
 }
 
+// Helpers rest for a second after a round, unless the plan has them work straight on. Then they
+// only make a quick round up to 200 ms, in which the next one's quote is shown.
+spec fn Tally.rest_after(self, stitches: Int) -> Int {
+  if not (@plan is some(plan) and plan.works_straight_on) { return 1000 }
+  ms = work_for(:ruffle, stitches).ceil_div(@kit.speed())
+  if ms < 200 { 200 - ms } else { 0 }
+}
+
 // Buttons come only from here, as a round closes. Work that's left over is lost.
 pub spec fn Tally.stitch(self, work: Int) -> Tally {
   :working(job) = @phase else return self
@@ -153,10 +161,9 @@ pub spec fn Tally.stitch(self, work: Int) -> Tally {
 
   paid = Tally { ..self, buttons: @buttons + job.pay }
   if job.kind == :edging { return Tally { ..paid, phase: :finished } }
-  goes_straight_on = @plan is some(plan) and plan.works_straight_on
   Tally {
     ..paid,
-    phase: :pausing(if goes_straight_on { 0 } else { 1000 }),
+    phase: :pausing(@rest_after(job.stitches)),
     round_count: @round_count + 1,
     edge: job.stitches,
     total: @total + job.stitches,
