@@ -4,10 +4,10 @@ import json
 import test_tabs { BrowserTab, css, role, wait }
 import ./helpers { card, game_with, open_saved, purse, saved_in }
 import ./rules/bench { Bench, wide_bench }
-import ./rules/game { game_of }
+import ./rules/game { Game, game_of }
 import ./rules/kit { Bonuses, Fiber, Headcount, Helper, Hook, Kit }
 import ./rules/pattern { Pattern }
-import ./rules/plan { Plan, bench_of, five_pieces, mixed_reef, planned }
+import ./rules/plan { Plan, bench_of, five_pieces, mixed_reef, planned, wait_for_round }
 import ./rules/reef { Reef, could_come_from_a_reef, reef_of }
 import ./rules/save { Save }
 import ./views/painting { Painting, Unpainted }
@@ -167,6 +167,58 @@ test "under a plan, the quote that's shown counts what the otter has just bought
   tab = open_saved(game)
   expect card(tab, "next-round")[0] == "Next: round {closed + 1}"
     and terms(tab, "next-round")[..2] == [yarn, time]
+}
+
+test "working straight on, the quote counts what the otter is about to buy, and says so" {
+  (works_straight_on, round, label, time) = each(
+    (true, 1, "Time", "2 s"),
+    (true, 2, "Time after shopping", "2.3 s"),
+    (true, 4, "Time after shopping", "3.4 s"),
+    (false, 2, "Time", "3.1 s"),
+  )
+  var game = planned(mixed_reef(), Plan { ..five_pieces, works_straight_on })
+  wait_for_round(edit game, round)
+  tab = open_saved(game)
+  expect card(tab, "next-round")[0] == "Next: round {round + 1}"
+  expect tab.texts(css("#next-round dt"))[1] == label and terms(tab, "next-round")[1] == time
+}
+
+// The rounds of a plan, each in the words of the card that ought to quote it.
+fn rounds_as_worked(take game: Game) -> List<List<Text>> {
+  var rounds = List<List<Text>>()
+  while game.bench is not none {
+    before = bench_of(game)
+    game.pass_time(1)
+    if before.stage is :between(_) and game.bench?.stage is some(:working(underway)) {
+      (quote, ms) = (underway.quote, 1 + time_to_close(bench_of(game)))
+      name = if quote.kind == :edging { "the edging" } else { "round {quote.number}" }
+      rounds.push(["Next: {name}"] + in_words(Cost { yarn: quote.yarn(), ms, pay: quote.pay }))
+      game.pass_time(ms - 1)
+    }
+  }
+
+  rounds
+}
+
+// Beside the larger reef, a round can take less than one of the page's ticks.
+test "working straight on, every round of every piece is quoted beforehand, as it then takes" {
+  set_time_limit(120s)
+  game = planned(reef_of([(:brain, each(600, 20_000))]), Plan {
+    last_round: 9,
+    pieces: 2,
+    otter_shops: true,
+    works_straight_on: true,
+  })
+
+  tab = open_saved(game)
+  var shown = List<List<Text>>()
+  while tab.count(css("#next-round")) == 1 {
+    quote = tab.texts(css("#next-round :is(h2, dd)"))
+    if shown.last() != quote and quote != ["Next: the reef"] { shown.push(quote) }
+    wait(100ms)
+  }
+
+  expect shown.size == 2 * 10 and shown == rounds_as_worked(game)
 }
 
 test "under a plan, every round of every piece is quoted before it begins, as it then takes" {

@@ -78,7 +78,7 @@ pub view NextRound(bench: Bench) {
     if bench.stage.is_working_on(:edging) {
       <AfterTheEdging/>
     } else {
-      <Terms quote={bench.next_quote()} bench={bench}/>
+      <Terms bench={bench}/>
       <BuyWhatsShort bench={bench}/>
     }
   </section>
@@ -87,8 +87,7 @@ pub view NextRound(bench: Bench) {
 // Under a plan, the tap after the one that closes an edging begins a round, so that's quoted now.
 view AfterTheEdging() {
   if forecast.first_piece(session.game)?.sequel is some(sequel) {
-    next = Bench(sequel.pattern, sequel.reef.starting_kit())
-    <Terms quote={next.next_quote()} bench={next}/>
+    <Terms bench={Bench(sequel.pattern, sequel.reef.starting_kit())}/>
     <p class="note">
       "That's on the plan's next piece. Your buttons, yarn, tools and helpers go with this one."
     </p>
@@ -100,7 +99,9 @@ view AfterTheEdging() {
   }
 }
 
-view Terms(quote: Quote, bench: Bench) {
+view Terms(bench: Bench) {
+  ahead = bench.for_quoting()
+  quote = ahead.next_quote()
   (stitches, increases) = (quote.round.stitches, quote.round.increases)
 
   is_short = not bench.can_begin() and not (bench.kit.has_otter and bench.stage is :working(_))
@@ -114,7 +115,12 @@ view Terms(quote: Quote, bench: Bench) {
     <div class.short={is_short}>
       <dt>"Yarn"</dt><dd>{words.length_needed(quote.yarn())}</dd>
     </div>
-    <div><dt>"Time"</dt><dd>{words.time(quote.ms(bench.kit))}</dd></div>
+    <div>
+      <dt>
+        if ahead.kit == bench.kit { "Time" } else { "Time after shopping" }
+      </dt>
+      <dd>{words.time(quote.ms(ahead.kit))}</dd>
+    </div>
     <div><dt>"Pays"</dt><dd>{words.count(quote.pay)}</dd></div>
   </dl>
 }
