@@ -257,7 +257,7 @@ progress::-moz-progress-bar { background: var(--twist) }
 dialog:has(.planner) {
   width: min(25rem, 100vw - 16px);
   max-width: none;
-  margin-top: max(8px, 50svh - 300px);
+  margin-top: max(8px, 50svh - 330px);
   background: var(--linen);
 }
 

@@ -4,7 +4,7 @@ import ../rules/bench { wide_bench }
 import ../rules/game { game_of }
 import ../rules/kit { Kit }
 import ../rules/plan { Plan, bench_of, five_pieces, mixed_reef, planned, wait_for_round }
-import ../rules/reef { Reef }
+import ../rules/reef { Reef, reef_of }
 import ./painting { Painting, Unpainted }
 
 with test_tabs, Painting = Unpainted {}
@@ -178,6 +178,15 @@ test "finishing by hand keeps the plan, and keeping growing drops it" {
   expect card(tab, "plan")[1].starts_with("{9 + 4 * 72} pearls in ")
   tab.click("Keep growing")
   expect card(tab, "plan")[0] == "No plan" and tab.is_visible("Next: round 13")
+}
+
+test "the pearls a minute count no rest before an edging that's worked straight on" {
+  // At 33 stitches a second, the first pause, six rounds and the edging take 12,670 ms. The rests
+  // after the rounds would make that 18,670.
+  (works_straight_on, rate) = each((true, "4.7"), (false, "3.2"))
+  var game = planned(reef_of([(:brain, 1000)]), Plan { last_round: 6, works_straight_on })
+  wait_for_round(edit game, 6)
+  expect card(open_saved(game), "finishing")[4] == rate
 }
 
 // Leaves the question open until the plan's second piece shows this, and then says yes.

@@ -29,7 +29,7 @@ pub view Guide() {
       </li>
       <li>
         <b>"Leave a plan."</b>
-        " Choose the last round beforehand, and the helpers finish the piece for you, even while you're away. An otter can do the shopping, and the jellyfish lets you plan up to five pieces. Finishing sooner ends only this piece, but Keep growing drops the plan."
+        " Choose the last round beforehand, and the helpers finish the piece for you, even while you're away. An otter can do the shopping, and the jellyfish lets you plan up to five pieces. Have the helpers work straight on, and they skip their second's rest after each round. Finishing sooner ends only this piece, but Keep growing drops the plan."
       </li>
     </ol>
     <p>

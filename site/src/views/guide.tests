@@ -39,6 +39,7 @@ test "starting over asks first, and then erases everything" {
   expect tab.is_visible("Cast on six stitches") and tab.count(css(".visitors .locked")) == 5
 }
 
-test "the guide mentions plans" {
-  expect open_tab("/").has_text(css(".guide"), "Leave a plan.")
+test "the guide mentions plans, and working straight on" {
+  expect open_tab("/")
+    .has_text(css(".guide"), each("Leave a plan.", "the helpers work straight on"))
 }

@@ -21,7 +21,12 @@ pub view PlanStrip(bench: Bench) {
       if bench.plan is some(plan) {
         <h2>"Plan: to round {plan.last_round}, {words.counted(plan.pieces, "piece")} left"</h2>
         <WholePlan first={forecast.first_piece(session.game)}>
-          view shown(expected) { <p>{in_a_line(expected)}</p> }
+          view shown(expected) {
+            <p>
+              if plan.works_straight_on { <strong>"Straight on. "</strong> }
+              {in_a_line(expected)}
+            </p>
+          }
         </WholePlan>
       } else {
         <h2>"No plan"</h2>
@@ -72,9 +77,15 @@ view PlanForm(bench: Bench, on.done) {
     bench.plan?.last_round else within_limits(bench.rounds_begun() + 1, bench.piece.pattern)
   var pieces: PieceCount = bench.plan?.pieces else 1
   var otter_shops = bench.plan?.otter_shops else false
+  var works_straight_on = bench.works_straight_on()
 
   live draft: Plan? = if @last_round is some(last_round) {
-    Plan { last_round, pieces: @pieces, otter_shops: @otter_shops }
+    Plan {
+      last_round,
+      pieces: @pieces,
+      otter_shops: @otter_shops,
+      works_straight_on: @works_straight_on,
+    }
   } else {
     none
   }
@@ -106,6 +117,11 @@ view PlanForm(bench: Bench, on.done) {
         {reason(:needs_an_otter, bench.piece.pattern)}
       }
     </small>
+    <label>
+      <input type="checkbox" checked={edit @works_straight_on}/>
+      "The helpers work straight on"
+    </label>
+    <small>"They skip their second's rest after each round."</small>
     <div id="forecast" class="patch">
       if @refusal is some(refusal) {
         <p class="danger" role="alert">{reason(refusal, bench.piece.pattern)}</p>

@@ -1,7 +1,7 @@
 import test_tabs { BrowserTab, css, role, wait }
 import ../helpers { card, cast_on, open_saved, purse, saved_in }
 import ../rules/game { game_of }
-import ../rules/plan { five_pieces, mixed_reef, planned }
+import ../rules/plan { five_pieces, mixed_reef, planned, straight_on }
 import ../rules/reef { reef_of }
 import ./painting { Painting, Unpainted }
 
@@ -79,6 +79,39 @@ test "five pieces with shopping are forecast, saved, and shown after a reload" {
       == ["Plan: to round 25, 5 pieces left", "360 pearls in 23 min 49 s, 15.1 a minute"]
 }
 
+test "working straight on is off until it's chosen, and is then forecast, saved and shown" {
+  tab = open_saved(planned(mixed_reef(), none))
+  tab.click("Make a plan…")
+  tab.type("Last round", "8")
+  expect not tab.is_checked("The helpers work straight on")
+  expect forecast_in(tab) == ["3", "2 min 26 s", "1.2"]
+  tab.click("The helpers work straight on")
+  expect forecast_in(tab) == ["3", "2 min 18 s", "1.3"] and plan_in(tab) is none
+  tab.click("Set the plan")
+  tab.reload()
+  expect plan_in(tab) == straight_on
+  expect card(tab, "plan")
+    == ["Plan: to round 8, 1 piece left", "Straight on. 3 pearls in 2 min 18 s, 1.3 a minute"]
+
+  tab.click("Change…")
+  expect tab.is_checked("The helpers work straight on")
+  tab.click("The helpers work straight on")
+  tab.click("Set the plan")
+  expect card(tab, "plan")[1] == "3 pearls in 2 min 26 s, 1.2 a minute"
+}
+
+test "a new game can choose to work straight on, and the choice goes with the plan" {
+  tab = cast_on("Cauliflower coral")
+  tab.click("Make a plan…")
+  tab.click("The helpers work straight on")
+  tab.click("Set the plan")
+  expect card(tab, "plan")[1] == "Straight on. A helper is needed, or the work will stop."
+  tab.click("Change…")
+  tab.click("Drop the plan")
+  tab.click("Make a plan…")
+  expect not tab.is_checked("The helpers work straight on")
+}
+
 test "a plan can be replaced, starting from its own figures, and dropped" {
   tab = open_saved(planned(mixed_reef(), five_pieces))
   tab.click("Change…")
@@ -109,14 +142,19 @@ test "the buttons beside the last round bring it within its limits, and keep it 
 test "a plan can be set by the keyboard alone" {
   tab = open_saved(planned(mixed_reef(), none))
   tab.resize(1280, 800)
-  for key in "shift+tab enter tab up up tab tab right tab space enter".words() { tab.press(key) }
-  expect plan_in(tab) == Plan { last_round: 8, pieces: 2, otter_shops: true }
+  for key in "shift+tab enter tab up up tab tab right tab space tab space enter".words() {
+    tab.press(key)
+  }
+
+  expect plan_in(tab)
+    == Plan { last_round: 8, pieces: 2, otter_shops: true, works_straight_on: true }
   expect tab.is_focused("Change…")
 }
 
 test "the largest plan's strip and form fit a phone, with targets that suit a finger" {
   set_time_limit(120s)
-  tab = open_saved(planned(mixed_reef(), Plan { last_round: 59, pieces: 5 }))
+  plan = Plan { last_round: 59, pieces: 5, works_straight_on: each(false, true) }
+  tab = open_saved(planned(mixed_reef(), plan))
   tab.resize(360, 640)
   (strip, lines) = (tab.bounding_box(css("#plan")), tab.bounding_box(css("#plan div")))
   expect lines.height < strip.height and not tab.overflows_horizontally(css("html, #plan"))
@@ -138,15 +176,16 @@ test "the largest plan's forecast keeps up with taps, the clock and the form" {
   set_time_limit(120s)
   var game = game_of(mixed_reef(), none)
   game.play(:cast_on(:trumpet))
-  game.play(:set_plan(Plan { last_round: 201, pieces: 5, otter_shops: true }))
+  (works_straight_on, label) = each((false, ""), (true, "Straight on. "))
+  game.play(:set_plan(Plan { last_round: 201, pieces: 5, otter_shops: true, works_straight_on }))
   tab = open_saved(game)
   wait(3s)
   for _ in 0..3 { tab.press("s") }
-  expect card(tab, "plan")[1] == in_a_line(forecast.in_steps(saved_in(tab).game))
+  expect card(tab, "plan")[1] == label + in_a_line(forecast.in_steps(saved_in(tab).game))
   tab.click("Change…")
   tab.click("One round fewer")
   wait(3s)
   shown = forecast_in(tab)
   tab.click("Set the plan")
-  expect card(tab, "plan")[1] == "{shown[0]} pearls in {shown[1]}, {shown[2]} a minute"
+  expect card(tab, "plan")[1] == "{label}{shown[0]} pearls in {shown[1]}, {shown[2]} a minute"
 }
