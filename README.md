@@ -94,7 +94,7 @@ These were ours to choose:
 - When yarn is short, everyone combs the beach for scraps, at a third of their stitching speed. So nobody is ever stuck.
 - For a second and a half after a piece is finished, the next can't be chosen, so that a late tap chooses nothing.
 - Helpers pause for a second before each round, so its quote is on screen however fast they are. Working straight on, it's there for the round before, and that's made up to 0.2 s, since the page looks at the clock every 0.1 s.
-- A quoted time is for the speed that you have then, unless it says that it's after shopping. Taps and purchases shorten it.
+- A quoted time is for the speed that you have then, but for "Time by then", which counts what the otter is about to buy. Taps and purchases shorten it.
 - Everyone's speed together is rounded up to a tenth of a stitch a second, so the reef never gives less speed than it says.
 - Times are shown rounded up. Yarn from 100 m, and counts from a million, are rounded by less than 1%: up for a cost, and down for anything else. So if you seem to have enough, you do.
 - A round that's too long can be unraveled, in order to finish sooner. Its yarn comes back, but its time doesn't. If it closes before you've said yes, nothing is unraveled, and the edging follows whatever is underway. An edging can be unraveled too, in order to keep growing.

@@ -172,8 +172,8 @@ test "under a plan, the quote that's shown counts what the otter has just bought
 test "working straight on, the quote counts what the otter is about to buy, and says so" {
   (works_straight_on, round, label, time) = each(
     (true, 1, "Time", "2 s"),
-    (true, 2, "Time after shopping", "2.3 s"),
-    (true, 4, "Time after shopping", "3.4 s"),
+    (true, 2, "Time by then", "2.3 s"),
+    (true, 4, "Time by then", "3.4 s"),
     (false, 2, "Time", "3.1 s"),
   )
   var game = planned(mixed_reef(), Plan { ..five_pieces, works_straight_on })

@@ -117,7 +117,7 @@ view Terms(bench: Bench) {
     </div>
     <div>
       <dt>
-        if ahead.kit == bench.kit { "Time" } else { "Time after shopping" }
+        if ahead.kit == bench.kit { "Time" } else { "Time by then" }
       </dt>
       <dd>{words.time(quote.ms(ahead.kit))}</dd>
     </div>
