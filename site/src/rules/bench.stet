@@ -3,7 +3,8 @@ import json { Json }
 import ./amounts { total_speed, work_for }
 import ./harms {
   begins_only_with_yarn, earns_only_by_closing, gets_no_free_yarn, keeps_closed_rounds,
-  keeps_its_kit, keeps_its_offer, keeps_its_work, shops_with_care, stops_as_planned,
+  keeps_its_kit, keeps_its_offer, keeps_its_work, leaves_time_for_the_quote, shops_with_care,
+  stops_as_planned,
 }
 import ./kit { Item, Kit, is_delivered, raised }
 import ./leaps
@@ -73,6 +74,7 @@ pub type Bench {
   claim every method { earns_only_by_closing(old self, self) }
   claim every method { stops_as_planned(self) or not stops_as_planned(old self) }
   claim every method except [pass_time] { begins_only_with_yarn(old self, self) }
+  claim every method except [pass_time] { leaves_time_for_the_quote(old self, self) }
   claim every pub method except [tap, pass_time] { gets_no_free_yarn(old self, self, 0) }
   claim every method except [unravel_and_finish, keep_growing, unravel_and_keep_growing, unravel] {
     keeps_its_offer(old self, self)
@@ -133,6 +135,15 @@ fn Bench.rest_after(self, round: Quote) -> Int {
 // The bench to quote the next round from. Working straight on, there's no rest in which to quote it
 // again after the otter's shopping, so this looks ahead to the close of the round that's underway.
 pub fn Bench.for_quoting(self) -> Bench {
+  claim if @plan is some(plan)
+      and plan.works_straight_on
+      and @stage is :working(underway)
+      and underway.quote.kind == :ruffle {
+    identical(tally(result), tally(self).after(underway.ms_left(@kit)))
+  } else {
+    identical(result, self)
+  }
+
   var ahead = copy self
   if @works_straight_on() and @stage is :working(underway) and underway.quote.kind == :ruffle {
     ahead.pass_time(underway.ms_left(@kit))
@@ -446,6 +457,8 @@ pub fn Bench.ms_to_find_yarn(self) -> Int {
 
 // How long it would take to find the rest of the next round's yarn on the beach.
 fn Bench.combing_ms(self) -> Int {
+  claim every ms in 0..result { tally(self).comb(ms * total_speed(@kit)).shortfall() > 0 }
+
   scraps = @shortfall().ceil_div(yarn_per_stitch)
   max(scraps * work_per_scrap - @combed, 0).ceil_div(@kit.speed())
 }
@@ -521,8 +534,8 @@ fn Bench.stitch(edit self, work: Int) {
   @last_pay = quote.pay
   match quote.kind {
     :ruffle => {
-      @piece.grow()
       @stage = :between(@rest_after(quote))
+      @piece.grow()
     }
     :edging => @stage = :finished
   }

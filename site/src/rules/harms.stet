@@ -1,6 +1,6 @@
 // What must never happen to a bench, whatever the rulebook comes to say. Each of these compares it
 // before and after one call.
-import ./amounts { yarn_for }
+import ./amounts { total_speed, work_for, yarn_for }
 import ./bench { Bench }
 
 pub spec fn keeps_closed_rounds(earlier: Bench, later: Bench) -> Bool {
@@ -48,6 +48,17 @@ pub spec fn stops_as_planned(bench: Bench) -> Bool {
   is_ruffling = bench.stage is :working(underway) and underway.quote.kind == :ruffle
   begun = bench.piece.rounds.size - if is_ruffling { 0 } else { 1 }
   bench.is_finishing or begun < plan.last_round or stitches_on_offer(bench) < 125
+}
+
+// No plan hurries a quote off the screen unseen: at the speed that it closes at, a round and its
+// rest last at least 200 ms. And only a plan to work straight on cuts the rest short of a second.
+pub spec fn leaves_time_for_the_quote(earlier: Bench, later: Bench) -> Bool {
+  :working(underway) = earlier.stage else return true
+  if later.piece.rounds.size == earlier.piece.rounds.size { return true }
+  :between(rest_ms) = later.stage else return false
+  round_ms = work_for(:ruffle, underway.quote.round.stitches).ceil_div(total_speed(earlier.kit))
+  round_ms + rest_ms >= 200
+    and (rest_ms == 1000 or (earlier.plan is some(plan) and plan.works_straight_on))
 }
 
 // The yarn on hand, and what's set aside for the round.
