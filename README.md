@@ -55,6 +55,7 @@ These are proved, for any game and a wait of any length. They hold of the calls 
 - No move and no passing of time removes or changes a coral on the reef. A new coral never shrinks a coral's gift or drives off a visitor.
 - **Left alone, a plan brings exactly the pearls forecast, and its last edging closes at the very millisecond forecast,** however the wait is cut up. There's no forecast only if the plan wouldn't end in 30 million years. That this takes a want of helpers is only tested.
 - A plan is set just when it's within its limits. Its last round, its pieces and the otter's shopping then go as "Plans" says, and no more pieces reach the reef than were planned. That each pattern's limits are its first round with a pearl, and the one that fills the sea, is only tested.
+- Working straight on, there's no rest as a round closes, but for what makes a quick one up to 0.2 s. Otherwise the rest is a full second. The choice carries on to the plan's later pieces, and the other pauses are the same either way.
 - The otter buys nothing for the kit unless a plan says so, and never while the next round is short of yarn.
 - Setting or dropping a plan never calls off a finish, and a yes to unraveling a piece that's already on the reef changes nothing.
 - On the page, starting over and unraveling run only after a yes, and a game catches up only to a time that the clock gave.
@@ -69,7 +70,7 @@ The proofs stop here:
 These are only tested:
 
 - **A round's yarn cost and time are shown before it begins.** Page tests read the cards and the table of rounds ahead, with generated kits and edges of up to billions of stitches, and compare them with what the round then takes. No cost, price or wait for scraps reads as less than it is. Others read back the shop, the reef and some of the canvas's pixels.
-- Under a plan too, each round is quoted before it begins, the next piece's first included. Tests read back the forecast, the reasons for a refusal, the announcements and the news after an absence, and set a plan by keyboard and on a phone's screen.
+- Under a plan too, each round is quoted before it begins, the next piece's first included. Working straight on, that's tested with shopping, and with rounds that take a millisecond. Tests read back the forecast, the Finishing card's pearls a minute, the reasons for a refusal, the announcements and the news after an absence, and set a plan by keyboard and on a phone's screen.
 - Each button makes the move that it names, and amounts are worded as they're described below.
 - The page loads the newest save and catches up on all of an absence, from an hour to 400 days. Two tabs play one game, and one that has missed the other's save doesn't overwrite it.
 - Whatever you've spent, you can still finish. In each pattern, a bot earns fewer pearls a minute by stopping early or late.
