@@ -38,39 +38,41 @@ While a piece is on the bench, you can set, replace or drop a plan. It's saved, 
 
 ## The rules that it keeps
 
-These are proved, for any game and a wait of any length. They hold of the calls that the page makes: `Game.play`, `Game.pass_time` and `Save.catch_up`.
+These are proved of every move and every wait, in any game. A round's *quote* is the stitches, yarn, time and pay that are worked out for it beforehand.
 
 - **Each round has exactly the previous round's stitches plus its increases.** Over the whole piece, one in every so many stitches gets an increase, as its pattern says. A closed round never changes.
 - **No round begins unless the yarn on hand can finish it,** whether a helper begins it or you do. Until the edging closes, all the yarn that was ever received is on hand, set aside for the round, or in the piece.
 - After the 5 m that a piece starts with, new yarn is either bought at its price, or combed from the beach at a third of the stitching speed.
 - Helpers who have the yarn do begin, and not before their pause between rounds is over.
-- A round begins with just the stitches, yarn, time and pay of its quote, which counts the hook, the fiber, the helpers and the reef. Left alone, it closes when the time that it has left runs out, and no sooner.
+- A round begins just as its quote says, counting the hook, the fiber, the helpers and the reef. Left alone, it closes when its time runs out, and no sooner.
 - No tap, other move or wait earns a button unless it closes a round, which then earns what was quoted.
 - Every millisecond of a wait counts, so time has the same effect on the work, the buttons and the yarn whether it passes all at once or in steps.
 - A purchase goes through just when it's on sale and you can pay. It costs its price, and delivers that item and no other. Buttons and yarn never go below zero.
 - The work on a round is kept until it closes, unless you unravel that round.
 - A piece leaves the bench only for the reef, with the pearls that its stitches earn. Once you've chosen to finish, those are the pearls that were on offer, unless you unravel or keep growing.
 - A new piece starts with all the reef's bonuses, and nothing from the piece before it but what's left of the plan.
-- The pearls and the trumpet's gift speed up the work by at least their percentages, for any crew.
-- No move and no passing of time removes or changes a coral on the reef. A new coral never shrinks a coral's gift or drives off a visitor.
-- **Left alone, a plan brings exactly the pearls forecast, and its last edging closes at the very millisecond forecast,** however the wait is cut up. There's no forecast only if the plan wouldn't end in 30 million years. That this takes a want of helpers is only tested.
+- The pearls speed up everyone's stitching, and the trumpet's gift the helpers', by at least their percentages.
+- Unless you start over, no move or wait removes or changes a coral on the reef. A new coral never shrinks a coral's gift or drives off a visitor.
+- **Left alone, a plan brings exactly the pearls forecast, and its last edging closes at the very millisecond forecast,** however the wait is cut up. Any plan that would end within 30 million years has a forecast. That only the lack of a helper makes one take longer is tested, and not proved.
 - A plan is set just when it's within its limits. Its last round, its pieces and the otter's shopping then go as "Plans" says, and no more pieces reach the reef than were planned. That each pattern's limits are its first round with a pearl, and the one that fills the sea, is only tested.
-- Working straight on, there's no rest as a round closes, but for what makes a quick one up to 0.2 s. Otherwise the rest is a full second. The choice carries on to the plan's later pieces, and the other pauses are the same either way.
-- The otter buys nothing for the kit unless a plan says so, and never while the next round is short of yarn.
+- Helpers rest for a full second after each round, unless they're working straight on. Then they wait only after a round that takes under 0.2 s at your speed, for the rest of that 0.2 s. Taps aren't counted in this, so a round that you hurry can be over sooner. The choice carries on to the plan's later pieces, and the other pauses are the same either way.
+- The otter buys no hook, fiber or helper unless a plan says so, and never while the next round is short of yarn.
 - Setting or dropping a plan never calls off a finish, and a yes to unraveling a piece that's already on the reef changes nothing.
 - On the page, starting over and unraveling run only after a yes, and a game catches up only to a time that the clock gave.
 
 The proofs stop here:
 
-- Most of them show that the code does just what rulebook.stet, world.stet and amounts.stet say, so they can't show that those are the right rules. The claims in harms.stet don't rest on the rulebook. The tables of patterns, hooks, fibers and helpers are taken as given.
+- They don't cover what's shown or drawn, so they don't say that you get to see a quote. Nor do they cover the colors, or which game the page loads and stores.
+- Most of them show that the game agrees with a second statement of its rules, in rulebook.stet, world.stet and amounts.stet. So they can't show that those are the right rules. The claims in harms.stet use only the last of these. The tables of patterns, hooks, fibers and helpers are taken as given.
 - They say nothing of a call that panics, as one does if a sum overflows. That's checked at run time.
-- They don't cover what's drawn, the colors, or which game the page loads and stores. The claims about a yes don't say which question it answered.
-- The forecast is proved of `forecast.in_steps`. The page takes those three steps itself, so that it can keep the slow one's answer, and that's only tested.
+- They show that a yes came first, but not which question it answered.
+- The forecast is proved of `forecast.in_steps`. For speed, the page puts the same steps together itself, in the strip and in the plan's form. That's only tested, and so are the pearls a minute.
 
 These are only tested:
 
-- **A round's yarn cost and time are shown before it begins.** Page tests read the cards and the table of rounds ahead, with generated kits and edges of up to billions of stitches, and compare them with what the round then takes. No cost, price or wait for scraps reads as less than it is. Others read back the shop, the reef and some of the canvas's pixels.
-- Under a plan too, each round is quoted before it begins, the next piece's first included. Working straight on, that's tested with shopping, and with rounds that take a millisecond. Tests read back the forecast, the Finishing card's pearls a minute, the reasons for a refusal, the announcements and the news after an absence, and set a plan by keyboard and on a phone's screen.
+- **A round's yarn cost and time are shown before it begins.** This doesn't always hold: when rounds take a fraction of a second, a tap or slow drawing can skip a quote, most often when working straight on (see REVIEWS.md). Page tests read the cards and the table of rounds ahead, with generated kits and edges of up to billions of stitches, and compare them with what the round then takes. No cost, price or wait for scraps reads as less than it is. Others read back the shop, the reef and some of the canvas's pixels.
+- Under a plan too, each round is quoted before it begins, the next piece's first included. Working straight on, that's tested with shopping and with rounds that take a millisecond, but with no taps, and on a simulated clock that's never late.
+- Tests read back the forecast, the Finishing card's pearls a minute, the reasons for a refusal, the announcements and the news after an absence, and set a plan by keyboard and on a phone's screen.
 - Each button makes the move that it names, and amounts are worded as they're described below.
 - The page loads the newest save and catches up on all of an absence, from an hour to 400 days. Two tabs play one game, and one that has missed the other's save doesn't overwrite it.
 - Whatever you've spent, you can still finish. In each pattern, a bot earns fewer pearls a minute by stopping early or late.
