@@ -42,3 +42,44 @@ All of this was on the built site in Chromium.
 - Odd text as the last round, such as 8.5, 1e1, 008, -7 and 20 digits.
 - 160 changes of plan with a second tab open, hidden or showing. None was lost.
 - Edges of billions of stitches at widths from 320 to 1280, and several announcements at once. Those can cover the plan's strip for a few seconds, but didn't cover the next round's quote.
+
+## 2027-01-09, of 1392f93 (a second look: sound, the canvas, touch and storage)
+
+Three new bugs, none of which touches the game's sums or its save. The code is the same as in the review above, so its two bugs still stand. All of this was on the built site in Chromium 156.
+
+### Bugs
+
+**1. With sound on, every chime since the page opened can play at once, at full volume.**
+
+- **Input:** on a reef of 200 pearls of each kind, cast on a trumpet coral, with a plan to round 87 and shopping. Turn the sound on, close the tab, and open the game in a new one. Before any click or other key, press Alt, as in switching windows. Leave the page in sight for two minutes, and click the piece. Chromium had `--autoplay-policy=document-user-activation-required`, so that sound waits for a click or a key.
+- **The right answer:** one soft chime as each later round closes. The rounds that closed in silence stay silent.
+- **What it did:** it was silent while 80 rounds closed, and after the click it played all 80 chimes together. In both runs the signal peaked at 6.9, where 1 is the most that the speakers can be given, and a chime is 0.14. That would hurt in headphones. It was measured at the page's output, and not listened to.
+- Ctrl and Escape do it too. With Ctrl, 20 pearls of each kind and a wait of one minute, the peak was 2.0. With S as the first key, or with no key, it stayed at a chime's level.
+
+**2. After the browser resets its graphics, the piece and the reef's corals vanish.**
+
+- **Input:** open a reef of five corals, with a cauliflower coral at round 13, and restart Chromium's GPU process, as a graphics driver's reset would. This used DevTools' `Browser.crashGpuProcess`, with an accelerated canvas on SwiftShader (`--enable-gpu --use-gl=angle --use-angle=swiftshader --enable-unsafe-swiftshader --ignore-gpu-blocklist --enable-gpu-rasterization`). A real GPU wasn't tried.
+- **The right answer:** the whole picture comes back once the browser has restored the canvas. README.md says that the piece is drawn and that "The reef shows its latest 40 corals", and an idle game is left open for days.
+- **What it did:** in both runs, the sea, the hook, the helpers and the visitors came back, but the piece and all five corals didn't. The hook stitched empty water, and the Reef panel showed bare rocks, as if the reef had been lost. The piece was still missing after 105 s in one run, and after two more rounds in the other. A reload brought everything back.
+
+**3. With the browser's largest font size, the cards' buttons are covered, and "Finish now" can't be clicked.**
+
+- **Input:** set Chromium's default font size to 24 px, which is "Very large", in a window of 800 by 900. Open a cauliflower coral with round 12 closed, 5 m of yarn and 5,000 buttons.
+- **The right answer:** every button can be read and clicked. Finishing is the game's main decision.
+- **What it did:** the buttons spilled out of their cards, and under the panel's tabs. Down its middle, none of "Finish now" could be clicked, and only 40% of "Comb the beach for scraps" and 55% of "Buy 110 m". At 390 wide, about half of each was covered, and the plan's strip lost its first and last lines.
+- At 600 and 1280 wide, the buttons could be clicked. At 20 px they spilled by up to 30 px, but none was covered at its center.
+
+### For the owner to decide
+
+1. **Taps with two fingers count for nothing if they overlap.** Ten taps with one finger all counted. Of ten with two fingers, where the second landed 20 ms before the first lifted, none did, on the piece or on the Stitch button. Players drum like that in a tapping game. The touch was emulated.
+2. **On a phone held sideways, a saved game opens with the sea out of sight.** At 844 by 340 the page scrolls to the Stitch button, and the purse then covers the Finishing card's heading, which gives the pearls on offer.
+
+### What else was tried, and was right
+
+- About 3,100 random steps in 23 games, with reefs of up to 1.25 million pearls: taps, purchases, finishing, unraveling with a late yes, plans, reloads and waits of up to three years. The rounds, the yarn and the corals always added up, and the reef lost nothing. 182 quotes' stitches, yarn and pay, 88 prices and 140 forecasts' pearls matched what followed.
+- All 511 sizes of piece, in every pattern from the ring to a full sea, were drawn with no panic. Twenty were looked at.
+- Storage that's blocked or full, where play goes on with a notice. A save that's cut short, a second bad save, which is set aside too, and a save that's spoiled while the page is open.
+- Going Back to the page after another tab has finished the piece.
+- A double tap on "Unravel…", with the yes under the finger, doesn't answer the question.
+- Sorting and paging a reef of 130 corals while a plan adds to it, dark mode, and the S key after clicks, purchases and dialogs.
+- Six minutes of a plan with the sound on, in which memory stayed at about 18 MB.
