@@ -1,0 +1,128 @@
+// However the player taps, and however seldom the page is drawn, a quote is there before its round
+// begins. These tests look at the page now and then, and ask the save what has begun meanwhile.
+import test_tabs { BrowserTab, css, wait }
+import ./helpers { open_saved, saved_in }
+import ./rules/game { Game, game_of }
+import ./rules/pattern { Pattern }
+import ./rules/plan { Plan }
+import ./rules/reef { reef_of }
+import ./views/painting { Painting, Unpainted }
+
+with test_tabs, Painting = Unpainted {}
+
+// `piece` is the place on the reef that the round's piece will take, counting from 0.
+data Sighting { piece: Int, name: Text, yarn: Text, time: Text }
+
+type Watcher { tab: BrowserTab, first_piece: Int, seen: List<Sighting> = [] }
+
+fn Watcher.new(game: Game) -> Watcher {
+  var watcher = Watcher { tab: open_saved(game), first_piece: game.reef.corals.size }
+  watcher.look()
+  watcher
+}
+
+// The game by the clock, which the page may not have shown yet.
+fn Watcher.game(self) -> Game {
+  var save = saved_in(@tab)
+  save.catch_up(Clock.now())
+  save.game
+}
+
+// Each of the page's quotes, in the order of the rounds, as in "round 2: 0.7 m, 0.1 s".
+fn quotes_on(tab: BrowserTab) -> List<Text> {
+  var quotes = tab.texts(css("#later-rounds li")).map(line => line.lower_ascii())
+  if tab.texts(css("#next-round :is(h2, dd)")) is [heading, yarn, time, _] {
+    quotes.insert(0, "{heading.replace("Next: ", "").replace("the ", "")}: {yarn}, {time}")
+  }
+
+  quotes
+}
+
+fn rounds_begun(game: Game, first_piece: Int) -> List<(Int, Text)> {
+  var pieces = game.reef.corals[first_piece..].map(coral => (coral.round_count, true))
+  if game.bench is some(bench) {
+    pieces.push((bench.rounds_begun(), bench.stage.is_working_on(:edging)))
+  }
+
+  var begun = List<(Int, Text)>()
+  for nth, (count, has_edging) in pieces {
+    for number in 1..=count { begun.push((first_piece + nth, "round {number}")) }
+    if has_edging { begun.push((first_piece + nth, "edging")) }
+  }
+
+  begun
+}
+
+// Whatever has begun must have been seen at an earlier look.
+fn Watcher.look(edit self) {
+  unquoted = rounds_begun(@game(), @first_piece)
+    .filter(((piece, name)) => not @seen.any(it => it.piece == piece and it.name == name))
+  expect unquoted == []
+
+  var piece = saved_in(@tab).game.reef.corals.size
+  if @tab.count(css("#this-round h2", showing: "The edging")) == 1 { piece += 1 }
+  for quote in quotes_on(@tab) {
+    (name, some(terms)) = quote.cut_text(": ") else panic("a quote has no terms")
+    (yarn, some(time)) = terms.cut_text(", ") else panic("a quote has no time")
+    sighting = Sighting { piece, name, yarn, time }
+    if not @seen.has(sighting) { @seen.push(sighting) }
+    if name == "edging" { piece += 1 }
+  }
+}
+
+// Looks this often until the plan is over, and gives the pearls and the time of each of its corals.
+fn Watcher.see_it_through(edit self, gap: Duration, is_tapping: Bool) -> List<(Int, Int)> {
+  while @game().bench is not none {
+    wait(gap)
+    if is_tapping { @tab.press("s") }
+    @look()
+  }
+
+  @game().reef.corals[@first_piece..].map(coral => (coral.pearls, coral.elapsed_ms))
+}
+
+fn cast_on_beside(pearls_of_each: Int, pattern: Pattern, plan: Plan) -> Game {
+  var game = game_of(reef_of(Pattern.all.map(it => (it, pearls_of_each))), none)
+  game.play(:cast_on(pattern))
+  game.play(:set_plan(plan))
+  game
+}
+
+const long_trumpet = Plan { last_round: 87, otter_shops: true, works_straight_on: true }
+
+test "a tap just after the first round has closed doesn't begin the second unquoted" {
+  plan = Plan { last_round: 87, works_straight_on: each(true, false) }
+  var watcher = Watcher(cast_on_beside(600, :trumpet, plan))
+  wait(1060ms)
+  watcher.look()
+  watcher.tab.press("s")
+  watcher.look()
+  expect watcher.seen.has(Sighting { piece: 5, name: "round 2", yarn: "0.7 m", time: "0.1 s" })
+}
+
+test "at two, four or seven taps a second, all 87 rounds and the edging are quoted first" {
+  set_time_limit(120s)
+  var watcher = Watcher(cast_on_beside(600, :trumpet, long_trumpet))
+  [(pearls, ms)] = watcher.see_it_through(1s / each(2, 4, 7), true) else panic("one was planned")
+  expect pearls == 108 and ms < 22_692
+}
+
+test "a page that's seen only every 0.6 s quotes all 87 rounds and the edging first" {
+  set_time_limit(120s)
+  var watcher = Watcher(cast_on_beside(600, :trumpet, long_trumpet))
+  expect watcher.see_it_through(600ms, false) == [(108, 22_692)]
+}
+
+test "left alone, a plan's pearls come at the same millisecond, with the page open or closed" {
+  set_time_limit(8m)
+  (plan, pearls, ms) = each(
+    (Plan { ..long_trumpet, pieces: 5 }, 540, 108_633),
+    (Plan { ..long_trumpet, works_straight_on: false }, 108, 100_426),
+  )
+  game = cast_on_beside(600, :trumpet, plan)
+  var watcher = Watcher(game), closed = copy game
+  corals = watcher.see_it_through(1s, false)
+  expect corals.sum(it => it.0) == pearls and corals.sum(it => it.1) == ms
+  closed.pass_time(ms)
+  expect closed == watcher.game()
+}
