@@ -4,7 +4,7 @@ import test_tabs { BrowserTab, css, wait }
 import ./helpers { open_saved, saved_in }
 import ./rules/game { Game, game_of }
 import ./rules/pattern { Pattern }
-import ./rules/plan { Plan }
+import ./rules/plan { Plan, rounds_to_earn_a_pearl }
 import ./rules/reef { reef_of }
 import ./views/painting { Painting, Unpainted }
 
@@ -13,10 +13,10 @@ with test_tabs, Painting = Unpainted {}
 // `piece` is the place on the reef that the round's piece will take, counting from 0.
 data Sighting { piece: Int, name: Text, yarn: Text, time: Text }
 
-type Watcher { tab: BrowserTab, first_piece: Int, seen: List<Sighting> = [] }
+type Watcher { tab: BrowserTab, start: Game, seen: List<Sighting> = [] }
 
 fn Watcher.new(game: Game) -> Watcher {
-  var watcher = Watcher { tab: open_saved(game), first_piece: game.reef.corals.size }
+  var watcher = Watcher { tab: open_saved(game), start: game }
   watcher.look()
   watcher
 }
@@ -55,8 +55,10 @@ fn rounds_begun(game: Game, first_piece: Int) -> List<(Int, Text)> {
 
 // Whatever has begun must have been seen at an earlier look.
 fn Watcher.look(edit self) {
-  unquoted = rounds_begun(@game(), @first_piece)
-    .filter(((piece, name)) => not @seen.any(it => it.piece == piece and it.name == name))
+  first_piece = @start.reef.corals.size
+  earlier = rounds_begun(@start, first_piece)
+  unquoted = rounds_begun(@game(), first_piece)
+    .filter(round => not earlier.has(round) and not @seen.any(it => (it.piece, it.name) == round))
   expect unquoted == []
 
   var piece = saved_in(@tab).game.reef.corals.size
@@ -78,7 +80,7 @@ fn Watcher.see_it_through(edit self, gap: Duration, is_tapping: Bool) -> List<(I
     @look()
   }
 
-  @game().reef.corals[@first_piece..].map(coral => (coral.pearls, coral.elapsed_ms))
+  @game().reef.corals[@start.reef.corals.size..].map(coral => (coral.pearls, coral.elapsed_ms))
 }
 
 fn cast_on_beside(pearls_of_each: Int, pattern: Pattern, plan: Plan) -> Game {
@@ -125,4 +127,58 @@ test "left alone, a plan's pearls come at the same millisecond, with the page op
   expect corals.sum(it => it.0) == pearls and corals.sum(it => it.1) == ms
   closed.pass_time(ms)
   expect closed == watcher.game()
+}
+
+type Step =
+  | wait(ms: u16)
+  | tap
+  | buy(row: u8)
+  | buy_yarn
+  | finish_or_keep_growing
+  | switch_straight_on
+
+type Steps = List<Step> where it.size <= 16
+
+fn click_if_there(tab: BrowserTab, selector: Str) {
+  if tab.count(css("{selector}:enabled")) == 1 { tab.click(css(selector)) }
+}
+
+fn make(step: Step, tab: BrowserTab) {
+  match step {
+    :wait(ms) => wait(1ms * (1000 - Int(ms) % 1000))
+    :tap => tab.press("s")
+    :buy(row) => click_if_there(tab, "button.ware:nth-of-type({1 + row % 9})")
+    :buy_yarn => tab.press("y")
+    :finish_or_keep_growing => if not tab.is_visible("Keep growing…") {
+      click_if_there(tab, ".choices button:first-child")
+    }
+    :switch_straight_on => if tab.is_visible("Change…") {
+      for label in ["Change…", "The helpers work straight on", "Set the plan"] { tab.click(label) }
+    }
+  }
+}
+
+test "in any plan, whatever the player does, a look each second sees every quote first" (
+  pattern: Pattern,
+  doublings: u8,
+  otter_shops: Bool,
+  rests: Bool,
+  rounds: u8,
+  started_ms: u16,
+  steps: Steps,
+) {
+  set_time_limit(8m)
+  var game = cast_on_beside(200 << (doublings % 8), pattern, Plan {
+    last_round: rounds_to_earn_a_pearl(pattern) + rounds % 12,
+    pieces: 5,
+    otter_shops,
+    works_straight_on: not rests,
+  })
+
+  game.pass_time(started_ms % 8000)
+  var watcher = Watcher(game)
+  for step in steps + [:wait(0), :wait(0)] {
+    make(step, watcher.tab)
+    watcher.look()
+  }
 }
