@@ -6,6 +6,7 @@ It's written in Stet, whose pages are experimental. It has been tried only in Ch
 
     stet run --watch    # serves it at http://127.0.0.1:8080 (needs Node 22.15 or later)
     stet test           # some of the tests need Chromium
+    stet test --scripts # also drives the built site in Chromium, from Python 3
     stet prove
     stet release        # writes the site to site/dist
 
@@ -35,6 +36,15 @@ While a piece is on the bench, you can set, replace or drop a plan. It's saved, 
 - A yes to a question about unraveling does nothing if that piece has since gone to the reef.
 - Each piece is announced as it joins the reef. After an absence, the page says how many joined, their pearls, and any visitor who moved in. Time in a hidden tab counts as an absence.
 - The strip above the cards shows the plan, whether it's straight on, and its forecast. During an edging that another piece will follow, the next card quotes that piece's first round.
+
+## Quotes
+
+While the page is in sight, each round's yarn and time are drawn before it begins, whichever panel is open. Scrolling or a dialog can hide them.
+
+- The Next card quotes the next round. When the helpers will begin others within two seconds of that one, those are listed in the sea, with the times that they'll take after the otter's shopping.
+- A tap that would begin a round does nothing until that round's quote has been drawn.
+- If a move brings on a round that the last frame didn't quote, the page draws the quote first, and then catches up. The helpers lose no time by that. Another move before that frame counts as made when the game began to wait.
+- **A page that's held up for over a second counts as absent,** as a hidden or closed one does, and rounds may then go unseen.
 
 ## The rules that it keeps
 
@@ -70,8 +80,8 @@ The proofs stop here:
 
 These are only tested:
 
-- **A round's yarn cost and time are shown before it begins.** This doesn't always hold: when rounds take a fraction of a second, a tap or slow drawing can skip a quote, most often when working straight on (see REVIEWS.md). Page tests read the cards and the table of rounds ahead, with generated kits and edges of up to billions of stitches, and compare them with what the round then takes. No cost, price or wait for scraps reads as less than it is. Others read back the shop, the reef and some of the canvas's pixels.
-- Under a plan too, each round is quoted before it begins, the next piece's first included. Working straight on, that's tested with shopping and with rounds that take a millisecond, but with no taps, and on a simulated clock that's never late.
+- **A round's yarn cost and time are shown before it begins.** Page tests read the cards and the table of rounds ahead, with generated kits and edges of up to billions of stitches, and compare them with what the round then takes. No cost, price or wait for scraps reads as less than it is. Others read back the shop, the reef and some of the canvas's pixels.
+- Under a plan too, each round is quoted before it begins, the next piece's first included. That's tested with shopping, with rounds that take a millisecond, with taps, purchases and changes of plan, and with frames up to a second apart. A script runs the built site with moves, timers and frames in random orders.
 - Tests read back the forecast, the Finishing card's pearls a minute, the reasons for a refusal, the announcements and the news after an absence, and set a plan by keyboard and on a phone's screen.
 - Each button makes the move that it names, and amounts are worded as they're described below.
 - The page loads the newest save and catches up on all of an absence, from an hour to 400 days. Two tabs play one game, and one that has missed the other's save doesn't overwrite it.
@@ -96,8 +106,8 @@ These were ours to choose:
 - The count toward the next increase carries over from round to round. Otherwise a ring of six could never grow at one in eight.
 - When yarn is short, everyone combs the beach for scraps, at a third of their stitching speed. So nobody is ever stuck.
 - For a second and a half after a piece is finished, the next can't be chosen, so that a late tap chooses nothing.
-- Helpers pause for a second before each round, so its quote is on screen however fast they are. Working straight on, it's there for the round before, and that's made up to 0.2 s, since the page looks at the clock every 0.1 s.
-- A quoted time is for the speed that you have then, but for "Time by then", which counts what the otter is about to buy. Taps and purchases shorten it.
+- Helpers pause for a second before each round, so its quote is on screen however fast they are. Working straight on, it's on the Next card for the round before, and that's made up to 0.2 s, since the page looks at the clock every 0.1 s.
+- A quoted time is for the speed that you have then, but for "Time by then" and the later rounds in the sea, which count what the otter is about to buy. Taps and purchases shorten it.
 - Everyone's speed together is rounded up to a tenth of a stitch a second, so the reef never gives less speed than it says.
 - Times are shown rounded up. Yarn from 100 m, and counts from a million, are rounded by less than 1%: up for a cost, and down for anything else. So if you seem to have enough, you do.
 - A round that's too long can be unraveled, in order to finish sooner. Its yarn comes back, but its time doesn't. If it closes before you've said yes, nothing is unraveled, and the edging follows whatever is underway. An edging can be unraveled too, in order to keep growing.
@@ -112,9 +122,12 @@ These were ours to choose:
 | rules/ | The game and its claims, with no vars or views. Start at piece.stet and bench.stet. |
 | rules/rulebook.stet, world.stet, amounts.stet | The rules once more, a millisecond at a time, for the claims to compare with. A change to a rule goes here too. Never share code between these and the game. |
 | rules/plan.stet, forecast.stet | A plan's limits, and what it will bring. bench.stet and game.stet carry it out. |
+| rules/notice.stet | The rounds that are about to begin, and what has to wait until their quotes are drawn. |
 | rules/harms.stet, leaps.stet, world_leaps.stet | What must never happen to a bench, and the lemmas about time. |
 | picture/ | The drawing. folds.stet grows a loop on a sphere until it buckles, fabric.stet lays stitches along it, and marks.stet and yarn.stet paint them. |
 | views/ | The cards, the panels and the canvas. |
 | session.stet, news.stet | The clock, the save, and the announcements. |
 
-The page uses Stet's look, tabs, dialog, toasts, tooltips, shortcuts, icons, data_table and gestures. It leaves out extra/zoomable, which pans and zooms a flat picture, since dragging here turns a solid one.
+The scripts in test/ check what a page test can't arrange, on the built site.
+
+The page uses Stet's look, tabs, dialog, toasts, tooltips, shortcuts, icons, data_table and gestures. It leaves out extra/zoomable, which pans and zooms a flat picture, since dragging here turns a solid one. The later rounds are a plain list and not a data_table, since they run in columns over the water, with no headings or controls.

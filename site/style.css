@@ -171,6 +171,14 @@ h1 { margin: 0; font-size: 1.5rem; font-style: italic; color: inherit }
 .purse .toy { width: 1.3em; height: 1.3em }
 .button-icon { width: 1.05em; height: 1.05em; flex: none }
 
+/* The later rounds hang in the water, so that nothing moves as they come and go. */
+
+#later-rounds { flex-basis: 100%; font-size: 0.8rem; line-height: 1.3 }
+#later-rounds h2 { margin: 0; font: inherit; color: #c4e4ea }
+#later-rounds ul { margin: 0; padding: 0; list-style: none }
+#later-rounds li { margin: 0; white-space: nowrap }
+#later-rounds > div { width: fit-content; padding: 6px 12px; border-radius: 12px; background: rgb(6 34 52 / 0.7) }
+
 /* The cards on the workbench. They keep their height, so that no button moves from under a finger. */
 
 .cards { display: grid; grid-template-columns: repeat(3, minmax(0, 1fr)); gap: 10px }
@@ -406,6 +414,11 @@ dialog:has(.planner) {
 
   /* A toast floats in the sea, since at the bottom it would hide the next round's quote. */
   .toasts { --toasts-inset: 112px 1rem auto auto }
+  .game:has(#later-rounds) .toasts { --toasts-inset: 8.5rem 1rem auto auto }
+
+  #later-rounds { font-size: 0.7rem; line-height: 1.2 }
+  #later-rounds > div { padding: 4px 10px }
+  #later-rounds ul { columns: 2 12em }
 
   .side { min-height: 60svh; border-top: 2px dashed var(--thread); border-left: 0 }
   .panel { overflow: visible }

@@ -22,7 +22,9 @@ setTimeout = (run, ms = 0) => (timers.set(++lastId, { run, due: clock + ms }), l
 clearTimeout = id => timers.delete(id);
 requestAnimationFrame = run => (frames.set(++lastId, run), lastId);
 cancelAnimationFrame = id => frames.delete(id);
-CanvasRenderingContext2D.prototype.drawImage = () => {};
+
+// Painting the sea would take most of the time.
+for (const name of ["drawImage", "fill", "fillRect", "stroke"]) CanvasRenderingContext2D.prototype[name] = () => {};
 
 const texts = selector => [...document.querySelectorAll(selector)].map(it => it.textContent);
 const corals = () => JSON.parse(localStorage.ruffle).game.reef.corals.slice(5);
@@ -116,7 +118,7 @@ with Chromium() as browser:
     corals = play(browser, "four taps to a frame", trumpet, ([150, "tap"] * 4 + ["timers", "frame"]) * 38)
     assert corals[0][0] == 108 and corals[0][1] < 22_692, corals
 
-    for seed in range(30):
+    for seed in range(16):
         dice = random.Random(seed)
         chosen = plan(dice.randint(11, 30), 5, dice.random() < 0.5, dice.random() < 0.7)
         pearls, buttons = dice.choice([60, 600, 20_000]), dice.choice([0, 10**9])

@@ -3,6 +3,7 @@ import widgets/toasts
 import widgets/tooltips
 import ./rules/forecast
 import ./rules/game { Game }
+import ./rules/notice
 import ./rules/save { Save }
 import ./session
 import ./views/finishing { Announcement, Finishing }
@@ -11,7 +12,7 @@ import ./views/painting { Painted, Painting }
 import ./views/patterns { PatternPicker }
 import ./views/planning { PlanStrip }
 import ./views/purse { Purse }
-import ./views/rounds { NextRound, ThisRound }
+import ./views/rounds { LaterRounds, NextRound, ThisRound }
 import ./views/side { Side }
 import ./views/sound { SoundButton }
 import ./views/tank { Tank }
@@ -29,9 +30,9 @@ claim before session.play(move) {
 }
 
 // The game catches up only to times that the clock gave, and moves are made in just one place.
-// A forecast plays a copy of the game, and gives no game back.
+// A forecast or a notice plays a copy of the game, and gives no game back.
 claim before Save.catch_up(_, now) { Clock.now returned now }
-claim never uses Game.pass_time except [Save.catch_up, forecast.later_pieces]
+claim never uses Game.pass_time except [Save.catch_up, forecast.later_pieces, notice.coming_rounds]
 claim never uses Game.play except [session.play, forecast.first_piece_under]
 
 view Page() {
@@ -48,6 +49,7 @@ view Page() {
       <header>
         <h1>"The Ever Wider Ruffle"</h1>
         if session.game.bench is some(bench) { <Purse bench={bench}/> } else { <Announcement/> }
+        <LaterRounds/>
       </header>
       <SoundButton/>
     </div>

@@ -3,6 +3,7 @@ import storage
 import widgets/toasts
 import ./news
 import ./rules/game { Game, Move }
+import ./rules/notice { Turn }
 import ./rules/pattern { Pattern }
 import ./rules/save { Save, read }
 import ./words
@@ -16,6 +17,18 @@ var current = @saved.value
 
 pub live game = @current.game
 
+// The page quotes all of these, the first on the Next card. `drawn` are those in its last frame.
+pub live coming = notice.coming_rounds(@game)
+live quoted = @coming.map(it => it.turn())
+var drawn: List<Turn> = []
+
+task note_what_is_drawn {
+  restart on @quoted
+
+  _ = await Window.next_frame()
+  @drawn = @quoted
+}
+
 // How many corals the player has heard of, and whether any since then came with nobody looking.
 var corals_announced = @saved.value.game.reef.corals.size
 var has_missed_corals = false
@@ -28,9 +41,11 @@ pub fn choose(pattern: Pattern) { @chosen_pattern = pattern }
 // A move is made on the newest save, so that it can't undo what another tab has done.
 pub fn play(move: Move) {
   now = Clock.now()
+  catch_up(now)
+  (known, caught_up, seen) = (@saved.value, @current, @drawn)
   @saved.change(it => {
-    it.catch_up(now)
-    it.game.play(move)
+    update(edit it, known, caught_up, now)
+    if not notice.comes_too_soon(move, it.game, seen) { it.game.play(move) }
   })
 
   load()
@@ -42,13 +57,20 @@ pub fn start_over() {
 }
 
 fn load() {
-  var save = @saved.value
-  save.catch_up(Clock.now())
-  @current = save
+  @current = @saved.value
+  catch_up(Clock.now())
+}
+
+// A move can bring on a round that the last frame didn't quote. The game then waits for the next
+// frame, and makes up the time afterward.
+fn catch_up(now: Moment) {
+  ms = now.ms() - @current.played_until.ms()
+  if Window.is_visible() and notice.must_put_off(ms, @coming, @drawn) { return }
+  @current.catch_up(now)
 }
 
 // A hidden tab's timers are slowed, so the game goes by the clock and not by counting ticks.
-// A quote may be up for as little as bench.shortest_showing_ms, so ticks have to come faster.
+// A quote may be on the Next card for only bench.shortest_showing_ms, so ticks come faster.
 task keep_time {
   load()
   welcome_back()
@@ -61,7 +83,7 @@ task keep_time {
 fn tick(now: Moment) {
   was_put_back = now < @current.played_until or now < @saved.value.played_until
   rounds_before = rounds_closed(@game)
-  @current.catch_up(now)
+  catch_up(now)
   if was_put_back { save_progress(now) }
   if @game.reef.corals.size != @corals_announced {
     announce(now)
@@ -91,12 +113,16 @@ fn announce(now: Moment) {
   @has_missed_corals = false
 }
 
-// Saves the time that has passed in this tab. But a tab can miss another's save, which then wins.
 fn save_progress(now: Moment) {
   known = @saved.value
   caught_up = @current
-  @saved.change(it => if it == known { it = copy caught_up } else { it.catch_up(now) })
+  @saved.change(it => update(edit it, known, caught_up, now))
   load()
+}
+
+// Saves the time that has passed in this tab. But a tab can miss another's save, which then wins.
+fn update(edit newest: Save, known: Save, caught_up: Save, now: Moment) {
+  if newest == known { newest = copy caught_up } else { newest.catch_up(now) }
 }
 
 fn rounds_closed(state: Game) -> Int? { state.bench?.piece.round_count() }

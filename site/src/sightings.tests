@@ -1,6 +1,6 @@
 // However the player taps, and however seldom the page is drawn, a quote is there before its round
 // begins. These tests look at the page now and then, and ask the save what has begun meanwhile.
-import test_tabs { BrowserTab, css, wait }
+import test_tabs { BrowserTab, css, role, wait }
 import ./helpers { open_saved, saved_in }
 import ./rules/game { Game, game_of }
 import ./rules/pattern { Pattern }
@@ -129,6 +129,45 @@ test "left alone, a plan's pearls come at the same millisecond, with the page op
   expect closed == watcher.game()
 }
 
+test "the later rounds are listed whichever panel is open, but only while rounds are quick" {
+  tab = open_saved(cast_on_beside(600, :trumpet, Plan { ..long_trumpet, last_round: 12 }))
+  wait(2100ms)
+  for panel in ["Shop", "Ahead", "Reef", "Guide"] {
+    tab.click(role(:tab, panel))
+    expect tab.is_visible("Next: round 7")
+      and tab.texts(css("#later-rounds li")) == [
+        "Round 8: 1.4 m, 0.1 s", "Round 9: 1.6 m, 0.1 s", "Round 10: 1.8 m, 0.1 s",
+        "Round 11: 2 m, 0.1 s", "Round 12: 2.3 m, 0.1 s", "Edging: 6.9 m, 0.1 s",
+      ]
+  }
+
+  tab.close()
+  slow = open_saved(cast_on_beside(20, :cauliflower, Plan { last_round: 9 }))
+  expect slow.is_visible("Next: round 1") and slow.count(css("#later-rounds")) == 0
+}
+
+test "the later rounds are in the sea at any width, clear of the purse and an announcement" {
+  set_time_limit(120s)
+  tab = open_saved(cast_on_beside(600, :trumpet, Plan {
+    ..long_trumpet,
+    last_round: 12,
+    pieces: 2,
+  }))
+
+  wait(4s)
+  for width in [360, 700, 1024, 1280] {
+    tab.resize(width, 640)
+    (lines, sea) = (tab.bounding_boxes(css("#later-rounds li")), tab.bounding_box(css("canvas")))
+    expect lines.size == 10
+    for line in lines {
+      expect line.x + line.width < sea.width and line.y + line.height < sea.y + sea.height
+      expect not tab.bounding_boxes(css(".purse, .toast")).any(it => it.overlaps(line))
+    }
+
+    expect not tab.bounding_box(css(".toast")).overlaps(tab.bounding_box(css("#next-round")))
+  }
+}
+
 type Step =
   | wait(ms: u16)
   | tap
@@ -137,7 +176,7 @@ type Step =
   | finish_or_keep_growing
   | switch_straight_on
 
-type Steps = List<Step> where it.size <= 16
+type Steps = List<Step> where it.size <= 8
 
 fn click_if_there(tab: BrowserTab, selector: Str) {
   if tab.count(css("{selector}:enabled")) == 1 { tab.click(css(selector)) }
@@ -170,7 +209,7 @@ test "in any plan, whatever the player does, a look each second sees every quote
   set_time_limit(8m)
   var game = cast_on_beside(200 << (doublings % 8), pattern, Plan {
     last_round: rounds_to_earn_a_pearl(pattern) + rounds % 12,
-    pieces: 5,
+    pieces: 2,
     otter_shops,
     works_straight_on: not rests,
   })

@@ -125,6 +125,23 @@ view Terms(bench: Bench) {
   </dl>
 }
 
+// Quick rounds can begin between one frame and the next, so they're quoted before they're next.
+pub view LaterRounds() {
+  if session.coming.size < 2 { return }
+
+  <section id="later-rounds" aria-label="Later rounds">
+    <div>
+      <h2>"After the next round"</h2>
+      <ul>
+        for place, it in session.coming[1..] key place {
+          name = if it.quote.kind == :edging { "Edging" } else { "Round {it.quote.number}" }
+          <li>"{name}: {words.length_needed(it.quote.yarn())}, {words.time(it.ms)}"</li>
+        }
+      </ul>
+    </div>
+  </section>
+}
+
 // This offers the yarn that the next round lacks, or as much of that as the player can pay for.
 view BuyWhatsShort(bench: Bench) {
   meters = min(bench.meters_short(), bench.meters_affordable())
