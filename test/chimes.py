@@ -12,8 +12,7 @@ SILENT_SECONDS = float(sys.argv[1]) if sys.argv[1:] else 4
 
 LISTENER = """
 localStorage.sound = "true";
-let peak = 0, context;
-const notes = [], endings = [];
+let peak = 0, notes = 0, endings = 0, context;
 
 // Whatever goes to the speakers goes to a meter too.
 const connect = AudioNode.prototype.connect;
@@ -35,7 +34,7 @@ AudioContext = class extends AudioContext {
 };
 const start = OscillatorNode.prototype.start;
 OscillatorNode.prototype.start = function (when) {
-  notes.push({ at: performance.now(), state: this.context.state });
+  notes += 1;
   start.call(this, when);
 };
 
@@ -44,11 +43,43 @@ let closed = 0;
 const setItem = Storage.prototype.setItem;
 Storage.prototype.setItem = function (key, text) {
   const count = key == "ruffle" ? JSON.parse(text).game.bench?.piece.rounds.length - 1 : closed;
-  if (count != closed) endings.push(performance.now());
+  if (count != closed) endings += 1;
   closed = count;
   setItem.call(this, key, text);
 };
-CanvasRenderingContext2D.prototype.drawImage = () => {};
+
+// Painting the sea could hold up a slow machine.
+for (const name of ["drawImage", "fill", "fillRect", "stroke"]) CanvasRenderingContext2D.prototype[name] = () => {};
+
+const sleep = ms => new Promise(done => setTimeout(done, ms));
+const corals = () => JSON.parse(localStorage.ruffle).game.reef.corals.length;
+async function until(isSo) { while (!isSo()) await sleep(0); }
+function holdUp(ms) { for (const end = performance.now() + ms; performance.now() < end; ); }
+function setVisible(isVisible) {
+  Object.defineProperty(document, "visibilityState", { value: isVisible ? "visible" : "hidden", configurable: true });
+  Object.defineProperty(document, "hidden", { value: !isVisible, configurable: true });
+  document.dispatchEvent(new Event("visibilitychange"));
+}
+
+// Each of these is a spell of silence. A last sleep lets the page's overdue timer run first.
+const silences = {
+  "the browser stops the sound": async () => {
+    await context.suspend();
+    notes = 0;
+    const before = corals();
+    await until(() => corals() > before);
+    await context.resume();
+  },
+  "the page is held up": async () => { notes = 0; holdUp(4000); await sleep(10); },
+  "a hidden tab's timers are slowed": async () => {
+    setVisible(false);
+    notes = 0;
+    await sleep(300);
+    holdUp(500);
+    setVisible(true);
+    await sleep(10);
+  },
+};
 """
 
 KEYS = {"Alt": 18, "Control": 17, "Escape": 27}
@@ -73,9 +104,9 @@ def click(tab, selector):
 def expect_a_chime_a_round(tab, story):
     """From now, each of two rounds chimes once, and nothing has been louder than one chime."""
     assert tab.comes_true("context?.state == 'running'", 10), f"{story}: sound never began"
-    tab.run("notes.length = endings.length = 0")
-    assert tab.comes_true("endings.length >= 2", 20), f"{story}: no rounds closed"
-    notes, endings, peak = tab.run("[notes.length, endings.length, peak]")
+    tab.run("notes = endings = 0")
+    assert tab.comes_true("endings >= 2", 20), f"{story}: no rounds closed"
+    notes, endings, peak = tab.run("[notes, endings, peak]")
     assert notes == endings, f"{story}: {endings} rounds had {notes} chimes"
     assert 0.12 < peak < 0.16, f"{story}: the sound peaked at {peak:.2f}"
 
@@ -85,6 +116,26 @@ with Chromium("--autoplay-policy=document-user-activation-required") as browser:
         with open_trumpet(browser) as tab:
             press(tab, key)
             time.sleep(SILENT_SECONDS)
-            assert tab.run("endings.length >= 2 && peak == 0"), f"{key} didn't leave rounds silent"
+            assert tab.run("endings >= 2 && peak == 0"), f"{key} didn't leave rounds silent"
             click(tab, "canvas")
             expect_a_chime_a_round(tab, f"{key}, and later a click")
+
+    # Five rounds end in a second here, and a piece in under four.
+    for silence in ["the browser stops the sound", "the page is held up", "a hidden tab's timers are slowed"]:
+        quick = game("trumpet", 600, plan(12, 5, shops=True, straight_on=True))
+        with Tab(browser, quick, LISTENER, size=(360, 640)) as tab:
+            click(tab, "canvas")
+            assert tab.comes_true("notes > 0", 10), "no round chimed"
+            late = tab.run(f"silences[{silence!r}]().then(() => notes)")
+            assert late == 0, f"{silence}: {late} notes were for what ended in silence"
+            assert tab.comes_true("notes > 0", 10), f"{silence}: the chimes didn't come back"
+
+    # A finished piece has a run of eight notes, and turning the sound on has one.
+    last_round_closed = game("trumpet", 600, plan(12), closed=12)
+    last_round_closed["bench"].update(is_finishing=True, buttons=100)
+    last_round_closed["bench"]["kit"]["helpers"] = []
+    with Tab(browser, last_round_closed, LISTENER + "localStorage.sound = 'false';") as tab:
+        click(tab, ".sound")
+        assert tab.comes_true("peak > 0.12", 10) and tab.run("notes") == 1
+        click(tab, "#work")
+        assert tab.comes_true("corals() == 6", 10) and tab.run("notes") == 1 + 8
