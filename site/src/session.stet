@@ -16,6 +16,7 @@ live saved = storage.slot("ruffle", no_save, from_text: read, on.outside_change:
 var current = @saved.value
 
 pub live game = @current.game
+pub live played_until = @current.played_until
 
 // The page quotes all of these, the first on the Next card. `drawn` are those in its last frame.
 pub live coming = notice.coming_rounds(@game)

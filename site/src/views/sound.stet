@@ -2,40 +2,64 @@
 import browser
 import icons { Icon }
 import storage
+import ../rules/notice { longest_holdup_ms }
 import ../session
 
 // These are the steps of a pentatonic scale, so any two notes sound well together.
 const scale = [0.0, 2.0, 4.0, 7.0, 9.0]
 
 live wants_sound = storage.slot("sound", false)
-live rounds_closed = session.game.bench?.piece.round_count() else 0
-live coral_count = session.game.reef.corals.size
+
+data Progress { rounds_closed: Int, corals: Int, at: Moment }
+
+live progress = Progress {
+  rounds_closed: session.game.bench?.piece.round_count() else 0,
+  corals: session.game.reef.corals.size,
+  at: session.played_until,
+}
 
 var audio: AudioContext? = none
 
-// A browser allows sound only after a click or a key press, so each of those calls this.
-pub fn wake() {
-  if @wants_sound.value and @audio is none and window.supports("AudioContext") {
-    @audio = AudioContext()
+// A browser allows sound only after a click or some keys, so each click and key calls this.
+pub action wake() {
+  restart if running
+
+  await start_sound()
+}
+
+// This waits for as long as the browser refuses.
+fn start_sound() {
+  if not @wants_sound.value or not window.supports("AudioContext") { return }
+  context = @audio else AudioContext()
+  @audio = context
+  if context.state != :running {
+    await context.resume() catch _ { return }
   }
 }
 
-task chime_for_rounds {
-  restart on @rounds_closed
+task chime_for_endings {
+  loop {
+    (before, was_visible) = (@progress, Window.is_visible())
+    await until @progress != before
+    after = @progress
 
-  if @rounds_closed > 0 { chime(@rounds_closed % 10, 0.0) }
-}
+    // What ended while the player was away is only found now, and it's too late to chime for it.
+    if not was_visible or (after.at - before.at).ms() > longest_holdup_ms { continue }
+    if after.rounds_closed != before.rounds_closed and after.rounds_closed > 0 {
+      chime(after.rounds_closed % 10, 0.0)
+    }
 
-task chime_for_corals {
-  restart on @coral_count
-
-  if @coral_count == 0 { return }
-  for note in 0..8 { chime(note + 2, 0.09 * F64(note)) }
+    if after.corals > before.corals {
+      for note in 0..8 { chime(note + 2, 0.09 * F64(note)) }
+    }
+  }
 }
 
 fn chime(note: Int, delay: F64) {
   context = @audio else return
-  if not @wants_sound.value or not Window.is_visible() { return }
+
+  // A context that isn't running would save up its notes, and play them all when it starts.
+  if context.state != :running or not @wants_sound.value or not Window.is_visible() { return }
   start = context.current_time + delay
   semitones = scale[note % scale.size] + 12.0 * F64(note / scale.size)
   tone = OscillatorNode(context, frequency: 294.0 * (semitones / 12.0).exp2(), type: :sine)
@@ -49,9 +73,11 @@ fn chime(note: Int, delay: F64) {
   tone.stop(start + 1.2)
 }
 
-fn toggle() {
+action toggle() {
+  restart if running
+
   @wants_sound.set(not @wants_sound.value)
-  wake()
+  await start_sound()
   chime(5, 0.0)
 }
 
