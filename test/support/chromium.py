@@ -86,13 +86,12 @@ class Chromium:
 class Tab:
     """The game, opened in a browser profile of its own. `before` runs ahead of the page's script."""
 
-    def __init__(self, browser, game, before="", size=(1280, 800), font_size=16):
+    def __init__(self, browser, game, before="", size=(1280, 800)):
         self.browser = browser
         self.context = browser.send("Target.createBrowserContext")["browserContextId"]
         target = browser.send("Target.createTarget", url="about:blank", browserContextId=self.context)
         self.session = browser.send("Target.attachToTarget", flatten=True, **target)["sessionId"]
         self.send("Page.enable")
-        self.send("Page.setFontSizes", fontSizes={"standard": font_size})
         self.resize(*size)
 
         # The save is dated far enough ahead that none of its time has gone.
@@ -123,6 +122,9 @@ class Tab:
                 return False
             time.sleep(0.05)
         return True
+
+    def set_font_size(self, pixels):
+        self.send("Page.setFontSizes", fontSizes={"standard": pixels})
 
     def resize(self, width, height, pixel_ratio=1):
         self.send(
