@@ -175,21 +175,27 @@ h1 { margin: 0; font-size: 1.5rem; font-style: italic; color: inherit }
 
 #later-rounds { flex-basis: 100%; font-size: 0.8rem; line-height: 1.3 }
 #later-rounds h2 { margin: 0; font: inherit; color: #c4e4ea }
-#later-rounds ul { margin: 0; padding: 0; list-style: none }
+#later-rounds ul { columns: 2 12em; margin: 0; padding: 0; list-style: none }
 #later-rounds li { margin: 0; white-space: nowrap }
 #later-rounds > div { width: fit-content; padding: 6px 12px; border-radius: 12px; background: rgb(6 34 52 / 0.7) }
 
-/* The cards on the workbench. They keep their height, so that no button moves from under a finger. */
+/* The cards on the workbench. They keep their height, so that no button moves from under a finger.
+   That height grows with the browser's font size, and gives way to anything that needs still more. */
 
 .cards { display: grid; grid-template-columns: repeat(3, minmax(0, 1fr)); gap: 10px }
 
 .cards section {
+  --row-gap: 5px;
+  --rim: 14px;
   display: flex;
   flex-direction: column;
-  gap: 5px;
-  height: 196px;
-  padding: 14px 16px;
+  gap: var(--row-gap);
+  min-height: max(196px, 12.25rem);
+  padding: var(--rim) 16px 0;
 }
+
+/* This is the padding at the bottom, which is used up before a card grows. */
+.cards section::after { content: ""; flex: 1; max-height: var(--rim); margin-top: calc(-1 * var(--row-gap)) }
 
 .cards h2 {
   display: flex;
@@ -251,7 +257,7 @@ progress::-moz-progress-bar { background: var(--twist) }
   align-items: center;
   justify-content: space-between;
   gap: 8px;
-  height: 60px;
+  min-height: max(60px, 3.75rem);
   margin-bottom: 10px;
   padding: 0 10px 0 16px;
 }
@@ -386,39 +392,39 @@ dialog:has(.planner) {
   color: white;
 }
 
-/* Smaller windows */
+/* Smaller windows. Large text needs the same layouts sooner, so each width is in em too. */
 
-@media (max-width: 1180px) {
+@media (max-width: 1180px), (max-width: 73.75em) {
   .game { grid-template-columns: minmax(0, 1fr) 320px }
-  .cards section { height: 214px; padding: 12px }
+  .cards section { --rim: 12px; min-height: max(214px, 13.375rem); padding-inline: 12px }
+  .cards section > button { padding-inline: 7px }
   .cards h2 { font-size: 1.05rem }
   .choices button { padding-inline: 7px; font-size: 0.85rem }
   .panel :is(th, td) { padding-inline: 3px }
 }
 
-@media (680px < width <= 1180px) {
+@media (width > 680px) and (width > 42.5em) and ((max-width: 1180px) or (max-width: 73.75em)) {
   .terms { display: grid; justify-content: stretch; gap: 0; font-size: 0.9rem; line-height: 1.3 }
   .terms div { display: flex; align-items: baseline; justify-content: space-between }
 }
 
 /* Where the panel has no room beside the sea, it goes underneath, and the page scrolls. */
 
-@media (max-width: 1000px) {
+@media (max-width: 1000px), (max-width: 62.5em) {
   .game {
     grid-template: "tank" minmax(300px, 46svh) "workbench" auto "side" auto / minmax(0, 1fr);
     height: auto;
   }
 
   /* The plan's strip takes its room from the sea, so that the cards stay in sight. */
-  .game:has(#plan) { grid-template-rows: max(230px, 46svh - 70px) auto auto }
+  .game:has(#plan) { grid-template-rows: max(230px, 14.375rem, 46svh - 70px) auto auto }
 
   /* A toast floats in the sea, since at the bottom it would hide the next round's quote. */
   .toasts { --toasts-inset: 112px 1rem auto auto }
-  .game:has(#later-rounds) .toasts { --toasts-inset: 8.5rem 1rem auto auto }
+  .game:has(#later-rounds) .toasts { --toasts-inset: max(136px, 8.5rem) 1rem auto auto }
 
   #later-rounds { font-size: 0.7rem; line-height: 1.2 }
   #later-rounds > div { padding: 4px 10px }
-  #later-rounds ul { columns: 2 12em }
 
   .side { min-height: 60svh; border-top: 2px dashed var(--thread); border-left: 0 }
   .panel { overflow: visible }
@@ -435,7 +441,7 @@ dialog:has(.planner) {
   }
 }
 
-@media (max-width: 680px) {
+@media (max-width: 680px), (max-width: 42.5em) {
   .tank header { padding: 10px 12px }
   h1 { font-size: 1.15rem }
   .tank:has(.purse) h1 { max-width: 5.5em; font-size: 0.9rem; line-height: 1.15 }
@@ -449,7 +455,16 @@ dialog:has(.planner) {
   #plan p { font-size: 0.78rem; text-wrap: wrap }
   #plan button { padding-inline: 9px }
   .cards { grid-template-columns: minmax(0, 1fr); gap: 8px }
-  .cards section { height: 172px; gap: 3px; padding: 12px 14px }
+  .cards section { --row-gap: 3px; min-height: max(172px, 10.75rem); padding-inline: 14px }
   .picker footer { position: sticky; bottom: 0; padding-block: 8px; background: var(--linen) }
   .picker footer > button { flex: 1 }
+}
+
+/* A phone with large text */
+
+@media (min-width: 360px) and (max-width: 22.4em) {
+  #plan { min-height: 5.75rem }
+
+  /* In one column, these would fill the sea. */
+  #later-rounds { font-size: 3.1vw }
 }
