@@ -9,9 +9,16 @@ from support.games import game
 
 # Only a canvas that's on the GPU is lost, so this has one that's drawn in software.
 GPU = "--enable-gpu --use-gl=angle --use-angle=swiftshader --enable-unsafe-swiftshader"
-GPU += " --ignore-gpu-blocklist --enable-gpu-rasterization"
+GPU += " --ignore-gpu-blocklist --enable-gpu-rasterization --disable-gpu-process-crash-limit"
+
+SECONDS_ALLOWED = 5
 
 WATCHER = """
+// The game stands still. So does the sea, with reduced motion.
+const now = Date.now(), started = performance.now();
+Date.now = () => now;
+performance.now = () => started;
+
 let restorations = 0;
 addEventListener("contextrestored", () => restorations += 1, true);
 
@@ -30,6 +37,19 @@ function redPixels() {
   for (let at = 0; at < data.length; at += 4) if (data[at] > data[at + 1] + 45) count += 1;
   return count;
 }
+
+const pictures = {};
+function pixelsUnlike(name) {
+  const [earlier, later] = [pictures[name], pixels()];
+  return later.filter((value, at) => Math.abs(value - earlier[at]) > 24).length;
+}
+
+// Keeps the picture, and says whether it's the same as the last time.
+function hasSettled(name) {
+  const isSame = name in pictures && pixelsUnlike(name) == 0;
+  pictures[name] = pixels();
+  return isSame;
+}
 """
 
 
@@ -39,10 +59,31 @@ def reset_graphics(browser, tab):
     assert tab.comes_true(f"restorations > {before}", 60), "the canvas wasn't lost and restored"
 
 
+def open_panel(tab, name):
+    tab.run(f"[...document.querySelectorAll('[role=tab]')].find(it => it.textContent == {name!r}).click()")
+
+
+def expect_the_same_picture(tab, panel, story):
+    is_back = tab.comes_true(f"pixelsUnlike({panel!r}) < 100", SECONDS_ALLOWED)
+    assert is_back, f"{story}: {tab.run(f'pixelsUnlike({panel!r})')} colors are unlike they were"
+
+
+# Five corals, and a cauliflower coral that's halfway through round 13.
 start = game("cauliflower", 20, closed=12)
+round_13 = dict(kind="ruffle", number=13, round=dict(stitches=1148, increases=383), pay=1578)
+start["bench"]["stage"] = dict(working=dict(quote=round_13, work_done=5_000_000))
+start["bench"]["yarn_received"] += 11_480
+
 with Chromium(*GPU.split()) as browser, Tab(browser, start, WATCHER, size=(480, 640)) as tab:
     tab.send("Emulation.setEmulatedMedia", features=[dict(name="prefers-reduced-motion", value="reduce")])
-    time.sleep(5)
-    red = tab.run("redPixels()")
-    reset_graphics(browser, tab)
-    assert tab.comes_true(f"redPixels() > {0.9 * red}", 5), f"{tab.run('redPixels()')} of {red} red pixels came back"
+    for panel in ["Reef", "Shop"]:
+        open_panel(tab, panel)
+        while not tab.run(f"hasSettled({panel!r})"):
+            time.sleep(1.5)
+        assert tab.run("redPixels()") > 5000, f"there's little to lose beside the {panel} panel"
+
+    for panel, other in [("Shop", "Reef"), ("Reef", "Shop")]:
+        reset_graphics(browser, tab)
+        expect_the_same_picture(tab, panel, f"after a reset at the {panel} panel")
+        open_panel(tab, other)
+        expect_the_same_picture(tab, other, f"on going from there to the {other} panel")
