@@ -21,6 +21,7 @@ const key_frame = 250.0
 
 var angle = Angle { tilt: 0.5 }
 var pointers = gestures.Pointers.new()
+var was_reset = false
 
 live shown = match session.game.bench {
   some(bench) => subject.on_bench(bench, session.game.colorway)
@@ -50,6 +51,7 @@ fn turn_by_key(event: KeyEvent) {
 }
 
 fn animate(canvas: HTMLCanvasElement) {
+  canvas.on_contextrestored(_ => @was_reset = true)
   var last_frame = await Window.next_frame(), clock = 0.0
   var scene = Scene(@shown)
   loop {
@@ -60,6 +62,12 @@ fn animate(canvas: HTMLCanvasElement) {
     if not Window.matches_media("(prefers-reduced-motion: reduce)") {
       clock += seconds
       if @pointers.count() == 0 { @angle.turn += turn_per_second * seconds }
+    }
+
+    // When the browser resets its graphics, it wipes all the canvases that the scene has kept.
+    if @was_reset {
+      scene = Scene(@shown)
+      @was_reset = false
     }
 
     frame = Frame {
