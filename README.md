@@ -95,19 +95,24 @@ A save is checked as it's read. One whose stitches or yarn don't add up, or that
 
 ## What the brief left open
 
-The owner has settled these four:
+The owner has settled these:
 
 - The edge doesn't grow forever. At 100 billion stitches it "fills the sea", and the edging comes next.
 - The cards' "Time" and "Pearls a minute" count no wait for yarn. A plan's forecast does.
 - Yarn on hand changes with the fiber, for nothing.
 - The browser's plain storage will do. A browser that's killed can lose its last minute of moves, and if two tabs save within a few milliseconds, one move can be lost. There's no backup, and a save that's set aside stays under "ruffle.unread".
+- Working straight on, a round under 0.2 s is made up to 0.2 s. Only the Next card need count the otter's coming purchases.
+- A plan whose last round has closed starts the pause again, and raising the last round never calls off a finish.
+- A phone held sideways may open scrolled to the cards.
+- Taps with two fingers don't count if they overlap.
+- A clock that's put back while the page is closed loses the work since the last save.
 
 These were ours to choose:
 
 - The count toward the next increase carries over from round to round. Otherwise a ring of six could never grow at one in eight.
 - When yarn is short, everyone combs the beach for scraps, at a third of their stitching speed. So nobody is ever stuck.
 - For a second and a half after a piece is finished, the next can't be chosen, so that a late tap chooses nothing.
-- Helpers pause for a second before each round, so its quote is on screen however fast they are. Working straight on, it's on the Next card for the round before, and that's made up to 0.2 s, since the page looks at the clock every 0.1 s.
+- Helpers pause for a second before each round, so its quote is on screen however fast they are. Working straight on, it's on the Next card for the round before, and the page looks at the clock every 0.1 s.
 - A quoted time is for the speed that you have then, but for "Time by then" and the later rounds in the sea, which count what the otter is about to buy. Taps and purchases shorten it.
 - Everyone's speed together is rounded up to a tenth of a stitch a second, so the reef never gives less speed than it says.
 - Times are shown rounded up. Yarn from 100 m, and counts from a million, are rounded by less than 1%: up for a cost, and down for anything else. So if you seem to have enough, you do.
@@ -129,6 +134,6 @@ These were ours to choose:
 | views/ | The cards, the panels and the canvas. |
 | session.stet, news.stet | The clock, the save, and the announcements. |
 
-The scripts in test/ check what a page test can't arrange, on the built site.
+The scripts in test/ drive the built site, for what a page test can't arrange: late frames, the browser's rules about sound, its font size, and a reset of its graphics.
 
 The page uses Stet's look, tabs, dialog, toasts, tooltips, shortcuts, icons, data_table and gestures. It leaves out extra/zoomable, which pans and zooms a flat picture, since dragging here turns a solid one. The later rounds are a plain list and not a data_table, since they run in columns over the water, with no headings or controls.
