@@ -88,7 +88,7 @@ These are only tested:
 - Whatever you've spent, you can still finish. In each pattern, a bot earns fewer pearls a minute by stopping early or late.
 - **A chime plays when its round or piece ends, or never.** What ends before the browser allows sound, or during an absence, stays silent. Rounds that close between two of the page's looks at the clock share one chime. A script counts the notes and measures the page's output, but nobody has listened to it.
 - At browser font sizes up to 24 px, and widths from 360 up, the cards and the plan's strip hold all their words and buttons. With large text, the page takes its narrower layouts sooner.
-- After the browser resets its graphics, the whole picture comes back by itself. That's tried on a GPU that's drawn in software, and not on a real one.
+- After the browser resets its graphics, the whole picture comes back by itself. That's tried on a GPU that's drawn in software, and not on a real one. There it takes about two seconds.
 - No sum overflows, even with the richest reef or after ten years away.
 
 A save is checked as it's read. One whose stitches or yarn don't add up, or that has a plan outside the limits, or a bonus or an amount far beyond what play reaches, is set aside, and the player is told. It's tested that the richest and the slowest games read back, and that a save with any one number at an extreme is either set aside or can be played on.

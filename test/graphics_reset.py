@@ -11,13 +11,19 @@ from support.games import game
 GPU = "--enable-gpu --use-gl=angle --use-angle=swiftshader --enable-unsafe-swiftshader"
 GPU += " --ignore-gpu-blocklist --enable-gpu-rasterization --disable-gpu-process-crash-limit"
 
-SECONDS_ALLOWED = 5
-
 WATCHER = """
 // The game stands still. So does the sea, with reduced motion.
 const now = Date.now(), started = performance.now();
 Date.now = () => now;
 performance.now = () => started;
+
+// A busy machine's software GPU can take seconds over a frame. So none counts for over 0.2 s here.
+let seconds = 0, lastFrame;
+requestAnimationFrame(function count(frame) {
+  seconds += Math.min(frame - (lastFrame ?? frame), 200) / 1000;
+  lastFrame = frame;
+  requestAnimationFrame(count);
+});
 
 let restorations = 0;
 addEventListener("contextrestored", () => restorations += 1, true);
@@ -64,8 +70,10 @@ def open_panel(tab, name):
 
 
 def expect_the_same_picture(tab, panel, story):
-    is_back = tab.comes_true(f"pixelsUnlike({panel!r}) < 100", SECONDS_ALLOWED)
-    assert is_back, f"{story}: {tab.run(f'pixelsUnlike({panel!r})')} colors are unlike they were"
+    deadline = tab.run("seconds") + 5
+    while (unlike := tab.run(f"pixelsUnlike({panel!r})")) >= 100:
+        assert tab.run("seconds") < deadline, f"{story}: {unlike} colors are unlike they were"
+        time.sleep(0.1)
 
 
 # Five corals, and a cauliflower coral that's halfway through round 13.
@@ -79,7 +87,7 @@ with Chromium(*GPU.split()) as browser, Tab(browser, start, WATCHER, size=(480, 
     for panel in ["Reef", "Shop"]:
         open_panel(tab, panel)
         while not tab.run(f"hasSettled({panel!r})"):
-            time.sleep(1.5)
+            assert tab.comes_true(f"seconds > {tab.run('seconds') + 1}", 120), "nothing is drawn"
         assert tab.run("redPixels()") > 5000, f"there's little to lose beside the {panel} panel"
 
     for panel, other in [("Shop", "Reef"), ("Reef", "Shop")]:
