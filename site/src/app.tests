@@ -1,6 +1,6 @@
 import test_tabs { open_tab, css, role, wait }
-import ./helpers { game_with, kit_with_shrimp, open_saved }
-import ./rules/reef { reef_of }
+import ./helpers { kit_with_shrimp, open_saved }
+import ./rules/samples { game_with, reef_of }
 import ./views/painting { Painting, Unpainted }
 
 with test_tabs, Painting = Unpainted {}

@@ -1,11 +1,8 @@
 // What the page tests share.
 import json
 import test_tabs { BrowserTab, css, open_blank_tab, open_tab }
-import ./rules/bench
 import ./rules/game { Game }
 import ./rules/kit { Kit }
-import ./rules/pattern { Pattern }
-import ./rules/reef { Reef }
 import ./rules/save { Save }
 
 pub fn cast_on(pattern: Str) -> BrowserTab {
@@ -37,16 +34,6 @@ pub fn open_saved(game: Game) -> BrowserTab {
 pub fn saved_in(tab: BrowserTab) -> Save {
   text = tab.stored(:local, "ruffle") else panic("nothing was saved")
   json.try_decode<Save>(text) else panic("the save can't be read")
-}
-
-// A game in which a piece has just been cast on, with this kit and these buttons.
-pub fn game_with(
-  pattern: Pattern,
-  kit: Kit = Kit {},
-  buttons: Size = 0,
-  reef: Reef = Reef {},
-) -> Game {
-  game.game_of(reef, bench.stocked_bench(pattern, kit, buttons))
 }
 
 pub fn kit_with_shrimp(has_otter: Bool = false) -> Kit {

@@ -1,7 +1,7 @@
 import test_tabs { BrowserTab, css, open_tab, wait }
 import ./helpers { card, open_saved }
-import ./rules/plan { Plan, five_pieces, mixed_reef, planned }
-import ./rules/reef { reef_of }
+import ./rules/plan { Plan }
+import ./rules/samples { five_pieces, mixed_reef, planned, reef_of }
 import ./views/painting { Painting, Unpainted }
 
 with test_tabs, Painting = Unpainted {}

@@ -2,13 +2,17 @@
 // tests read each place that quotes a round, and compare that with what the round then takes.
 import json
 import test_tabs { BrowserTab, css, role, wait }
-import ./helpers { card, game_with, open_saved, purse, saved_in }
-import ./rules/bench { Bench, wide_bench }
-import ./rules/game { Game, game_of }
-import ./rules/kit { Bonuses, Fiber, Headcount, Helper, Hook, Kit }
+import ./helpers { card, open_saved, purse, saved_in }
+import ./rules/bench { Bench }
+import ./rules/game { Game }
+import ./rules/kit { Bonuses, Fiber, Headcount, Helper, Kit }
 import ./rules/pattern { Pattern }
-import ./rules/plan { Plan, bench_of, five_pieces, mixed_reef, planned, wait_for_round }
-import ./rules/reef { Reef, could_come_from_a_reef, reef_of }
+import ./rules/plan { Plan }
+import ./rules/reef { Reef, could_come_from_a_reef }
+import ./rules/samples {
+  bench_of, five_pieces, game_of, game_with, mixed_reef, planned, reef_of, wait_for_close,
+  wait_for_round, wide_bench,
+}
 import ./rules/save { Save }
 import ./views/painting { Painting, Unpainted }
 import ./words { centimeters_in, count_in, ms_in }
@@ -163,7 +167,7 @@ test "working straight on, helpers who close a round in a moment still let each 
 test "under a plan, the quote that's shown counts what the otter has just bought" {
   (closed, yarn, time) = each((2, "2 m", "2.3 s"), (4, "4.5 m", "3.4 s"))
   var game = planned(mixed_reef(), five_pieces)
-  while bench_of(game).piece.round_count() < closed { game.pass_time(1) }
+  wait_for_close(edit game, closed)
   tab = open_saved(game)
   expect card(tab, "next-round")[0] == "Next: round {closed + 1}"
     and terms(tab, "next-round")[..2] == [yarn, time]

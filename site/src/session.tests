@@ -1,11 +1,10 @@
 import json
 import test_tabs { BrowserTab, css, open_blank_tab, open_tab, role, wait }
-import ./helpers { card, cast_on, game_with, kit_with_shrimp, open_saved, purse, saved_in }
+import ./helpers { card, cast_on, kit_with_shrimp, open_saved, purse, saved_in }
 import ./rules/kit { Bonuses, Helper, Kit }
 import ./rules/piece { Piece }
-import ./rules/reef { Reef, reef_of }
-import ./rules/bench { wide_bench }
-import ./rules/game { game_of }
+import ./rules/reef { Reef }
+import ./rules/samples { game_of, game_with, reef_of, reef_of_each, wide_bench }
 import ./views/painting { Painting, Unpainted }
 
 with test_tabs, Painting = Unpainted {}
@@ -174,7 +173,7 @@ test "whatever number in a save is changed, it's either refused or can be played
 }
 
 test "the richest reef's bonuses are read back" {
-  reef = reef_of(Pattern.all.map(pattern => (pattern, 5_000_000)))
+  reef = reef_of_each(5_000_000)
   tab = open_saved(game_with(:brain, kit: reef.starting_kit(), reef: reef))
   expect tab.is_visible("Next: round 1")
 }

@@ -2,10 +2,10 @@
 // begins. These tests look at the page now and then, and ask the save what has begun meanwhile.
 import test_tabs { BrowserTab, css, role, wait }
 import ./helpers { open_saved, saved_in }
-import ./rules/game { Game, game_of }
+import ./rules/game { Game }
 import ./rules/pattern { Pattern }
 import ./rules/plan { Plan, rounds_to_earn_a_pearl }
-import ./rules/reef { reef_of }
+import ./rules/samples { mixed_reef, planned, reef_of_each }
 import ./views/painting { Painting, Unpainted }
 
 with test_tabs, Painting = Unpainted {}
@@ -83,18 +83,11 @@ fn Watcher.see_it_through(edit self, gap: Duration, is_tapping: Bool) -> List<(I
   @game().reef.corals[@start.reef.corals.size..].map(coral => (coral.pearls, coral.elapsed_ms))
 }
 
-fn cast_on_beside(pearls_of_each: Int, pattern: Pattern, plan: Plan) -> Game {
-  var game = game_of(reef_of(Pattern.all.map(it => (it, pearls_of_each))), none)
-  game.play(:cast_on(pattern))
-  game.play(:set_plan(plan))
-  game
-}
-
 const long_trumpet = Plan { last_round: 87, otter_shops: true, works_straight_on: true }
 
 test "a tap just after the first round has closed doesn't begin the second unquoted" {
   plan = Plan { last_round: 87, works_straight_on: each(true, false) }
-  var watcher = Watcher(cast_on_beside(600, :trumpet, plan))
+  var watcher = Watcher(planned(reef_of_each(600), plan, pattern: :trumpet))
   wait(1060ms)
   watcher.look()
   watcher.tab.press("s")
@@ -104,14 +97,14 @@ test "a tap just after the first round has closed doesn't begin the second unquo
 
 test "at two, four or seven taps a second, all 87 rounds and the edging are quoted first" {
   set_time_limit(120s)
-  var watcher = Watcher(cast_on_beside(600, :trumpet, long_trumpet))
+  var watcher = Watcher(planned(reef_of_each(600), long_trumpet, pattern: :trumpet))
   [(pearls, ms)] = watcher.see_it_through(1s / each(2, 4, 7), true) else panic("one was planned")
   expect pearls == 108 and ms < 22_692
 }
 
 test "a page that's seen only every 0.6 s quotes all 87 rounds and the edging first" {
   set_time_limit(120s)
-  var watcher = Watcher(cast_on_beside(600, :trumpet, long_trumpet))
+  var watcher = Watcher(planned(reef_of_each(600), long_trumpet, pattern: :trumpet))
   expect watcher.see_it_through(600ms, false) == [(108, 22_692)]
 }
 
@@ -121,7 +114,7 @@ test "left alone, a plan's pearls come at the same millisecond, with the page op
     (Plan { ..long_trumpet, pieces: 5 }, 540, 108_633),
     (Plan { ..long_trumpet, works_straight_on: false }, 108, 100_426),
   )
-  game = cast_on_beside(600, :trumpet, plan)
+  game = planned(reef_of_each(600), plan, pattern: :trumpet)
   var watcher = Watcher(game), closed = copy game
   corals = watcher.see_it_through(1s, false)
   expect corals.sum(it => it.0) == pearls and corals.sum(it => it.1) == ms
@@ -130,7 +123,8 @@ test "left alone, a plan's pearls come at the same millisecond, with the page op
 }
 
 test "the later rounds are listed whichever panel is open, but only while rounds are quick" {
-  tab = open_saved(cast_on_beside(600, :trumpet, Plan { ..long_trumpet, last_round: 12 }))
+  plan = Plan { ..long_trumpet, last_round: 12 }
+  tab = open_saved(planned(reef_of_each(600), plan, pattern: :trumpet))
   wait(2100ms)
   for panel in ["Shop", "Ahead", "Reef", "Guide"] {
     tab.click(role(:tab, panel))
@@ -142,18 +136,14 @@ test "the later rounds are listed whichever panel is open, but only while rounds
   }
 
   tab.close()
-  slow = open_saved(cast_on_beside(20, :cauliflower, Plan { last_round: 9 }))
+  slow = open_saved(planned(mixed_reef(), Plan { last_round: 9 }))
   expect slow.is_visible("Next: round 1") and slow.count(css("#later-rounds")) == 0
 }
 
 test "the later rounds are in the sea at any width, clear of the purse and an announcement" {
   set_time_limit(120s)
-  tab = open_saved(cast_on_beside(600, :trumpet, Plan {
-    ..long_trumpet,
-    last_round: 12,
-    pieces: 2,
-  }))
-
+  plan = Plan { ..long_trumpet, last_round: 12, pieces: 2 }
+  tab = open_saved(planned(reef_of_each(600), plan, pattern: :trumpet))
   wait(4s)
   for width in [360, 700, 1024, 1280] {
     tab.resize(width, 640)
@@ -207,13 +197,9 @@ test "in any plan, whatever the player does, a look each second sees every quote
   steps: Steps,
 ) {
   set_time_limit(8m)
-  var game = cast_on_beside(200 << (doublings % 8), pattern, Plan {
-    last_round: rounds_to_earn_a_pearl(pattern) + rounds % 12,
-    pieces: 2,
-    otter_shops,
-    works_straight_on: not rests,
-  })
-
+  last_round = rounds_to_earn_a_pearl(pattern) + rounds % 12
+  plan = Plan { last_round, pieces: 2, otter_shops, works_straight_on: not rests }
+  var game = planned(reef_of_each(200 << (doublings % 8)), plan, pattern: pattern)
   game.pass_time(started_ms % 8000)
   var watcher = Watcher(game)
   for step in steps + [:wait(0), :wait(0)] {

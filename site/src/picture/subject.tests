@@ -1,8 +1,7 @@
-import ../rules/bench { stocked_bench }
-import ../rules/kit { Kit }
+import ../rules/samples { bench_of, game_with }
 
 test "the picture follows a piece through its rounds and its edging" {
-  var bench = stocked_bench(:brain, Kit {}, 1000)
+  var bench = bench_of(game_with(:brain, buttons: 1000))
   expect bench.buy_yarn(100)
   expect on_bench(bench, :kelp)
     == Subject { pattern: :brain, colorway: :kelp, edges: [6, 12], progress: Progress { row: 0.0 } }

@@ -1,3 +1,14 @@
+// This is for samples.tests, which can't set a bench's fields itself.
+pub fn bench_from_parts(
+  piece: Piece,
+  kit: Kit,
+  buttons: Size,
+  yarn: Size = starting_yarn,
+) -> Bench {
+  yarn_received = yarn + (piece.total_stitches - ring_stitches) * yarn_per_stitch
+  Bench { piece, kit, buttons, yarn, yarn_received }
+}
+
 fn new_bench() -> Bench { Bench(:cauliflower, Kit {}) }
 
 fn work_a_round(edit bench: Bench) {
@@ -163,30 +174,4 @@ test "the player can change their mind at any time before the edging closes" {
   expect bench.stage.is_working_on(:edging)
   bench.unravel_and_keep_growing()
   expect bench.stage == :between(1000) and bench.yarn == 3920 and bench.next_quote().kind == :ruffle
-}
-
-// The page tests start from these.
-pub fn stocked_bench(pattern: Pattern, kit: Kit, buttons: Size) -> Bench {
-  Bench { piece: Piece(pattern), kit, buttons }
-}
-
-// A bench between rounds, whose edge has at least this many stitches. Unless `yarn` says otherwise,
-// it has enough for many more.
-pub fn wide_bench(
-  pattern: Pattern,
-  kit: Kit,
-  edge: u32,
-  yarn: Size? = none,
-  buttons: Size = 0,
-) -> Bench {
-  var piece = Piece(pattern)
-  while piece.edge() < edge { piece.grow() }
-  on_hand: Int = yarn else (1000 * piece.edge())
-  Bench {
-    piece,
-    kit,
-    buttons,
-    yarn: on_hand,
-    yarn_received: on_hand + (piece.total_stitches - ring_stitches) * yarn_per_stitch,
-  }
 }

@@ -1,12 +1,12 @@
-import ./bench { stocked_bench, wide_bench }
-import ./game { Move, game_of }
+import ./game { Move }
 import ./kit { Kit }
 import ./pattern { Pattern }
-import ./plan {
-  PieceCount, bench_of, five_pieces, mixed_reef, planned, rounds_to_earn_a_pearl,
-  rounds_to_fill_the_sea, straight_on,
+import ./plan { PieceCount, rounds_to_earn_a_pearl, rounds_to_fill_the_sea }
+import ./reef { Reef }
+import ./samples {
+  bench_of, five_pieces, game_of, game_with, mixed_reef, planned, reef_of, reef_of_each,
+  straight_on, wide_bench,
 }
-import ./reef { Reef, reef_of }
 
 fn figures(forecast: Forecast?) -> (Int, Int)? { forecast.map(it => (it.pearls, it.ms)) }
 
@@ -45,8 +45,7 @@ test "the forecast counts the time that's saved by working straight on" {
 }
 
 test "five trumpet corals to round 87 take 35 minutes, and working straight on saves all 435 rests" {
-  var game = game_of(mixed_reef(), none)
-  game.play(:cast_on(:trumpet))
+  game = planned(mixed_reef(), none, pattern: :trumpet)
   plan = Plan { ..five_pieces, last_round: 87 }
   expect if_set(game, plan)?.ms == 2_077_146
   expect if_set(game, Plan { ..plan, works_straight_on: true })?.ms == 2_077_146 - 435_000
@@ -67,7 +66,7 @@ test "no helper is needed for an edging that has begun, or if the otter will hir
 
   // 10 buttons hire a shrimp, but 30 go on the bamboo hook.
   (buttons, goes_on) = each((9, false), (10, true), (30, false))
-  game = game_of(Reef {}, stocked_bench(:brain, Kit { has_otter: true }, buttons))
+  game = game_with(:brain, kit: Kit { has_otter: true }, buttons: buttons)
   expect (if_set(game, Plan { last_round: 4, otter_shops: true }) is not none) == goes_on
 }
 
@@ -97,8 +96,7 @@ test "whatever the player has done, a plan that's left alone brings just what wa
   otter_shops: Bool,
   works_straight_on: Bool,
 ) {
-  var game = game_of(mixed_reef(), none)
-  game.play(:cast_on(pattern))
+  var game = planned(mixed_reef(), none, pattern: pattern)
   for (move, wait) in moves {
     game.play(move)
     game.pass_time(wait)
@@ -114,13 +112,10 @@ test "the slowest plans and the richest fill the sea as forecast, long before fo
   pattern = each(Pattern.all)
   (pearls, pieces, otter_shops) =
     each((15, 1, false), (80, 5, false), (80, 5, true), (5_000_000, 5, true))
-  var game = game_of(
-    reef_of(if pearls > 80 { Pattern.all.map(it => (it, pearls)) } else { [(:lettuce, pearls)] }),
-    none,
-  )
-  game.play(:cast_on(pattern))
+  reef = if pearls > 80 { reef_of_each(pearls) } else { reef_of([(:lettuce, pearls)]) }
   (last_round, works_straight_on) = (rounds_to_fill_the_sea(pattern), each(false, true))
-  game.play(:set_plan(Plan { last_round, pieces, otter_shops, works_straight_on }))
+  game =
+    planned(reef, Plan { last_round, pieces, otter_shops, works_straight_on }, pattern: pattern)
   expect bench_of(game).plan is not none and (in_steps(game)?.ms else forever_ms) < forever_ms / 500
   expect_to_come_true(game)
 }

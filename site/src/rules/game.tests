@@ -1,24 +1,11 @@
-import ./kit { Helper }
 import ./piece { widest_edge }
+import ./samples { planned, play_a_second, reef_of_each }
 
-// Plays for a second as a keen beginner would: yarn first, then the dearest thing in the shop, and
-// two taps.
-pub fn play_a_second(edit game: Game) {
-  bench = copy (game.bench else return)
-  if bench.stage is :between(_) and bench.shortfall() > 0 {
-    game.play(:buy_whats_short)
-  } else {
-    var items: List<Item> = [:next_hook, :next_fiber, :otter]
-    for helper in Helper.all { items.push(:helper(helper)) }
-    for item in items.sorted_by(item => -(bench.kit.price(item) else 0)) { game.play(:buy(item)) }
-  }
-
-  for _ in 0..2 { game.play(:tap) }
-  game.pass_time(1000)
-}
+// This is for samples.tests, which can't set a game's fields itself.
+pub fn game_from_parts(reef: Reef, bench: Bench?) -> Game { Game { reef, bench } }
 
 // Makes a piece with at least this many rounds, and returns it.
-pub fn make_piece(edit game: Game, pattern: Pattern, round_count: Int) -> Coral {
+fn make_piece(edit game: Game, pattern: Pattern, round_count: Int) -> Coral {
   game.play(:cast_on(pattern))
   while game.bench is some(bench) {
     if bench.piece_ahead().round_count() >= round_count { game.play(:finish) }
@@ -110,17 +97,7 @@ test "whatever the player has done, tapping alone can still finish the piece" (
 const ten_years_ms = 10 * 365 * 86_400_000
 
 test "the richest reef can be played flat out or left for years, and its piece is edged in the end" {
-  corals = Pattern.all.map(pattern => Coral {
-    pattern,
-    colorway: :coral,
-    round_count: 9,
-    stitches: 900,
-    pearls: 5_000_000,
-    elapsed_ms: 1,
-  })
-
-  var game = Game { reef: Reef { corals } }
-  game.play(:cast_on(each(Pattern.all)))
+  var game = planned(reef_of_each(5_000_000), none, pattern: each(Pattern.all))
   is_watched = each(true, false)
   while is_watched and game.bench is some(bench) {
     game.play(:keep_growing)
@@ -132,6 +109,3 @@ test "the richest reef can be played flat out or left for years, and its piece i
   expect game.bench is none and game.reef.corals.size == 6
   expect widest_edge < game.reef.corals[5].stitches < 11 * widest_edge
 }
-
-// The page tests start from these.
-pub fn game_of(reef: Reef, bench: Bench?) -> Game { Game { reef, bench } }

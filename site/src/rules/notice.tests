@@ -1,7 +1,7 @@
-import ./game { game_of }
 import ./pattern { Pattern }
-import ./plan { Plan, bench_of, planned, rounds_to_earn_a_pearl }
-import ./reef { Reef, reef_of }
+import ./plan { Plan, rounds_to_earn_a_pearl }
+import ./reef { Reef }
+import ./samples { bench_of, planned, reef_of }
 
 // Watches the game a millisecond at a time, until two seconds after the next round has begun.
 fn rounds_as_watched(take game: Game) -> List<Notice> {
@@ -31,15 +31,9 @@ test "the coming rounds are just those that then begin, each at its millisecond"
   started_ms: u16,
 ) {
   set_time_limit(4m)
-  var game = game_of(reef_of([(:trumpet, 1000 << (doublings % 10))]), none)
-  game.play(:cast_on(pattern))
-  game.play(:set_plan(Plan {
-    last_round: rounds_to_earn_a_pearl(pattern),
-    pieces: 3,
-    otter_shops,
-    works_straight_on: not rests,
-  }))
-
+  last_round = rounds_to_earn_a_pearl(pattern)
+  plan = Plan { last_round, pieces: 3, otter_shops, works_straight_on: not rests }
+  var game = planned(reef_of([(:trumpet, 1000 << (doublings % 10))]), plan, pattern: pattern)
   game.pass_time(started_ms % 10_000)
   expect coming_rounds(game) == rounds_as_watched(game)
 }

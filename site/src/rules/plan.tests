@@ -1,24 +1,9 @@
-import ./game { Game, Move, game_of }
-import ./bench { wide_bench }
+import ./game { Game, Move }
 import ./kit { Bonuses, Kit }
-import ./reef { Coral, Reef, reef_of }
-
-// There's a shrimp and an otter beside this reef, and every gift.
-pub fn mixed_reef() -> Reef { reef_of(Pattern.all.map(pattern => (pattern, 20))) }
-
-// A game in which a cauliflower coral has just been cast on, with this plan if it's allowed.
-pub fn planned(reef: Reef, plan: Plan?) -> Game {
-  var game = game_of(reef, none)
-  game.play(:cast_on(:cauliflower))
-  if plan is some(chosen) { game.play(:set_plan(chosen)) }
-  game
-}
-
-pub fn bench_of(game: Game) -> Bench { game.bench else panic("there's nothing on the bench") }
-
-// Waits until this round has begun.
-pub fn wait_for_round(edit game: Game, round: Int) {
-  while bench_of(game).rounds_begun() != round { game.pass_time(10) }
+import ./reef { Coral, Reef }
+import ./samples {
+  bench_of, five_pieces, game_of, mixed_reef, planned, reef_of, straight_on, wait_for_close,
+  wait_for_round, wide_bench,
 }
 
 const day_ms = 86_400_000
@@ -108,10 +93,6 @@ test "shopping needs an otter, which may have been bought" {
   expect bench_of(game).plan == plan
 }
 
-fn wait_for_close(edit game: Game, round: Int) {
-  while bench_of(game).piece.round_count() < round { game.pass_time(1) }
-}
-
 test "the otter shops at the moment that a round closes, before the next is quoted" {
   var game = planned(mixed_reef(), Plan { last_round: 25, otter_shops: true })
   wait_for_close(edit game, 2)
@@ -178,8 +159,6 @@ test "a rich otter buys up the open shelves, and nothing from the others" {
   expect (kit.count(:shrimp), kit.count(:crab), kit.count(:seahorse)) == (40, 40, 0)
 }
 
-pub const five_pieces = Plan { last_round: 25, pieces: 5, otter_shops: true }
-
 fn new_corals(game: Game) -> List<Coral> { game.reef.corals[mixed_reef().corals.size..] }
 
 test "a second piece needs the jellyfish" {
@@ -240,8 +219,6 @@ test "under a plan, time has the same effect however it's cut up" (
   at_once.pass_time(waits.sum(wait => Int(wait)))
   expect in_steps == at_once
 }
-
-pub const straight_on = Plan { last_round: 8, works_straight_on: true }
 
 // Waits until the piece on the bench has taken this long.
 fn wait_until(edit game: Game, ms: Int) { game.pass_time(ms - bench_of(game).elapsed_ms) }

@@ -1,15 +1,4 @@
-pub fn reef_of(finds: [(Pattern, Int)]) -> Reef {
-  corals = finds.map(((pattern, pearls)) => Coral {
-    pattern,
-    colorway: :coral,
-    round_count: 8,
-    stitches: 900,
-    pearls,
-    elapsed_ms: 60_000,
-  })
-
-  Reef { corals }
-}
+import ./samples { reef_of }
 
 expect Reef {}.starting_kit() == Kit {}
 

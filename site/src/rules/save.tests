@@ -1,9 +1,11 @@
 import json
 import ./forecast { Forecast }
-import ./game { Move, game_of, play_a_second }
+import ./game { Move }
 import ./pattern { Pattern }
-import ./plan { Plan, five_pieces, mixed_reef, planned, straight_on }
-import ./reef { reef_of }
+import ./plan { Plan }
+import ./samples {
+  five_pieces, mixed_reef, planned, play_a_second, reef_of, reef_of_each, straight_on,
+}
 
 test "any game reads back as it was saved" (pattern: Pattern, moves: List<(Move, u16)>) {
   var save = Save { game: Game(), played_until: Moment.from_ms(0) }
@@ -22,8 +24,7 @@ fn expect_to_read_back(game: Game) {
 }
 
 test "the richest game reads back at each step, until its piece has filled the sea and the reef" {
-  var game = game_of(reef_of(Pattern.all.map(pattern => (pattern, 5_000_000))), none)
-  game.play(:cast_on(each(Pattern.all)))
+  var game = planned(reef_of_each(5_000_000), none, pattern: each(Pattern.all))
   while game.bench is not none {
     play_a_second(edit game)
     expect_to_read_back(game)

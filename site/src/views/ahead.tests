@@ -1,5 +1,6 @@
 import test_tabs { css, open_tab, role }
-import ../helpers { cast_on, game_with, kit_with_shrimp, open_saved }
+import ../helpers { cast_on, kit_with_shrimp, open_saved }
+import ../rules/samples { game_with }
 import ./painting { Painting, Unpainted }
 
 with test_tabs, Painting = Unpainted {}

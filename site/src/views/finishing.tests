@@ -1,10 +1,12 @@
 import test_tabs { BrowserTab, css, role, wait }
-import ../helpers { card, cast_on, game_with, kit_with_shrimp, open_saved, purse, saved_in }
-import ../rules/bench { wide_bench }
-import ../rules/game { game_of }
+import ../helpers { card, cast_on, kit_with_shrimp, open_saved, purse, saved_in }
 import ../rules/kit { Kit }
-import ../rules/plan { Plan, bench_of, five_pieces, mixed_reef, planned, wait_for_round }
-import ../rules/reef { Reef, reef_of }
+import ../rules/plan { Plan }
+import ../rules/reef { Reef }
+import ../rules/samples {
+  bench_of, five_pieces, game_of, game_with, mixed_reef, planned, reef_of, wait_for_round,
+  wide_bench,
+}
 import ./painting { Painting, Unpainted }
 
 with test_tabs, Painting = Unpainted {}

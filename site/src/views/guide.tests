@@ -1,6 +1,6 @@
 import test_tabs { css, open_tab, role }
-import ../helpers { game_with, open_saved, purse }
-import ../rules/reef { reef_of }
+import ../helpers { open_saved, purse }
+import ../rules/samples { game_with, reef_of }
 import ./painting { Painting, Unpainted }
 
 with test_tabs, Painting = Unpainted {}

@@ -1,8 +1,6 @@
-import test_tabs { BrowserTab, css, role, wait }
+import test_tabs { BrowserTab, css, wait }
 import ../helpers { card, cast_on, open_saved, purse, saved_in }
-import ../rules/game { game_of }
-import ../rules/plan { five_pieces, mixed_reef, planned, straight_on }
-import ../rules/reef { reef_of }
+import ../rules/samples { five_pieces, mixed_reef, planned, reef_of, straight_on }
 import ./painting { Painting, Unpainted }
 
 with test_tabs, Painting = Unpainted {}
@@ -174,11 +172,9 @@ test "the largest plan's strip and form fit a phone, with targets that suit a fi
 // Trumpet coral takes the most rounds to fill the sea. `stet profile` can time this test's steps.
 test "the largest plan's forecast keeps up with taps, the clock and the form" {
   set_time_limit(120s)
-  var game = game_of(mixed_reef(), none)
-  game.play(:cast_on(:trumpet))
   (works_straight_on, label) = each((false, ""), (true, "Straight on. "))
-  game.play(:set_plan(Plan { last_round: 201, pieces: 5, otter_shops: true, works_straight_on }))
-  tab = open_saved(game)
+  plan = Plan { last_round: 201, pieces: 5, otter_shops: true, works_straight_on }
+  tab = open_saved(planned(mixed_reef(), plan, pattern: :trumpet))
   wait(3s)
   for _ in 0..3 { tab.press("s") }
   expect card(tab, "plan")[1] == label + in_a_line(forecast.in_steps(saved_in(tab).game))

@@ -1,8 +1,7 @@
 import test_tabs { css, open_tab, role, wait }
 import ../helpers { open_saved, purse }
-import ../rules/game { game_of }
 import ../rules/kit { Fiber, Helper, Hook }
-import ../rules/reef { reef_of }
+import ../rules/samples { game_of, reef_of }
 import ./painting { Painting, Unpainted }
 
 with test_tabs, Painting = Unpainted {}

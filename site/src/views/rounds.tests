@@ -1,9 +1,8 @@
 import test_tabs { BrowserTab, css, wait }
 import ../helpers { card, cast_on, open_saved, purse }
-import ../rules/bench { wide_bench }
-import ../rules/game { game_of }
 import ../rules/kit { Kit }
 import ../rules/reef { Reef }
+import ../rules/samples { game_of, wide_bench }
 import ./painting { Painting, Unpainted }
 
 with test_tabs, Painting = Unpainted {}

@@ -1,6 +1,7 @@
 import test_tabs { css, wait }
-import ../helpers { card, game_with, open_saved, purse, saved_in }
+import ../helpers { card, open_saved, purse, saved_in }
 import ../rules/kit { Bonuses, Helper, Kit }
+import ../rules/samples { game_with }
 import ../words
 import ./painting { Painting, Unpainted }
 

@@ -1,8 +1,8 @@
 // These tests paint the canvas, and read its pixels back.
-import test_tabs { BrowserTab, TestColor, css, open_tab, role, wait }
-import ../helpers { game_with, open_saved }
-import ../rules/game { Game, game_of }
-import ../rules/reef { reef_of }
+import test_tabs { BrowserTab, TestColor, css, role, wait }
+import ../helpers { open_saved }
+import ../rules/game { Game }
+import ../rules/samples { game_of, game_with, reef_of }
 
 with test_tabs
 
