@@ -1,6 +1,6 @@
 import test_tabs { open_tab, css, role, wait }
-import ./helpers { kit_with_shrimp, open_saved }
-import ./rules/samples { game_with, reef_of }
+import ./helpers { open_saved }
+import ./rules/samples { game_with, kit_with, reef_of }
 import ./views/painting { Painting, Unpainted }
 
 with test_tabs, Painting = Unpainted {}
@@ -22,7 +22,7 @@ test "each pattern says how it grows, and the one that's chosen is the one that'
 test "every screen fits a phone, a tablet and a small laptop, even with large numbers" {
   set_time_limit(120s)
   var game =
-    game_with(:lettuce, kit: kit_with_shrimp(has_otter: true), reef: reef_of([(:brain, 20)]))
+    game_with(:lettuce, kit: kit_with([:shrimp], has_otter: true), reef: reef_of([(:brain, 20)]))
   game.pass_time(4_000_000_000)
   tab = open_saved(game)
   for width in [360, 700, 1024, 1280] {

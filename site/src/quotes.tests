@@ -10,7 +10,7 @@ import ./rules/pattern { Pattern }
 import ./rules/plan { Plan }
 import ./rules/reef { Reef, could_come_from_a_reef }
 import ./rules/samples {
-  bench_of, five_pieces, game_of, game_with, mixed_reef, planned, reef_of, wait_for_close,
+  bench_of, five_pieces, game_of, game_with, kit_with, mixed_reef, planned, reef_of, wait_for_close,
   wait_for_round, wide_bench,
 }
 import ./rules/save { Save }
@@ -22,7 +22,7 @@ with test_tabs, Painting = Unpainted {}
 data Cost { yarn: Int, ms: Int, pay: Int }
 
 // Begins the next round by hand and waits for it to close, without looking at any quote.
-fn work_a_round(edit bench: Bench) -> Cost {
+fn measure_a_round(edit bench: Bench) -> Cost {
   start = copy bench
   bench.tap()
   yarn = start.yarn - bench.yarn
@@ -50,13 +50,13 @@ fn terms(tab: BrowserTab, id: Str) -> List<Text> { tab.texts(css("#{id} .terms d
 
 fn expect_true_quotes(start: Bench) {
   var grown = copy start, edged = copy start
-  first = work_a_round(edit grown)
+  first = measure_a_round(edit grown)
   var edged_later = copy grown
-  second = work_a_round(edit grown)
+  second = measure_a_round(edit grown)
   edged.finish()
-  edging = work_a_round(edit edged)
+  edging = measure_a_round(edit edged)
   edged_later.finish()
-  later_edging = work_a_round(edit edged_later)
+  later_edging = measure_a_round(edit edged_later)
 
   tab = open_saved(game_of(Reef {}, start))
   tab.click(role(:tab, "Ahead"))
@@ -136,8 +136,7 @@ test "the first round beside a reef is quoted with its bonuses, and takes that l
 }
 
 test "helpers who close a round in a moment still leave each quote on screen for most of a second" {
-  var kit = Kit { hook: :trident }
-  kit.helpers[:octopus] = 40
+  kit = Kit { ..kit_with([Helper.octopus; 40]), hook: :trident }
   tab = open_saved(game_of(Reef {}, wide_bench(:trumpet, kit, 6)))
   var sightings = Map<Text, Int>()
   for _ in 0..50 {
@@ -149,8 +148,7 @@ test "helpers who close a round in a moment still leave each quote on screen for
 }
 
 test "working straight on, helpers who close a round in a moment still let each quote be shown" {
-  var kit = Kit { hook: :trident }
-  kit.helpers[:octopus] = 40
+  kit = Kit { ..kit_with([Helper.octopus; 40]), hook: :trident }
   var game = game_of(Reef {}, wide_bench(:trumpet, kit, 6))
   game.play(:set_plan(Plan { last_round: 11, works_straight_on: true }))
   tab = open_saved(game)
@@ -276,7 +274,7 @@ test "read as a player would read it, no length of yarn is less than what it tak
   edge = u32(96) << (doublings % 25)
   var grown = wide_bench(pattern, Kit {}, edge), edged = copy grown
   edged.finish()
-  (round, edging) = (work_a_round(edit grown).yarn, work_a_round(edit edged).yarn)
+  (round, edging) = (measure_a_round(edit grown).yarn, measure_a_round(edit edged).yarn)
 
   tab = open_saved(game_of(Reef {}, wide_bench(pattern, Kit {}, edge, yarn: 0)))
   tab.click(role(:tab, "Ahead"))

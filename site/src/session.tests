@@ -1,10 +1,10 @@
 import json
-import test_tabs { BrowserTab, css, open_blank_tab, open_tab, role, wait }
-import ./helpers { card, cast_on, kit_with_shrimp, open_saved, purse, saved_in }
-import ./rules/kit { Bonuses, Helper, Kit }
+import test_tabs { css, open_tab, role, wait }
+import ./helpers { as_saved, card, cast_on, open_saved, open_stored, purse, saved_in }
+import ./rules/kit { Bonuses, Kit }
 import ./rules/piece { Piece }
 import ./rules/reef { Reef }
-import ./rules/samples { game_of, game_with, reef_of, reef_of_each, wide_bench }
+import ./rules/samples { game_of, game_with, kit_with, reef_of, reef_of_each, wide_bench }
 import ./views/painting { Painting, Unpainted }
 
 with test_tabs, Painting = Unpainted {}
@@ -18,7 +18,7 @@ test "a reload in the middle of a round loses nothing" {
 }
 
 test "helpers keep going while the page is closed" {
-  tab = open_saved(game_with(:brain, kit: kit_with_shrimp(has_otter: true)))
+  tab = open_saved(game_with(:brain, kit: kit_with([:shrimp], has_otter: true)))
   wait(5500ms)
   tab.close()
 
@@ -33,7 +33,7 @@ test "helpers keep going while the page is closed" {
 
 test "an absence counts in full, however long it is" {
   hours = each(1, 25, 3 * 24, 20 * 24, 30 * 24, 400 * 24)
-  tab = open_saved(game_with(:brain, kit: kit_with_shrimp(has_otter: true)))
+  tab = open_saved(game_with(:brain, kit: kit_with([:shrimp], has_otter: true)))
   tab.close()
   wait(1h * hours)
   later = open_tab("/")
@@ -51,7 +51,7 @@ test "an absence counts in full, however long it is" {
 }
 
 test "a piece that's finished while the page is closed reaches the reef once, as it was offered" {
-  first = open_saved(game_of(Reef {}, wide_bench(:brain, kit_with_shrimp(), 98_304)))
+  first = open_saved(game_of(Reef {}, wide_bench(:brain, kit_with([:shrimp]), 98_304)))
 
   // 196,602 stitches earn 58 - 4 pearls, and the edging takes 98,304 seconds after a pause of one.
   expect card(first, "finishing")[0] == "Finish for 54 pearls"
@@ -112,19 +112,12 @@ test "a save with bonuses that no reef gives is set aside" {
   expect tab.is_visible("Your saved game couldn't be read, so this is a new one.")
 }
 
-fn open_edited(text: Str) -> BrowserTab {
-  tab = open_blank_tab()
-  tab.store(:local, "ruffle", text)
-  tab.visit("/")
-  tab
-}
-
 // A save from the middle of a round, beside two corals.
 fn sample_save() -> Text {
   reef = reef_of([(:brain, 20), (:trumpet, 70)])
   var played = game_of(reef, wide_bench(:brain, reef.starting_kit(), 96, buttons: 40))
   played.pass_time(2000)
-  json.encode(Save { game: played, played_until: Moment.from_ms(4_000_000_000_000) })
+  as_saved(played)
 }
 
 test "a save with a number that no game reaches is set aside" {
@@ -134,7 +127,7 @@ test "a save with a number that no game reaches is set aside" {
     ("pearls", 20, Int.max_value()),
     ("round_count", 8, 50),
   )
-  tab = open_edited(sample_save().replace("\"{field}\":{honest}", "\"{field}\":{edited}"))
+  tab = open_stored(sample_save().replace("\"{field}\":{honest}", "\"{field}\":{edited}"))
   expect tab.is_visible("Your saved game couldn't be read, so this is a new one.")
 }
 
@@ -162,7 +155,7 @@ test "whatever number in a save is changed, it's either refused or can be played
 
   // The canvas makes each coral again, in order to paint it.
   for coral in loaded.game.reef.corals { _ = Piece.grown(coral.pattern, coral.round_count) }
-  tab = open_edited(text)
+  tab = open_stored(text)
   for panel in ["Ahead", "Reef"] { tab.click(role(:tab, panel)) }
   tab.click("Finish after this")
   tab.close()
@@ -226,10 +219,7 @@ test "whatever the clock does, and whatever this tab misses, no coral leaves the
   set_time_limit(8m)
 
   // With an octopus, a round closes just after each second's pause.
-  tab = open_saved(game_with(:trumpet, kit: Kit {
-    helpers: Map.of([Helper.octopus], it => (it, 1)),
-  }))
-
+  tab = open_saved(game_with(:trumpet, kit: kit_with([:octopus])))
   var finds = List<(Pattern, Int)>()
   for happening in happenings + [:time_passes(1)] {
     match happening {

@@ -1,9 +1,5 @@
 import ../rules/pattern { Pattern }
-import ../rules/piece { Piece }
-
-fn edges_of(pattern: Pattern, round_count: Int) -> List<Int> {
-  Piece.grown(pattern, round_count).rounds.map(round => round.stitches)
-}
+import ../rules/samples { edges_of }
 
 test "a small piece is laid out stitch for stitch" {
   folds = Folds()

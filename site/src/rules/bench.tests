@@ -1,3 +1,5 @@
+import ./samples { kit_with }
+
 // This is for samples.tests, which can't set a bench's fields itself.
 pub fn bench_from_parts(
   piece: Piece,
@@ -11,7 +13,7 @@ pub fn bench_from_parts(
 
 fn new_bench() -> Bench { Bench(:cauliflower, Kit {}) }
 
-fn work_a_round(edit bench: Bench) {
+fn work_as_quoted(edit bench: Bench) {
   ms = bench.next_quote().ms(bench.kit)
   bench.tap()
   bench.pass_time(ms)
@@ -46,7 +48,7 @@ test "the next round is quoted while this one is underway" {
 
 test "a round can't begin until its yarn has been bought" {
   var bench = new_bench()
-  for _ in 0..3 { work_a_round(edit bench) }
+  for _ in 0..3 { work_as_quoted(edit bench) }
   expect bench.yarn == 80 and bench.shortfall() == 220 and bench.buttons == 4 + 8 + 12
   bench.tap()
   expect bench.stage is :between(_) and bench.yarn == 80
@@ -60,18 +62,11 @@ test "a round can't begin until its yarn has been bought" {
 test "something bought halfway speeds up the rest of the round" {
   var bench = new_bench()
   expect not bench.buy(:helper(:shrimp))
-  for _ in 0..2 { work_a_round(edit bench) }
+  for _ in 0..2 { work_as_quoted(edit bench) }
   bench.tap()
   bench.pass_time(4000)
   expect bench.buy(:helper(:shrimp)) and bench.buttons == 2
   expect bench.stage is :working(underway) and underway.ms_left(bench.kit) == 4000
-}
-
-// With one shrimp, the work goes at three stitches a second.
-fn bench_with_shrimp(has_otter: Bool = false) -> Bench {
-  var kit = Kit { has_otter }
-  kit.add(:helper(:shrimp))
-  Bench(:brain, kit)
 }
 
 test "without helpers, no round begins by itself" {
@@ -80,8 +75,9 @@ test "without helpers, no round begins by itself" {
   expect bench.stage is :between(_) and bench.yarn == 500 and bench.piece.round_count() == 0
 }
 
+// With one shrimp, the work goes at three stitches a second.
 test "helpers begin each round after a second's pause" {
-  var bench = bench_with_shrimp()
+  var bench = Bench(:brain, kit_with([:shrimp]))
   bench.pass_time(1000)
   expect bench.stage is :between(_)
   bench.pass_time(4000)
@@ -93,7 +89,7 @@ test "helpers begin each round after a second's pause" {
 }
 
 test "helpers who are short of yarn comb the beach, and begin only once they have it all" {
-  var bench = bench_with_shrimp()
+  var bench = Bench(:brain, kit_with([:shrimp]))
   bench.pass_time(15_000)
 
   // Two rounds have left yarn for 14 stitches, the next has 48, and a scrap turns up each second.
@@ -105,13 +101,13 @@ test "helpers who are short of yarn comb the beach, and begin only once they hav
 }
 
 test "the otter buys just what the next round lacks" {
-  var bench = bench_with_shrimp(has_otter: true)
+  var bench = Bench(:brain, kit_with([:shrimp], has_otter: true))
   bench.pass_time(15_001)
   expect bench.stage is :working(_) and bench.buttons == 25 - 8 and bench.yarn == 60
 }
 
 test "an otter with too few buttons buys what it can, and the rest is combed for" {
-  var bench = bench_with_shrimp(has_otter: true)
+  var bench = Bench(:brain, kit_with([:shrimp], has_otter: true))
   bench.pass_time(14_000)
   expect bench.piece.edge() == 24
   bench.buttons = 5
@@ -120,7 +116,7 @@ test "an otter with too few buttons buys what it can, and the rest is combed for
 }
 
 test "time has the same effect however it's cut up" (waits: List<u16>, has_otter: Bool) {
-  var in_steps = bench_with_shrimp(has_otter: has_otter), at_once = copy in_steps
+  var in_steps = Bench(:brain, kit_with([:shrimp], has_otter: has_otter)), at_once = copy in_steps
   for wait in waits { in_steps.pass_time(wait) }
   at_once.pass_time(waits.sum(wait => Int(wait)))
   expect in_steps == at_once
@@ -128,7 +124,7 @@ test "time has the same effect however it's cut up" (waits: List<u16>, has_otter
 
 // Four rounds have closed, of 12 to 96 stitches. The fifth has just begun, with 20 m to spare.
 fn bench_in_fifth_round() -> Bench {
-  var bench = bench_with_shrimp()
+  var bench = Bench(:brain, kit_with([:shrimp]))
   bench.receive_yarn(5220)
   bench.pass_time(65_001)
   expect bench.piece.edge() == 96 and bench.stage is :working(_) and bench.yarn == 2000
@@ -136,7 +132,7 @@ fn bench_in_fifth_round() -> Bench {
 }
 
 test "a piece that wouldn't earn a pearl can't be finished" {
-  var bench = bench_with_shrimp()
+  var bench = Bench(:brain, kit_with([:shrimp]))
   bench.tap()
   bench.finish()
   bench.unravel_and_finish(1)

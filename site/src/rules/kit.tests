@@ -1,26 +1,22 @@
-fn kit_with(items: [Item], bonuses: Bonuses = Bonuses {}) -> Kit {
-  var kit = Kit { bonuses }
-  for item in items { kit.add(item) }
-  kit
-}
+import ./samples { kit_with }
 
 expect Kit {}.speed() == 20
-expect not kit_with([:otter, :next_hook]).has_helpers()
-expect kit_with([:helper(:crab)]).has_helpers()
+expect not Kit { has_otter: true, hook: :bamboo }.has_helpers()
+expect kit_with([:crab]).has_helpers()
 
 test "a hook speeds up the player and every helper" {
-  crew: List<Item> = [:helper(:shrimp), :helper(:shrimp), :helper(:crab)]
-  expect kit_with(crew).speed() == 20 + 10 + 10 + 40
-  expect kit_with(crew + [:next_hook]).speed() == 120
+  kit = kit_with([:shrimp, :shrimp, :crab])
+  expect kit.speed() == 20 + 10 + 10 + 40
+  expect Kit { ..kit, hook: :bamboo }.speed() == 120
 }
 
 test "the reef's speed is for everyone, and its helper speed only for helpers" {
-  kit = kit_with([:helper(:crab)], bonuses: Bonuses { speed: 50, helper_speed: 100 })
+  kit = Kit { ..kit_with([:crab]), bonuses: Bonuses { speed: 50, helper_speed: 100 } }
   expect kit.speed() == 30 + 120
 }
 
 test "each helper asks a third more than the last of its kind" {
-  kit = kit_with([:helper(:shrimp), :helper(:shrimp)])
+  kit = kit_with([:shrimp, :shrimp])
   expect kit.price(:helper(:shrimp)) == 19
   expect kit.price(:helper(:crab)) == 150
 }

@@ -1,10 +1,8 @@
-fn edges(pattern: Pattern, round_count: Int) -> List<Int> {
-  Piece.grown(pattern, round_count).rounds.map(round => round.stitches)
-}
+import ./samples { edges_of }
 
-expect edges(:brain, 4) == [6, 12, 24, 48, 96]
-expect edges(:cauliflower, 5) == [6, 9, 13, 20, 30, 45]
-expect edges(:trumpet, 6) == [6, 6, 7, 8, 9, 10, 11]
+expect edges_of(:brain, 4) == [6, 12, 24, 48, 96]
+expect edges_of(:cauliflower, 5) == [6, 9, 13, 20, 30, 45]
+expect edges_of(:trumpet, 6) == [6, 6, 7, 8, 9, 10, 11]
 expect Piece.grown(:lettuce, 3).total_stitches == 6 + 8 + 10 + 14
 
 test "a piece has the rounds that someone would get by counting stitch by stitch" {

@@ -29,6 +29,17 @@ pub fn reef_of_each(pearls: Int) -> Reef { reef_of(Pattern.all.map(pattern => (p
 // There's a shrimp and an otter beside this reef, and every gift.
 pub fn mixed_reef() -> Reef { reef_of_each(20) }
 
+// A kit with these helpers, each as many times as it's listed.
+pub fn kit_with(crew: [Helper], has_otter: Bool = false) -> Kit {
+  var kit = Kit { has_otter }
+  for helper in crew { kit.helpers.get_or_insert(helper, 0) += 1 }
+  kit
+}
+
+pub fn edges_of(pattern: Pattern, round_count: Int) -> List<Int> {
+  Piece.grown(pattern, round_count).rounds.map(round => round.stitches)
+}
+
 // A bench between rounds, whose edge has at least this many stitches. Unless `yarn` says otherwise,
 // it has enough for many more.
 pub fn wide_bench(

@@ -1,6 +1,6 @@
 import test_tabs { css, open_tab, role }
-import ../helpers { cast_on, kit_with_shrimp, open_saved }
-import ../rules/samples { game_with }
+import ../helpers { cast_on, open_saved }
+import ../rules/samples { game_with, kit_with }
 import ./painting { Painting, Unpainted }
 
 with test_tabs, Painting = Unpainted {}
@@ -26,7 +26,7 @@ test "before casting on, the table follows the pattern that's being looked at" {
 }
 
 test "in the round that fills the sea, only the edging is on offer" {
-  var game = game_with(:brain, kit: kit_with_shrimp(has_otter: true))
+  var game = game_with(:brain, kit: kit_with([:shrimp], has_otter: true))
   while game.bench is some(bench) and not bench.is_finishing { game.pass_time(1_000_000_000) }
   tab = open_saved(game)
   expect tab.is_visible("Next: the edging") and tab.is_disabled("The sea is full")

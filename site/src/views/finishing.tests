@@ -1,10 +1,9 @@
 import test_tabs { BrowserTab, css, role, wait }
-import ../helpers { card, cast_on, kit_with_shrimp, open_saved, purse, saved_in }
-import ../rules/kit { Kit }
+import ../helpers { card, cast_on, open_saved, purse, saved_in }
 import ../rules/plan { Plan }
 import ../rules/reef { Reef }
 import ../rules/samples {
-  bench_of, five_pieces, game_of, game_with, mixed_reef, planned, reef_of, wait_for_round,
+  bench_of, five_pieces, game_of, game_with, kit_with, mixed_reef, planned, reef_of, wait_for_round,
   wide_bench,
 }
 import ./painting { Painting, Unpainted }
@@ -14,9 +13,7 @@ with test_tabs, Painting = Unpainted {}
 // A seahorse and the player work 18 stitches a second. After five rounds of brain coral and their
 // pauses, which take 25.668 s, and one more pause, the sixth is 1.332 s in.
 fn open_in_sixth_round() -> BrowserTab {
-  var kit = Kit {}
-  kit.helpers[:seahorse] = 1
-  var game = game_with(:brain, kit: kit, buttons: 1000)
+  var game = game_with(:brain, kit: kit_with([:seahorse]), buttons: 1000)
   game.play(:buy_yarn(295))
   game.pass_time(28_000)
   open_saved(game)
@@ -101,7 +98,7 @@ test "no more yarn is sold once the edging has begun" {
 
 // The edging of this piece takes 98,304 seconds, and is 26 hours in.
 fn open_late_in_a_long_edging() -> BrowserTab {
-  var game = game_of(Reef {}, wide_bench(:brain, kit_with_shrimp(), 98_304))
+  var game = game_of(Reef {}, wide_bench(:brain, kit_with([:shrimp]), 98_304))
   game.play(:finish)
   game.pass_time(1000 + 26 * 3_600_000)
   open_saved(game)
@@ -133,7 +130,7 @@ test "a yes to unraveling one round doesn't unravel a later one" {
 }
 
 fn open_half_a_second_from_the_reef() -> BrowserTab {
-  var game = game_of(Reef {}, wide_bench(:brain, kit_with_shrimp(), 96))
+  var game = game_of(Reef {}, wide_bench(:brain, kit_with([:shrimp]), 96))
   game.play(:finish)
   game.pass_time(1000 + 95_500)
   open_saved(game)

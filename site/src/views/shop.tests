@@ -1,7 +1,7 @@
 import test_tabs { css, wait }
 import ../helpers { card, open_saved, purse, saved_in }
 import ../rules/kit { Bonuses, Helper, Kit }
-import ../rules/samples { game_with }
+import ../rules/samples { game_with, kit_with }
 import ../words
 import ./painting { Painting, Unpainted }
 
@@ -85,11 +85,11 @@ test "each row charges the price that it shows, bargain and all, and delivers wh
     (2, "Bamboo hook", 20, Kit { hook: :bamboo }),
     (3, "Wool", 667, Kit { fiber: :wool }),
     (4, "Otter", 80, Kit { has_otter: true }),
-    (5, "Shrimp", 8, kit_with_one(:shrimp)),
-    (6, "Crab", 120, kit_with_one(:crab)),
-    (7, "Seahorse", 3200, kit_with_one(:seahorse)),
-    (8, "Squid", 240_000, kit_with_one(:squid)),
-    (9, "Octopus", 12_000_000, kit_with_one(:octopus)),
+    (5, "Shrimp", 8, kit_with([:shrimp])),
+    (6, "Crab", 120, kit_with([:crab])),
+    (7, "Seahorse", 3200, kit_with([:seahorse])),
+    (8, "Squid", 240_000, kit_with([:squid])),
+    (9, "Octopus", 12_000_000, kit_with([:octopus])),
   )
   bonuses = Bonuses { tool_bargain: 50, helper_bargain: 25, top_shelf: 5 }
   tab = open_saved(game_with(:brain, kit: Kit { bonuses }, buttons: price))
@@ -100,11 +100,9 @@ test "each row charges the price that it shows, bargain and all, and delivers wh
     and bench.kit == Kit { ..expected, bonuses }
 }
 
-fn kit_with_one(helper: Helper) -> Kit { Kit { helpers: Map.of([helper], it => (it, 1)) } }
-
 test "a helper that can't be afforded isn't priced at the buttons on hand" {
   // The sixth squid asks 1,264,200.
-  kit = Kit { helpers: Map.of([Helper.squid], it => (it, 5)), bonuses: Bonuses { top_shelf: 3 } }
+  kit = Kit { ..kit_with([Helper.squid; 5]), bonuses: Bonuses { top_shelf: 3 } }
   tab = open_saved(game_with(:brain, kit: kit, buttons: 1_260_000))
   expect tab.is_disabled(ware("Squid")) and purse(tab)[0] == "1.26M"
   expect tab.texts(css(".ware:nth-of-type(8) .price")) == ["1.27M buttons"]
