@@ -1,6 +1,6 @@
 import test_tabs { open_tab, css, role, wait }
-import ./helpers { open_saved }
-import ./rules/samples { game_with, kit_with, reef_of }
+import ./helpers { card, open_saved }
+import ./rules/samples { game_of, game_with, kit_with, reef_of, reef_of_each }
 import ./views/painting { Painting, Unpainted }
 
 with test_tabs, Painting = Unpainted {}
@@ -17,6 +17,19 @@ test "each pattern says how it grows, and the one that's chosen is the one that'
   tab.click("Cast on six stitches")
   wait(5s)
   expect tab.is_visible(role(:img, "Trumpet coral with 6 stitches around its edge"))
+}
+
+test "the picker keeps its pattern from one piece to the next, but not after a reload" {
+  tab = open_saved(game_of(reef_of_each(600), none))
+  for label in ["Lettuce coral", "Cast on six stitches", "Make a plan…"] { tab.click(label) }
+  tab.type("Last round", "7")
+  tab.click("Set the plan")
+  expect card(tab, "plan")[1] == "1 pearl in 11 s, 5.9 a minute"
+  wait(11s)
+  expect tab.texts(css(".announcement p")) == ["1 pearl for 155 stitches, in 11 s."]
+  expect tab.is_checked("Lettuce coral")
+  tab.reload()
+  expect tab.is_checked("Cauliflower coral")
 }
 
 test "every screen fits a phone, a tablet and a small laptop, even with large numbers" {

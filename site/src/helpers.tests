@@ -17,6 +17,12 @@ pub fn purse(tab: BrowserTab) -> List<Text> { tab.texts(css(".purse dd")) }
 // A card's heading, its lines and its figures.
 pub fn card(tab: BrowserTab, id: Str) -> List<Text> { tab.texts(css("#{id} :is(h2, p, dd)")) }
 
+pub fn toasts_in(tab: BrowserTab) -> List<Text> {
+  tab.texts(css(".toast")).map(text => text.replace("×", "").trim())
+}
+
+pub fn later_rounds(tab: BrowserTab) -> List<Text> { tab.texts(css("#later-rounds li")) }
+
 // The save is dated far enough ahead that none of its time has gone when it's opened.
 pub fn as_saved(game: Game) -> Text {
   json.encode(Save { game, played_until: Moment.from_ms(4_000_000_000_000) })

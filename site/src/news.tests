@@ -1,20 +1,27 @@
-import test_tabs { BrowserTab, css, open_tab, wait }
-import ./helpers { card, open_saved }
+import test_tabs { BrowserTab, css, open_tab, role, wait }
+import ./helpers { card, later_rounds, open_saved, purse, toasts_in }
 import ./rules/plan { Plan }
-import ./rules/samples { five_pieces, mixed_reef, planned, reef_of }
+import ./rules/samples { five_pieces, mixed_reef, planned, reef_of, reef_of_each }
 import ./views/painting { Painting, Unpainted }
 
 with test_tabs, Painting = Unpainted {}
-
-fn toasts_in(tab: BrowserTab) -> List<Text> {
-  tab.texts(css(".toast")).map(text => text.replace("×", "").trim())
-}
 
 // Opens the plan of five pieces when it has run for this long.
 fn open_after(ms: Int) -> BrowserTab {
   var game = planned(mixed_reef(), five_pieces)
   game.pass_time(ms)
   open_saved(game)
+}
+
+test "a short absence is announced only if a round closed in it" {
+  (away, said, heading) = each(
+    (3s, "1 round closed while you were away.", "Round 1 is closed"),
+    (2s, "", "Round 1 0.4 s left"),
+  )
+  open_saved(planned(mixed_reef(), none)).close()
+  wait(away)
+  tab = open_tab("/")
+  expect toasts_in(tab).join("") == said and card(tab, "this-round")[0] == heading
 }
 
 test "ten minutes away bring one coral, and the plan goes on" {
@@ -88,6 +95,22 @@ test "two tabs run one plan, and each piece reaches the reef once" {
     expect card(tab, "plan")[0] == "Plan: to round 25, 4 pieces left" and toasts_in(tab).size == 1
     expect helpers.saved_in(tab).game.reef.pearls() == 172
   }
+}
+
+test "starting over among quick rounds announces nothing, and leaves nothing of the plan" {
+  plan = Plan { last_round: 87, pieces: 5, otter_shops: true, works_straight_on: true }
+  tab = open_saved(planned(reef_of_each(600), plan, pattern: :trumpet))
+  wait(2100ms)
+  expect not later_rounds(tab).is_empty()
+  tab.click(role(:tab, "Guide"))
+  tab.click("Start over…")
+  tab.click("Erase it all")
+  expect tab.count(css("#later-rounds, #plan")) == 0
+  wait(2s)
+  expect tab.count(css(".toast, .announcement")) == 0
+
+  for label in ["Cauliflower coral", "Cast on six stitches", "Begin round 1"] { tab.click(label) }
+  expect card(tab, "this-round")[0] == "Round 1 4.5 s left" and purse(tab) == ["0", "4.1 m", "2"]
 }
 
 test "an announcement doesn't hide the next round's yarn and time, at any width" {

@@ -2,7 +2,7 @@
 // tests read each place that quotes a round, and compare that with what the round then takes.
 import json
 import test_tabs { BrowserTab, css, role, wait }
-import ./helpers { card, open_saved, purse, saved_in }
+import ./helpers { card, later_rounds, open_saved, purse, saved_in }
 import ./rules/bench { Bench }
 import ./rules/game { Game }
 import ./rules/kit { Bonuses, Fiber, Headcount, Helper, Kit }
@@ -10,8 +10,8 @@ import ./rules/pattern { Pattern }
 import ./rules/plan { Plan }
 import ./rules/reef { Reef, could_come_from_a_reef }
 import ./rules/samples {
-  bench_of, five_pieces, game_of, game_with, kit_with, mixed_reef, planned, reef_of, wait_for_close,
-  wait_for_round, wide_bench,
+  bench_of, five_pieces, game_of, game_with, kit_with, mixed_reef, planned, reef_of, reef_of_each,
+  wait_for_close, wait_for_round, wide_bench,
 }
 import ./rules/save { Save }
 import ./views/painting { Painting, Unpainted }
@@ -261,6 +261,41 @@ test "a plan's next piece has its first round quoted before the edging closes" {
   // 172 pearls and the trumpet's 22% make 8.8 stitches a second, where 100 made 6.5.
   expect promised == ["Next: round 1", "6 + 3 increases = 9 stitches", "0.9 m", "1.1 s", "5"]
   expect card(tab, "next-round") == promised and tab.is_visible("Begin round 1")
+}
+
+test "when the edging is next, the later rounds are the next piece's" {
+  plan = Plan { last_round: 12, pieces: 2, otter_shops: true, works_straight_on: true }
+  var game = planned(reef_of_each(600), plan, pattern: :trumpet)
+  game.pass_time(3210)
+  tab = open_saved(game)
+  expect card(tab, "this-round")[0].starts_with("Round 12 ") and tab.is_visible("Next: the edging")
+  expect terms(tab, "next-round")[..2] == ["6.9 m", "0.1 s"]
+  expect later_rounds(tab) == [
+    "Round 1: 0.6 m, 0.1 s", "Round 2: 0.7 m, 0.1 s", "Round 3: 0.8 m, 0.1 s",
+    "Round 4: 0.9 m, 0.1 s", "Round 5: 1 m, 0.1 s",
+  ]
+}
+
+test "with a rest to come, only the later rounds count what the otter is about to buy" {
+  var game = planned(reef_of_each(200), Plan { last_round: 8, otter_shops: true }, pattern: :brain)
+  game.pass_time(1100)
+  tab = open_saved(game)
+  expect tab.is_visible("Next: round 2")
+  expect tab.texts(css("#next-round :is(dt, dd)"))[..4] == ["Yarn", "2.4 m", "Time", "0.6 s"]
+  expect later_rounds(tab) == ["Round 3: 4.8 m, 0.6 s"]
+  tab.click(role(:tab, "Ahead"))
+  expect tab.texts(css("tbody tr:nth-child(2) > *"))[..4] == ["3", "48", "4.8 m", "1.2 s"]
+}
+
+test "the strip and the Next card count the otter's last shopping, and the Finishing card doesn't" {
+  plan = Plan { last_round: 12, otter_shops: true, works_straight_on: true }
+  var game = planned(mixed_reef(), plan)
+  game.pass_time(43_000)
+  tab = open_saved(game)
+  expect card(tab, "plan")[1] == "Straight on. 9 pearls in 20 s, 8.6 a minute"
+  expect tab.is_visible("Next: the edging")
+  expect tab.texts(css("#next-round :is(dt, dd)"))[..4] == ["Yarn", "230 m", "Time by then", "15 s"]
+  expect terms(tab, "finishing") == ["230 m", "18 s", "8.2"]
 }
 
 // Whoever has what the page asks for has enough, and isn't asked for 1% too much.

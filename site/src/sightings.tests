@@ -1,7 +1,7 @@
 // However the player taps, and however seldom the page is drawn, a quote is there before its round
 // begins. These tests look at the page now and then, and ask the save what has begun meanwhile.
 import test_tabs { BrowserTab, css, role, wait }
-import ./helpers { open_saved, saved_in }
+import ./helpers { later_rounds, open_saved, saved_in }
 import ./rules/game { Game }
 import ./rules/pattern { Pattern }
 import ./rules/plan { Plan, rounds_to_earn_a_pearl }
@@ -30,7 +30,7 @@ fn Watcher.game(self) -> Game {
 
 // Each of the page's quotes, in the order of the rounds, as in "round 2: 0.7 m, 0.1 s".
 fn quotes_on(tab: BrowserTab) -> List<Text> {
-  var quotes = tab.texts(css("#later-rounds li")).map(line => line.lower_ascii())
+  var quotes = later_rounds(tab).map(line => line.lower_ascii())
   if tab.texts(css("#next-round :is(h2, dd)")) is [heading, yarn, time, _] {
     quotes.insert(0, "{heading.replace("Next: ", "").replace("the ", "")}: {yarn}, {time}")
   }
@@ -129,7 +129,7 @@ test "the later rounds are listed whichever panel is open, but only while rounds
   for panel in ["Shop", "Ahead", "Reef", "Guide"] {
     tab.click(role(:tab, panel))
     expect tab.is_visible("Next: round 7")
-      and tab.texts(css("#later-rounds li")) == [
+      and later_rounds(tab) == [
         "Round 8: 1.4 m, 0.1 s", "Round 9: 1.6 m, 0.1 s", "Round 10: 1.8 m, 0.1 s",
         "Round 11: 2 m, 0.1 s", "Round 12: 2.3 m, 0.1 s", "Edging: 6.9 m, 0.1 s",
       ]

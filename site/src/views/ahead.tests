@@ -1,6 +1,6 @@
 import test_tabs { css, open_tab, role }
 import ../helpers { cast_on, open_saved }
-import ../rules/samples { game_with, kit_with }
+import ../rules/samples { bench_of, game_with, kit_with, mixed_reef, planned }
 import ./painting { Painting, Unpainted }
 
 with test_tabs, Painting = Unpainted {}
@@ -33,4 +33,17 @@ test "in the round that fills the sea, only the edging is on offer" {
   expect tab.is_visible("Enough for the edging.")
   tab.click(role(:tab, "Ahead"))
   expect tab.is_visible("The sea has no room for another round.")
+}
+
+test "near a full sea, the ball of yarn and the table have only the rounds that there's room for" {
+  var game = planned(mixed_reef(), none, pattern: :brain)
+  while bench_of(game).rounds_begun() < 32 { game.pass_time(1_000_000_000) }
+  bench = bench_of(game)
+  :working(underway) = bench.stage else panic("round 32 isn't underway")
+  game.pass_time(underway.ms_left(bench.kit))
+  tab = open_saved(game)
+  expect tab.is_visible("Round 32 is closed") and tab.is_visible("Enough for the next 2 rounds.")
+  tab.click(role(:tab, "Ahead"))
+  expect tab.texts(css("tbody tr > :first-child")) == ["33", "34"]
+  expect tab.texts(css("tbody tr > :last-child")) == ["4,684", "5,903"]
 }
