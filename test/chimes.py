@@ -6,11 +6,12 @@ import time
 sys.dont_write_bytecode = True
 from support.chromium import Chromium, Tab
 from support.games import game, plan
+from support.snippets import PAINT_NOTHING
 
-# The ticket waited a minute. Three rounds are enough to pile up.
+# Three rounds are enough to pile up. For a longer silence, give its seconds as an argument.
 SILENT_SECONDS = float(sys.argv[1]) if sys.argv[1:] else 4
 
-LISTENER = """
+LISTENER = PAINT_NOTHING + """
 localStorage.sound = "true";
 let peak = 0, notes = 0, endings = 0, context;
 
@@ -47,9 +48,6 @@ Storage.prototype.setItem = function (key, text) {
   closed = count;
   setItem.call(this, key, text);
 };
-
-// Painting the sea could hold up a slow machine.
-for (const name of ["drawImage", "fill", "fillRect", "stroke"]) CanvasRenderingContext2D.prototype[name] = () => {};
 
 const sleep = ms => new Promise(done => setTimeout(done, ms));
 const corals = () => JSON.parse(localStorage.ruffle).game.reef.corals.length;

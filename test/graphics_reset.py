@@ -6,17 +6,13 @@ import time
 sys.dont_write_bytecode = True
 from support.chromium import Chromium, Tab
 from support.games import game
+from support.snippets import STOP_THE_CLOCK
 
 # Only a canvas that's on the GPU is lost, so this has one that's drawn in software.
 GPU = "--enable-gpu --use-gl=angle --use-angle=swiftshader --enable-unsafe-swiftshader"
 GPU += " --ignore-gpu-blocklist --enable-gpu-rasterization --disable-gpu-process-crash-limit"
 
-WATCHER = """
-// The game stands still. So does the sea, with reduced motion.
-const now = Date.now(), started = performance.now();
-Date.now = () => now;
-performance.now = () => started;
-
+WATCHER = STOP_THE_CLOCK + """
 // A busy machine's software GPU can take seconds over a frame. So none counts for over 0.2 s here.
 let seconds = 0, lastFrame;
 requestAnimationFrame(function count(frame) {
@@ -83,6 +79,7 @@ start["bench"]["stage"] = dict(working=dict(quote=round_13, work_done=5_000_000)
 start["bench"]["yarn_received"] += 11_480
 
 with Chromium(*GPU.split()) as browser, Tab(browser, start, WATCHER, size=(480, 640)) as tab:
+    # With reduced motion, the sea stands as still as the game.
     tab.send("Emulation.setEmulatedMedia", features=[dict(name="prefers-reduced-motion", value="reduce")])
     for panel in ["Reef", "Shop"]:
         open_panel(tab, panel)

@@ -5,13 +5,10 @@ import sys
 sys.dont_write_bytecode = True
 from support.chromium import Chromium, Tab
 from support.games import game, plan
+from support.snippets import STOP_THE_CLOCK
 
-INSPECTOR = """
-// The game stands still unless it's told to skip ahead, and the sea isn't painted.
-let skipped = 0;
-const now = Date.now(), started = performance.now();
-Date.now = () => now + skipped;
-performance.now = () => started + skipped;
+INSPECTOR = STOP_THE_CLOCK + """
+// With no frames, the sea isn't painted.
 requestAnimationFrame = () => 0;
 
 const all = selector => [...document.querySelectorAll(selector)];

@@ -11,8 +11,9 @@ import sys
 sys.dont_write_bytecode = True
 from support.chromium import Chromium, Tab
 from support.games import SPACINGS, game, plan
+from support.snippets import PAINT_NOTHING
 
-DIRECTOR = """
+DIRECTOR = PAINT_NOTHING + """
 let clock = 0, lastId = 0;
 const timers = new Map(), frames = new Map(), origin = 1.8e12;
 Date.now = () => origin + clock;
@@ -22,9 +23,6 @@ setTimeout = (run, ms = 0) => (timers.set(++lastId, { run, due: clock + ms }), l
 clearTimeout = id => timers.delete(id);
 requestAnimationFrame = run => (frames.set(++lastId, run), lastId);
 cancelAnimationFrame = id => frames.delete(id);
-
-// Painting the sea would take most of the time.
-for (const name of ["drawImage", "fill", "fillRect", "stroke"]) CanvasRenderingContext2D.prototype[name] = () => {};
 
 const texts = selector => [...document.querySelectorAll(selector)].map(it => it.textContent);
 const corals = () => JSON.parse(localStorage.ruffle).game.reef.corals.slice(5);
