@@ -30,6 +30,9 @@ pub data Mark {
   shade: Int,
 }
 
+// A row's stitches are dimmer, by a `glow` under 1, the deeper that it lies among the folds.
+type Place = in_a_row(glow: F64) | on_the_edge
+
 // These are the directions in space that point right, up and out of the screen.
 data Camera { middle: Point, right: Point, up: Point, out: Point }
 
@@ -53,11 +56,11 @@ pub fn marks_for(fabric: Fabric, progress: Progress, angle: Angle) -> List<Mark>
     for stitch in row.stitches {
       is_made = index < outermost or stitch.along < progress.row
       if not is_made { break }
-      for part in parts_of(stitch) { marks.push(camera.mark(part, tone, glow)) }
+      for part in parts_of(stitch) { marks.push(camera.mark(part, tone, :in_a_row(glow))) }
       if index == outermost and stitch.along < progress.edging {
-        marks.push(camera.mark(picot_on(stitch), edging_tone, 1.1))
+        marks.push(camera.mark(picot_on(stitch), edging_tone, :on_the_edge))
       } else if index == outermost or (index == outermost - 1 and stitch.along >= progress.row) {
-        marks.push(camera.mark(chain_on(stitch), tone_count - 1, 1.1))
+        marks.push(camera.mark(chain_on(stitch), tone_count - 1, :on_the_edge))
       }
     }
   }
@@ -104,7 +107,7 @@ fn picot_on(stitch: Stitch) -> Stitch {
 // A stitch is treated as a plump ellipsoid, so that it keeps its thickness when it's seen edge on.
 // Its outline is then an ellipse, and the mark's two offsets are the axes of that which lie along
 // and across the stitch.
-fn Camera.mark(self, stitch: Stitch, tone: Int, glow: F64) -> Mark {
+fn Camera.mark(self, stitch: Stitch, tone: Int, place: Place) -> Mark {
   middle = @see(stitch.middle - @middle)
   (side, top) = (@see(stitch.side), @see(stitch.top))
   facing = side.cross(top).with_length(1.0)
@@ -117,11 +120,12 @@ fn Camera.mark(self, stitch: Stitch, tone: Int, glow: F64) -> Mark {
   extent = side.dot(upright).powi(2) + top.dot(upright).powi(2) + thickness.dot(upright).powi(2)
   height = max(extent - (reach.dot(upright) / width).powi(2), 0.0).sqrt()
 
+  // The edge is lit the same whichever way its stitches face, and a tenth more brightly, so that it
+  // shows as one unbroken line along the folds.
   outward = middle.with_length(1.0).dot(light)
-  lighting = if glow > 1.0 {
-    0.76 + 0.17 * outward
-  } else {
-    0.62 + 0.3 * facing.dot(light) * facing.z.sign() + 0.16 * outward
+  brightness = match place {
+    :on_the_edge => (0.76 + 0.17 * outward) * 1.1
+    :in_a_row(glow) => (0.62 + 0.3 * facing.dot(light) * facing.z.sign() + 0.16 * outward) * glow
   }
 
   Mark {
@@ -133,6 +137,6 @@ fn Camera.mark(self, stitch: Stitch, tone: Int, glow: F64) -> Mark {
     top_x: upright.x * height,
     top_y: -upright.y * height,
     tone,
-    shade: (lighting * glow * F64(shade_count)).to_int_clamped(0, shade_count - 1),
+    shade: (brightness * F64(shade_count)).to_int_clamped(0, shade_count - 1),
   }
 }

@@ -450,8 +450,8 @@ pub fn Bench.meters_short(self) -> Int { @shortfall().ceil_div(100) }
 
 pub fn Bench.meters_affordable(self) -> Int { @buttons / @kit.fiber.meter_price }
 
-// Nobody combs the beach until the pause is over.
-pub fn Bench.ms_to_find_yarn(self) -> Int {
+// What's left of the pause, and then the time to comb the beach for any yarn that's short.
+pub fn Bench.ms_to_rest_and_comb(self) -> Int {
   @combing_ms() + if @stage is :between(pause_left) { pause_left } else { 0 }
 }
 

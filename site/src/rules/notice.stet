@@ -46,7 +46,7 @@ pub fn coming_rounds(take game: Game) -> List<Notice> {
 
 fn ms_until_ready(take bench: Bench) -> Int {
   if bench.kit.has_otter { bench.buy_whats_short() }
-  bench.ms_to_find_yarn()
+  bench.ms_to_rest_and_comb()
 }
 
 // Whether so long a wait has to be put off until the page has drawn. An absence never is.

@@ -70,7 +70,7 @@ pub fn Quote.ms(self, kit: Kit) -> Int {
 }
 
 // The next ruffle rounds of a piece, or as many of them as the sea has room for.
-pub fn forecast(take piece: Piece, kit: Kit, count: Int) -> List<Quote> {
+pub fn rounds_ahead(take piece: Piece, kit: Kit, count: Int) -> List<Quote> {
   var quotes = List<Quote>()
   for _ in 0..count {
     if piece.fills_the_sea() { break }

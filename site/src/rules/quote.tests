@@ -23,7 +23,7 @@ test "an edging goes once around the edge, at three times the yarn and time, for
 }
 
 test "every round pays for its own yarn, and no round is shorter or poorer than the last" {
-  quotes = forecast(Piece(each(Pattern.all)), Kit {}, 30)
+  quotes = rounds_ahead(Piece(each(Pattern.all)), Kit {}, 30)
   for i, quote in quotes {
     expect quote.pay * 100 > quote.yarn() * Kit {}.fiber.meter_price
     if i > 0 {

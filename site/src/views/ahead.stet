@@ -3,7 +3,7 @@ import fields
 import extra/data_table
 import ../rules/bench { Bench }
 import ../rules/piece { pearls_for }
-import ../rules/quote { forecast }
+import ../rules/quote { rounds_ahead }
 import ../words
 import ./patterns { instruction }
 
@@ -30,7 +30,7 @@ Line is fields.Fields
 fn lines_for(bench: Bench) -> List<Line> {
   piece = bench.piece_ahead()
   var lines = List<Line>(), total = piece.total_stitches
-  for quote in forecast(piece, bench.kit, rounds_shown) {
+  for quote in rounds_ahead(piece, bench.kit, rounds_shown) {
     total += quote.round.stitches
     lines.push(Line {
       round: quote.number,

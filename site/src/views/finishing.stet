@@ -52,7 +52,7 @@ view FinishButton(bench: Bench) {
   // The second click of a double click would undo the first.
   <button
     disabled={bench.piece_ahead().fills_the_sea()}
-    on.click={if event.click_count < 2 { change_plan(bench) }}
+    on.click={if event.click_count < 2 { finish_or_keep_growing(bench) }}
   >
     if bench.piece_ahead().fills_the_sea() {
       "The sea is full"
@@ -68,7 +68,7 @@ view FinishButton(bench: Bench) {
   </button>
 }
 
-fn change_plan(bench: Bench) {
+fn finish_or_keep_growing(bench: Bench) {
   if bench.stage.is_working_on(:edging) {
     ask_to_unravel_the_edging()
   } else {

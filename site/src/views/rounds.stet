@@ -64,7 +64,7 @@ view Waiting(bench: Bench) {
   <p>"{words.count(bench.piece.edge())} stitches around the edge"</p>
   <p class="note">
     if not bench.can_begin() {
-      "Buy yarn, or wait {words.time(bench.ms_to_find_yarn())} for scraps."
+      "Buy yarn, or wait {words.time(bench.ms_to_rest_and_comb())} for scraps."
     } else if bench.kit.has_helpers() {
       "The helpers are about to begin."
     } else {

@@ -2,7 +2,7 @@
 import ../picture/toys { Part }
 import ../rules/bench { Bench }
 import ../rules/kit { Fiber, Helper, Hook, Item, Kit }
-import ../rules/quote { forecast }
+import ../rules/quote { rounds_ahead }
 import ../rules/reef { Visitor }
 import ../session
 import ../words
@@ -72,7 +72,7 @@ view BallOfYarn(bench: Bench) {
   quotes = if bench.is_finishing {
     List.filled(1, bench.edging_quote())
   } else {
-    forecast(bench.piece_ahead(), bench.kit, rounds_in_a_ball)
+    rounds_ahead(bench.piece_ahead(), bench.kit, rounds_in_a_ball)
   }
 
   purpose = if bench.is_finishing {
