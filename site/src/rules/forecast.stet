@@ -1,5 +1,7 @@
 // What a plan will bring. Nothing in the game is random, so this just plays a copy of it to the
-// end.
+// end. The largest plan has a thousand rounds, which is too many to play at every tick and tap. So
+// the first piece is played apart from the later ones, which the page keeps, and `whole_plan` adds
+// them up.
 import ./game { Game, coral_from }
 import ./pattern { Pattern }
 import ./plan { Plan }
@@ -44,20 +46,6 @@ fn left_alone(game: Game) -> Forecast? {
   }
 }
 
-// The largest plan has a thousand rounds, which is too many to play at every tick and tap. So the
-// page takes these three steps itself, and takes the second again only when the sequel changes.
-pub fn in_steps(game: Game) -> Forecast? {
-  claim comes_true(result, world_of(game))
-
-  first = first_piece(game)
-  later = later_pieces(copy first?.sequel)
-  proof if first is some(piece) and piece.sequel is some(sequel) {
-    pieces_add_up(world_of(game), piece.forecast, sequel.world(), later)
-  }
-
-  joined(first, later)
-}
-
 // All that the later pieces depend on. It leaves out how long this one took, which each tap
 // changes.
 pub data Sequel { reef: Reef, pattern: Pattern, plan: Plan }
@@ -67,46 +55,63 @@ spec fn Sequel.world(self) -> World {
   World { finds, bench: cast_on(@pattern, gear_beside(finds), @plan), colorway: :coral }
 }
 
-pub data FirstPiece { forecast: Forecast, sequel: Sequel? }
-
-pub fn first_piece(game: Game) -> FirstPiece? {
-  spec world = world_of(game)
-  claim if result is some(first) and first.sequel is some(sequel) {
-    leads_to(world, first.forecast, sequel.world())
-  } else if result is some(first) {
-    comes_true(first.forecast, world)
+// What the piece on the bench will bring in `world`, and what the plan has after it.
+pub type FirstPiece {
+  world: ProofOnly<World>,
+  forecast: Forecast? = none,
+  pub readonly sequel: Sequel? = none,
+}
+  claim if @sequel is some(sequel) {
+    @forecast is some(forecast) and leads_to(@world, forecast, sequel.world())
   } else {
-    comes_true(none, world)
+    comes_true(@forecast, @world)
   }
 
-  var bench = copy (try game.bench)
+pub fn first_piece(game: Game) -> FirstPiece {
+  claim identical(result.world, world_of(game))
+
+  world: ProofOnly<World> = proof_only(world_of(game))
+  var bench = copy (game.bench else return FirstPiece { world })
   spent_ms = bench.elapsed_ms
   proof world_leaps.leap_over_a_piece(world, tally(bench), forever_ms)
   bench.pass_time(forever_ms)
-  if bench.stage is not :finished { return none }
+  if bench.stage is not :finished { return FirstPiece { world } }
   coral = coral_from(bench, game.colorway)
   forecast = Forecast { pearls: coral.pearls, ms: coral.elapsed_ms - spent_ms, spent_ms }
-  plan = bench.plan?.rest() else return FirstPiece { forecast, sequel: none }
+  plan = bench.plan?.rest() else return FirstPiece { world, forecast }
   reef = Reef { corals: game.reef.corals + [Coral { ..coral, elapsed_ms: 0 }] }
   proof world_leaps.same_pearls_same_gear(world.with_bench(tally(bench)).finds, finds_on(reef))
-  FirstPiece { forecast, sequel: Sequel { reef, pattern: coral.pattern, plan } }
+  FirstPiece { world, forecast, sequel: Sequel { reef, pattern: coral.pattern, plan } }
 }
 
 // The same, if this plan were set now.
-pub fn first_piece_under(plan: Plan, take game: Game) -> FirstPiece? {
+pub fn first_piece_under(plan: Plan, take game: Game) -> FirstPiece {
   game.play(:set_plan(plan))
   first_piece(game)
 }
 
-pub fn later_pieces(sequel: Sequel?) -> Forecast? {
-  claim if sequel is some(it) { comes_true(result, it.world()) } else { result == Forecast {} }
+pub type LaterPieces { sequel: Sequel, forecast: Forecast? }
+  claim comes_true(@forecast, @sequel.world())
 
-  Sequel { reef, pattern, plan } = sequel else return Forecast {}
-  left_alone(Game.under_plan(reef, pattern, plan))
+pub fn later_pieces(sequel: Sequel) -> LaterPieces {
+  game = Game.under_plan(sequel.reef, sequel.pattern, sequel.plan)
+  LaterPieces { sequel, forecast: left_alone(game) }
 }
 
-pub fn joined(first: FirstPiece?, later: Forecast?) -> Forecast? {
-  (now, then) = (try first?.forecast, try later)
+// `kept` saves playing the later pieces again, if they're the ones that follow this piece.
+pub fn whole_plan(first: FirstPiece, kept: LaterPieces? = none) -> Forecast? {
+  claim comes_true(result, first.world)
+
+  now = try first.forecast
+  sequel = first.sequel else return now
+  later = if kept is some(it) and it.sequel == sequel {
+    it.forecast
+  } else {
+    later_pieces(sequel).forecast
+  }
+
+  proof pieces_add_up(first.world, now, sequel.world(), later)
+  then = try later
   Forecast { ..now, pearls: now.pearls + then.pearls, ms: now.ms + then.ms }
 }
 

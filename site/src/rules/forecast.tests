@@ -4,16 +4,13 @@ import ./pattern { Pattern }
 import ./plan { PieceCount, rounds_to_earn_a_pearl, rounds_to_fill_the_sea }
 import ./reef { Reef }
 import ./samples {
-  bench_of, five_pieces, game_of, game_with, mixed_reef, planned, reef_of, reef_of_each,
-  straight_on, wide_bench,
+  bench_of, five_pieces, forecast_of, game_of, game_with, mixed_reef, planned, reef_of,
+  reef_of_each, straight_on, wide_bench,
 }
 
 fn figures(forecast: Forecast?) -> (Int, Int)? { forecast.map(it => (it.pearls, it.ms)) }
 
-fn if_set(game: Game, plan: Plan) -> Forecast? {
-  first = first_piece_under(plan, game)
-  joined(first, later_pieces(copy first?.sequel))
-}
+fn if_set(game: Game, plan: Plan) -> Forecast? { whole_plan(first_piece_under(plan, game)) }
 
 test "a new game's plan needs a helper" {
   expect if_set(planned(Reef {}, none), Plan { last_round: each(6, 59) }) is none
@@ -26,12 +23,12 @@ test "the forecast counts the wait for scraps" {
 
 test "the forecast counts every piece, purchase and new bonus, and then what's left of them" {
   var game = planned(mixed_reef(), five_pieces)
-  expect figures(in_steps(game)) == (360, 1_428_113)
-  expect in_steps(game)?.pearls_a_minute().to_fixed(1) == "15.1"
+  expect figures(forecast_of(game)) == (360, 1_428_113)
+  expect forecast_of(game)?.pearls_a_minute().to_fixed(1) == "15.1"
 
   game.pass_time(600_000)
-  expect in_steps(game) == Forecast { pearls: 288, ms: 828_113, spent_ms: 600_000 - 468_795 }
-  expect in_steps(game)?.pearls_a_minute().to_fixed(1) == "18.0"
+  expect forecast_of(game) == Forecast { pearls: 288, ms: 828_113, spent_ms: 600_000 - 468_795 }
+  expect forecast_of(game)?.pearls_a_minute().to_fixed(1) == "18.0"
 }
 
 test "the forecast counts the time that's saved by working straight on" {
@@ -60,9 +57,9 @@ test "the forecast counts what the otter buys as the plan is set" {
 test "no helper is needed for an edging that has begun, or if the otter will hire one" {
   var edged = game_of(Reef {}, wide_bench(:brain, Kit {}, 96))
   edged.play(:set_plan(Plan { last_round: 4 }))
-  expect in_steps(edged) is none
+  expect forecast_of(edged) is none
   edged.play(:tap)
-  expect figures(in_steps(edged)) == (1, 144_000)
+  expect figures(forecast_of(edged)) == (1, 144_000)
 
   // 10 buttons hire a shrimp, but 30 go on the bamboo hook.
   (buttons, goes_on) = each((9, false), (10, true), (30, false))
@@ -75,15 +72,22 @@ test "the later pieces needn't be played again after a wait, a tap or a purchase
   before = first_piece(game)
   game.pass_time(100_000)
   for move in [Move.tap, :buy_yarn(1)] { game.play(move) }
-  expect before?.sequel is not none and first_piece(game)?.sequel == before?.sequel
+  expect before.sequel is not none and first_piece(game).sequel == before.sequel
+}
+
+test "later pieces that were kept give the same forecast, even if they're another plan's" {
+  other = planned(mixed_reef(), Plan { ..five_pieces, pieces: each(2, 5) })
+  kept = first_piece(other).sequel.map(it => later_pieces(it))
+  first = first_piece(planned(mixed_reef(), five_pieces))
+  expect kept is not none and figures(whole_plan(first, kept: kept)) == (360, 1_428_113)
 }
 
 fn expect_to_come_true(take game: Game) {
-  forecast = in_steps(game) else panic("there's no forecast")
+  forecast = forecast_of(game) else panic("there's no forecast")
   pearls = game.reef.pearls() + forecast.pearls
   game.pass_time(forecast.ms / 3)
   game.pass_time(forecast.ms - forecast.ms / 3 - 1)
-  expect game.bench is not none and in_steps(game)?.ms == 1
+  expect game.bench is not none and forecast_of(game)?.ms == 1
   game.pass_time(1)
   expect game.bench is none and game.reef.pearls() == pearls
 }
@@ -116,6 +120,7 @@ test "the slowest plans and the richest fill the sea as forecast, long before fo
   (last_round, works_straight_on) = (rounds_to_fill_the_sea(pattern), each(false, true))
   game =
     planned(reef, Plan { last_round, pieces, otter_shops, works_straight_on }, pattern: pattern)
-  expect bench_of(game).plan is not none and (in_steps(game)?.ms else forever_ms) < forever_ms / 500
+  expect bench_of(game).plan is not none
+    and (forecast_of(game)?.ms else forever_ms) < forever_ms / 500
   expect_to_come_true(game)
 }

@@ -1,5 +1,6 @@
 // The reefs, benches and games that tests start from. Those of the page also have helpers.tests.
 import ./bench { Bench, bench_from_parts }
+import ./forecast { Forecast, first_piece, whole_plan }
 import ./game { Game, game_from_parts }
 import ./kit { Helper, Item, Kit }
 import ./pattern { Pattern }
@@ -76,6 +77,8 @@ pub fn planned(reef: Reef, plan: Plan?, pattern: Pattern = :cauliflower) -> Game
 }
 
 pub fn bench_of(game: Game) -> Bench { game.bench else panic("there's nothing on the bench") }
+
+pub fn forecast_of(game: Game) -> Forecast? { whole_plan(first_piece(game)) }
 
 // Waits until this round has begun.
 pub fn wait_for_round(edit game: Game, round: Int) {

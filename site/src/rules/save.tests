@@ -4,7 +4,7 @@ import ./game { Move }
 import ./pattern { Pattern }
 import ./plan { Plan }
 import ./samples {
-  five_pieces, mixed_reef, planned, play_a_second, reef_of, reef_of_each, straight_on,
+  five_pieces, forecast_of, mixed_reef, planned, play_a_second, reef_of, reef_of_each, straight_on,
 }
 
 test "any game reads back as it was saved" (pattern: Pattern, moves: List<(Move, u16)>) {
@@ -78,7 +78,7 @@ test "a plan from before the helpers could work straight on keeps its rests" {
   text = `{"game":{"reef":{"corals":[{"pattern":"brain","colorway":"coral","round_count":8,"stitches":900,"pearls":20,"elapsed_ms":60000},{"pattern":"cauliflower","colorway":"coral","round_count":8,"stitches":900,"pearls":20,"elapsed_ms":60000},{"pattern":"lettuce","colorway":"coral","round_count":8,"stitches":900,"pearls":20,"elapsed_ms":60000},{"pattern":"carnation","colorway":"coral","round_count":8,"stitches":900,"pearls":20,"elapsed_ms":60000},{"pattern":"trumpet","colorway":"coral","round_count":8,"stitches":900,"pearls":20,"elapsed_ms":60000}]},"bench":{"piece":{"pattern":"cauliflower","rounds":[{"stitches":6,"increases":0}],"total_stitches":6},"kit":{"hook":"driftwood","fiber":"cotton","helpers":[["shrimp",1]],"has_otter":true,"bonuses":{"speed":100,"pay":22,"helper_speed":22,"tap":22,"helper_bargain":22,"tool_bargain":22,"top_shelf":2}},"stage":{"between":1000},"is_finishing":false,"buttons":0,"last_pay":0,"yarn":500,"yarn_received":500,"combed":0,"elapsed_ms":0,"plan":{"last_round":25,"pieces":5,"otter_shops":true}},"colorway":"coral"},"played_until":"1970-01-01T00:00:00.000Z"}`
   save = read(text) else panic("the save was refused")
   expect save.game.bench?.plan == Plan { ..five_pieces, works_straight_on: false }
-  expect forecast.in_steps(save.game) == Forecast { pearls: 360, ms: 1_428_113 }
+  expect forecast_of(save.game) == Forecast { pearls: 360, ms: 1_428_113 }
 }
 
 test "the helpers work straight on while the page is closed" {

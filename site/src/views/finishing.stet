@@ -2,6 +2,7 @@
 import widgets/dialog
 import ../news
 import ../rules/bench { Bench }
+import ../rules/forecast { Forecast }
 import ../rules/piece { stitches_for_a_pearl }
 import ../session
 import ../words
@@ -29,7 +30,9 @@ pub view Finishing(bench: Bench) {
 
 view Offer(bench: Bench, pearls: Int) {
   edging = bench.edging_quote()
-  rate = F64(pearls) * 60_000.0 / F64(bench.elapsed_ms + bench.ms_to_finish())
+
+  // Unlike a plan's forecast, this counts no wait for yarn and no shopping.
+  offer = Forecast { pearls, ms: bench.ms_to_finish(), spent_ms: bench.elapsed_ms }
 
   <h2>
     if bench.is_finishing { "Finishing" } else { "Finish" } " for {words.counted(pearls, "pearl")}"
@@ -43,7 +46,7 @@ view Offer(bench: Bench, pearls: Int) {
       data-tip="The pearls, over all the time that this piece will have taken. Once it keeps falling, it's time to stop."
     >
       <dt>"Pearls a minute"</dt>
-      <dd>{rate.to_fixed(1)}</dd>
+      <dd>{offer.pearls_a_minute().to_fixed(1)}</dd>
     </div>
   </dl>
 }

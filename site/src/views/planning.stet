@@ -44,12 +44,12 @@ pub view PlanStrip(bench: Bench) {
   }
 }
 
-// These are the steps of forecast.in_steps. A live value is worked out only when its inputs change.
-view WholePlan(first: FirstPiece?, shown: view(Forecast?)) {
-  live sequel = first?.sequel
-  live later = forecast.later_pieces(@sequel)
+// A tick or a tap leaves the sequel as it was, so the later pieces aren't played again.
+view WholePlan(first: FirstPiece, shown: view(Forecast?)) {
+  live sequel = first.sequel
+  live later = @sequel.map(it => forecast.later_pieces(it))
 
-  shown(forecast.joined(first, @later))
+  shown(forecast.whole_plan(first, kept: @later))
 }
 
 fn in_a_line(expected: Forecast?) -> Text {

@@ -1,6 +1,6 @@
 import test_tabs { BrowserTab, css, wait }
 import ../helpers { card, cast_on, open_saved, purse, saved_in }
-import ../rules/samples { five_pieces, mixed_reef, planned, reef_of, straight_on }
+import ../rules/samples { five_pieces, forecast_of, mixed_reef, planned, reef_of, straight_on }
 import ./painting { Painting, Unpainted }
 
 with test_tabs, Painting = Unpainted {}
@@ -177,7 +177,7 @@ test "the largest plan's forecast keeps up with taps, the clock and the form" {
   tab = open_saved(planned(mixed_reef(), plan, pattern: :trumpet))
   wait(3s)
   for _ in 0..3 { tab.press("s") }
-  expect card(tab, "plan")[1] == label + in_a_line(forecast.in_steps(saved_in(tab).game))
+  expect card(tab, "plan")[1] == label + in_a_line(forecast_of(saved_in(tab).game))
   tab.click("Change…")
   tab.click("One round fewer")
   wait(3s)

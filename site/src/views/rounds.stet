@@ -86,7 +86,7 @@ pub view NextRound(bench: Bench) {
 
 // Under a plan, the tap after the one that closes an edging begins a round, so that's quoted now.
 view AfterTheEdging() {
-  if forecast.first_piece(session.game)?.sequel is some(sequel) {
+  if forecast.first_piece(session.game).sequel is some(sequel) {
     <Terms bench={Bench(sequel.pattern, sequel.reef.starting_kit())}/>
     <p class="note">
       "That's on the plan's next piece. Your buttons, yarn, tools and helpers go with this one."
