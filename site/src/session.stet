@@ -19,7 +19,7 @@ pub live game = @current.game
 pub live played_until = @current.played_until
 
 // The page quotes all of these, the first on the Next card. `drawn` are those in its last frame.
-pub live coming = notice.coming_rounds(@game)
+pub live coming = notice.rounds_to_quote(@game)
 live quoted = @coming.map(it => it.turn())
 var drawn: List<Turn> = []
 

@@ -26,6 +26,8 @@ pub fn counted(number: Int, noun: Str) -> Text {
   if number == 1 { "1 {noun}" } else { "{count(number)} {noun}s" }
 }
 
+pub fn capitalized(name: Str) -> Text { name[..1].upper_ascii() + name[1..] }
+
 pub fn tenths(number: Int) -> Text {
   if number >= 1000 or number % 10 == 0 {
     count(number / 10)

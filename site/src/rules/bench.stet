@@ -132,26 +132,6 @@ fn Bench.rest_after(self, round: Quote) -> Int {
   if @works_straight_on() { max(shortest_showing_ms - round.ms(@kit), 0) } else { pause_ms }
 }
 
-// The bench to quote the next round from. Working straight on, there's no rest in which to quote it
-// again after the otter's shopping, so this looks ahead to the close of the round that's underway.
-pub fn Bench.for_quoting(self) -> Bench {
-  claim if @plan is some(plan)
-      and plan.works_straight_on
-      and @stage is :working(underway)
-      and underway.quote.kind == :ruffle {
-    identical(tally(result), tally(self).after(underway.ms_left(@kit)))
-  } else {
-    identical(result, self)
-  }
-
-  var ahead = copy self
-  if @works_straight_on() and @stage is :working(underway) and underway.quote.kind == :ruffle {
-    ahead.pass_time(underway.ms_left(@kit))
-  }
-
-  ahead
-}
-
 // How long until the piece is on the reef, if the edging comes next and doesn't wait for yarn.
 pub fn Bench.ms_to_finish(self) -> Int {
   edging_ms = @edging_quote().ms(@kit)

@@ -13,8 +13,7 @@ fn rounds_as_watched(take game: Game) -> List<Notice> {
       or bench_of(game).piece != before.piece
       or bench_of(game).stage is :working(_)
     if before.stage is :between(_) and has_begun {
-      quote = before.next_quote()
-      begun.push(Notice { piece, quote, wait_ms: waited_ms, ms: quote.ms(before.kit) })
+      begun.push(Notice { piece, quote: before.next_quote(), kit: before.kit, wait_ms: waited_ms })
     }
 
     waited_ms += 1

@@ -1,12 +1,12 @@
-// The cards for the round that's underway and for the one that comes next.
+// The cards for the round that's underway and for the next, and the list of those after it.
 import ../rules/bench { Bench, Underway }
-import ../rules/forecast
+import ../rules/notice { Notice }
 import ../rules/quote { Quote }
 import ../session
 import ../words
 
-fn name_of(quote: Quote) -> Text {
-  if quote.kind == :edging { "the edging" } else { "round {quote.number}" }
+fn name_of(quote: Quote, article: Str = "the ") -> Text {
+  if quote.kind == :edging { "{article}edging" } else { "round {quote.number}" }
 }
 
 // This is what a tap would do now.
@@ -36,7 +36,7 @@ view Working(underway: Underway, bench: Bench) {
   quote = underway.quote
 
   <h2>
-    if quote.kind == :edging { "The edging" } else { "Round {quote.number}" }
+    {words.capitalized(name_of(quote))}
     <small>" {words.time(underway.ms_left(bench.kit))} left"</small>
   </h2>
   <progress
@@ -75,35 +75,28 @@ view Waiting(bench: Bench) {
 
 pub view NextRound(bench: Bench) {
   <section id="next-round" class="patch" aria-label="Next round">
-    if bench.stage.is_working_on(:edging) {
-      <AfterTheEdging/>
+    if session.coming.first() is some(next) {
+      <Terms next={next} bench={bench}/>
+      if bench.stage.is_working_on(:edging) {
+        <p class="note">
+          "That's on the plan's next piece. Your buttons, yarn, tools and helpers go with this one."
+        </p>
+      } else {
+        <BuyWhatsShort bench={bench}/>
+      }
     } else {
-      <Terms bench={bench}/>
-      <BuyWhatsShort bench={bench}/>
+      <h2>"Next: the reef"</h2>
+      <p class="note">
+        "The edging is the last round. Your buttons, yarn, tools and helpers go with the piece, and you'll start a new one with its pearls."
+      </p>
     }
   </section>
 }
 
-// Under a plan, the tap after the one that closes an edging begins a round, so that's quoted now.
-view AfterTheEdging() {
-  if forecast.first_piece(session.game).sequel is some(sequel) {
-    <Terms bench={Bench(sequel.pattern, sequel.reef.starting_kit())}/>
-    <p class="note">
-      "That's on the plan's next piece. Your buttons, yarn, tools and helpers go with this one."
-    </p>
-  } else {
-    <h2>"Next: the reef"</h2>
-    <p class="note">
-      "The edging is the last round. Your buttons, yarn, tools and helpers go with the piece, and you'll start a new one with its pearls."
-    </p>
-  }
-}
-
-view Terms(bench: Bench) {
-  ahead = bench.for_quoting()
-  quote = ahead.next_quote()
+view Terms(next: Notice, bench: Bench) {
+  quote = next.quote
   (stitches, increases) = (quote.round.stitches, quote.round.increases)
-
+  counts_shopping = bench.stage.is_working_on(:ruffle) and next.kit != bench.kit
   is_short = not bench.can_begin() and not (bench.kit.has_otter and bench.stage is :working(_))
 
   <h2>"Next: {name_of(quote)}"</h2>
@@ -117,9 +110,9 @@ view Terms(bench: Bench) {
     </div>
     <div>
       <dt>
-        if ahead.kit == bench.kit { "Time" } else { "Time by then" }
+        if counts_shopping { "Time by then" } else { "Time" }
       </dt>
-      <dd>{words.time(quote.ms(ahead.kit))}</dd>
+      <dd>{words.time(next.ms())}</dd>
     </div>
     <div><dt>"Pays"</dt><dd>{words.count(quote.pay)}</dd></div>
   </dl>
@@ -134,8 +127,8 @@ pub view LaterRounds() {
       <h2>"After the next round"</h2>
       <ul>
         for place, it in session.coming[1..] key place {
-          name = if it.quote.kind == :edging { "Edging" } else { "Round {it.quote.number}" }
-          <li>"{name}: {words.length_needed(it.quote.yarn())}, {words.time(it.ms)}"</li>
+          name = words.capitalized(name_of(it.quote, article: ""))
+          <li>"{name}: {words.length_needed(it.quote.yarn())}, {words.time(it.ms())}"</li>
         }
       </ul>
     </div>
