@@ -6,6 +6,7 @@ import ./rules/game { Game }
 import ./rules/notice
 import ./rules/save { Save }
 import ./session
+import ./timekeeper  // This starts the clock, and catches up before the views' tasks begin.
 import ./views/finishing { Announcement, Finishing }
 import ./views/keys
 import ./views/painting { Painted, Painting }

@@ -1,6 +1,12 @@
-// What the page says of the pieces that join the reef.
+// What the page says of the pieces that join the reef, and to a player who comes back.
 import ./rules/reef { Coral, Reef, Visitor }
 import ./words
+
+pub const of_unreadable_save = "Your saved game couldn't be read, so this is a new one."
+
+pub fn of_rounds_missed(count: Int) -> Text {
+  "{words.counted(count, "round")} closed while you were away."
+}
 
 pub fn headline(coral: Coral) -> Text { "{coral.pattern.title} joins the reef" }
 

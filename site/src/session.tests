@@ -2,10 +2,12 @@ import json
 import test_tabs { css, open_tab, role, wait }
 import ./helpers { as_saved, card, cast_on, open_saved, open_stored, purse, saved_in }
 import ./rules/kit { Bonuses, Kit }
+import ./rules/pattern { Pattern }
 import ./rules/piece { Piece }
 import ./rules/reef { Reef }
 import ./rules/samples { game_of, game_with, kit_with, reef_of, reef_of_each, wide_bench }
 import ./views/painting { Painting, Unpainted }
+import ./words
 
 with test_tabs, Painting = Unpainted {}
 

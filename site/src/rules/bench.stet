@@ -22,9 +22,9 @@ const tap_ms = 150
 // Helpers rest this long before each round, so that its quote can be read however fast they are.
 pub const pause_ms = 1000
 
-// Working straight on, they still leave each quote up this long. It's two of the page's ticks, so
-// the quote is drawn even if a tick is late.
-const shortest_showing_ms = 200
+// Working straight on, they still make a quick round up to this long, which gives the next one's
+// quote a moment on its card. It's notice.stet that sees that every quote is drawn.
+pub const shortest_showing_ms = 200
 
 // Finding a stitch's worth of yarn on the beach takes as long as working three stitches.
 const work_per_scrap = 3 * work_per_stitch

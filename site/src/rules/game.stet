@@ -55,6 +55,8 @@ pub fn Game.under_plan(take reef: Reef, pattern: Pattern, plan: Plan) -> Game {
 // The place on the reef that the piece on the bench will take, counting from 1.
 pub fn Game.piece_number(self) -> Int { @reef.corals.size + 1 }
 
+pub fn Game.rounds_closed(self) -> Int? { @bench?.piece.round_count() }
+
 fn Game.allows(self, plan: Plan) -> Bool {
   @bench is some(bench) and plan.refusal(bench, @reef) is none
 }

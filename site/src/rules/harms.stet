@@ -50,8 +50,8 @@ pub spec fn stops_as_planned(bench: Bench) -> Bool {
   bench.is_finishing or begun < plan.last_round or stitches_on_offer(bench) < 125
 }
 
-// No plan hurries a quote off the screen unseen: at the speed that it closes at, a round and its
-// rest last at least 200 ms. And only a plan to work straight on cuts the rest short of a second.
+// No plan leaves a quote too little time: at the speed that it closes at, a round and its rest last
+// at least 200 ms. And only a plan to work straight on cuts the rest short of a second.
 pub spec fn leaves_time_for_the_quote(earlier: Bench, later: Bench) -> Bool {
   :working(underway) = earlier.stage else return true
   if later.piece.rounds.size == earlier.piece.rounds.size { return true }

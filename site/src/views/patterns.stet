@@ -23,6 +23,9 @@ fn chart(pattern: Pattern) -> Text {
     .join(" ")
 }
 
+// This is the pattern that's being looked at while there's nothing on the bench.
+pub var chosen = Pattern.cauliflower
+
 var has_just_finished = false
 
 // The picker appears where the Stitch button was, so it ignores the last few taps on an edging.
@@ -37,7 +40,7 @@ task outlast_the_taps {
 }
 
 pub view PatternPicker() {
-  <form class="picker" on.submit={session.play(:cast_on(session.chosen_pattern))}>
+  <form class="picker" on.submit={session.play(:cast_on(@chosen))}>
     <fieldset class="patterns" disabled={@has_just_finished}>
       <legend>"How often will you work two stitches into one?"</legend>
       for pattern in Pattern.all { <PatternChoice pattern={pattern}/> }
@@ -55,9 +58,9 @@ view PatternChoice(pattern: Pattern) {
       type="radio"
       name="pattern"
       aria-label={pattern.title}
-      checked={session.chosen_pattern == pattern}
+      checked={@chosen == pattern}
       on.click={side.leave_reef()}
-      on.change={session.choose(pattern)}
+      on.change={@chosen = pattern}
     />
     <strong>{pattern.title}</strong>
     <svg viewBox="0 0 112 20" aria-hidden="true"><path d={chart(pattern)}/></svg>

@@ -1,4 +1,5 @@
 // The cards for the round that's underway and for the next, and the list of those after it.
+import ../quotes
 import ../rules/bench { Bench, Underway }
 import ../rules/notice { Notice }
 import ../rules/quote { Quote }
@@ -75,7 +76,7 @@ view Waiting(bench: Bench) {
 
 pub view NextRound(bench: Bench) {
   <section id="next-round" class="patch" aria-label="Next round">
-    if session.coming.first() is some(next) {
+    if quotes.coming.first() is some(next) {
       <Terms next={next} bench={bench}/>
       if bench.stage.is_working_on(:edging) {
         <p class="note">
@@ -120,13 +121,13 @@ view Terms(next: Notice, bench: Bench) {
 
 // Quick rounds can begin between one frame and the next, so they're quoted before they're next.
 pub view LaterRounds() {
-  if session.coming.size < 2 { return }
+  if quotes.coming.size < 2 { return }
 
   <section id="later-rounds" aria-label="Later rounds">
     <div>
       <h2>"After the next round"</h2>
       <ul>
-        for place, it in session.coming[1..] key place {
+        for place, it in quotes.coming[1..] key place {
           name = words.capitalized(name_of(it.quote, article: ""))
           <li>"{name}: {words.length_needed(it.quote.yarn())}, {words.time(it.ms())}"</li>
         }

@@ -4,6 +4,7 @@ import ../rules/bench { Bench }
 import ../session
 import ./ahead { Ahead }
 import ./guide { Guide }
+import ./patterns
 import ./reef_panel { ReefPanel }
 import ./shop { Shop }
 
@@ -36,7 +37,7 @@ pub fn leave_reef() {
 
 // Before a piece is cast on, the panels show what it would start with.
 live bench_in_view =
-  session.game.bench else Bench(session.chosen_pattern, session.game.reef.starting_kit())
+  session.game.bench else Bench(patterns.chosen, session.game.reef.starting_kit())
 
 pub view Side() {
   <aside class="side">

@@ -13,7 +13,7 @@ live wants_sound = storage.slot("sound", false)
 data Progress { rounds_closed: Int, corals: Int, at: Moment }
 
 live progress = Progress {
-  rounds_closed: session.game.bench?.piece.round_count() else 0,
+  rounds_closed: session.game.rounds_closed() else 0,
   corals: session.game.reef.corals.size,
   at: session.played_until,
 }

@@ -8,6 +8,7 @@ import ../picture/subject
 import ../picture/yarn { pen_of }
 import ../session
 import ./painting { Painting }
+import ./patterns
 import ./side
 
 // An idle game is left open for hours, and nothing in it needs more than about 30 frames a second.
@@ -25,7 +26,7 @@ var was_reset = false
 
 live shown = match session.game.bench {
   some(bench) => subject.on_bench(bench, session.game.colorway)
-  none => subject.sample(session.chosen_pattern, session.game.colorway)
+  none => subject.sample(patterns.chosen, session.game.colorway)
 }
 
 live shows_reef = side.panel == :reef and not session.game.reef.corals.is_empty()
@@ -34,7 +35,7 @@ live description = match session.game.bench {
   _ if @shows_reef => "A reef of {session.game.reef.corals.size.with_noun("coral")}"
   some(bench) =>
     "{bench.piece.pattern.title} with {bench.piece.edge().with_commas()} stitches around its edge"
-  none => "A sample of {session.chosen_pattern.title.lower_ascii()}"
+  none => "A sample of {patterns.chosen.title.lower_ascii()}"
 }
 
 fn turn(motion: gestures.Motion) {
