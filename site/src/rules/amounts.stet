@@ -8,8 +8,6 @@ import ./reef { Reef }
 // An amount with a percentage added, rounded down.
 pub spec fn plus(amount: Int, percent: Int) -> Int { amount + amount * percent / 100 }
 
-pub spec fn hired(kit: Kit, helper: Helper) -> Int { kit.helpers.get(helper) else 0 }
-
 // A kit without its Map, which a claim couldn't add to.
 pub spec data Gear {
   hook: Hook,
@@ -83,22 +81,8 @@ pub spec fn Gear.exact_speed_of(self, helper: Helper) -> Int {
   @hooked(helper.speed) * (100 + @bonuses.helper_speed)
 }
 
-// An item costs its listed price, less the reef's bargain on helpers or on tools.
-pub spec fn costs(item: Item, kit: Kit, price: Int) -> Bool {
-  (on_tools, on_helpers) = (kit.bonuses.tool_bargain, kit.bonuses.helper_bargain)
-  match item {
-    :next_hook => every hook: Hook {
-      if Int(hook) == Int(kit.hook) + 1 { price == less(hook.price, on_tools) }
-    }
-    :next_fiber => every fiber: Fiber {
-      if Int(fiber) == Int(kit.fiber) + 1 { price == less(fiber.price, on_tools) }
-    }
-    :helper(helper) => price == less(asking(helper.first_price, hired(kit, helper)), on_helpers)
-    :otter => price == less(100, on_helpers)
-  }
-}
-
-// The same as a number, which is 0 for an item that's sold out or on a shelf that isn't open.
+// An item costs its listed price, less the reef's bargain on helpers or on tools. This is 0 if it's
+// sold out, or on a shelf that isn't open.
 pub spec fn Gear.price(self, item: Item) -> Int {
   opaque
 
@@ -192,7 +176,7 @@ pub spec fn earns(stitches: Int, pearls: Int) -> Bool {
   pearls > 0 and cube(pearls + 4) <= stitches < cube(pearls + 5)
 }
 
-// The same as a number. Each stitch brings one more pearl at most.
+// The same as a number, which world.stet needs. Each stitch brings one more pearl at most.
 pub spec fn pearls_earned(stitches: Int) -> Int {
   opaque
 
@@ -205,30 +189,8 @@ pub spec fn pearls_earned(stitches: Int) -> Int {
 
 pub spec fn cube(number: Int) -> Int { number * number * number }
 
-// A piece starts with the plainest hook and fiber, and with all that the reef gives.
-pub spec fn is_starting_kit(kit: Kit, reef: Reef) -> Bool {
-  pearls = reef.corals.sum(coral => coral.pearls)
-  are_bonuses_of(kit.bonuses, reef)
-    and kit.hook == :driftwood
-    and kit.fiber == :cotton
-    and kit.has_otter == (pearls >= 80)
-    and every helper: Helper {
-      hired(kit, helper) == if helper == :shrimp and pearls >= 15 { 1 } else { 0 }
-    }
-}
-
-pub spec fn are_bonuses_of(bonuses: Bonuses, reef: Reef) -> Bool {
-  pearls = reef.corals.sum(coral => coral.pearls)
-  bonuses.speed == min(pearls, 1_000_000)
-    and bonuses.top_shelf == [15, 80, 300, 1000, 3000].count(needed => pearls >= needed)
-    and is_gift(bonuses.pay, :brain, reef)
-    and is_gift(bonuses.helper_bargain, :cauliflower, reef)
-    and is_gift(bonuses.tool_bargain, :lettuce, reef)
-    and is_gift(bonuses.tap, :carnation, reef)
-    and is_gift(bonuses.helper_speed, :trumpet, reef)
-}
-
-// A gift is five times the square root of that pattern's pearls, rounded down.
+// A gift is five times the square root of that pattern's pearls, rounded down. world.stet needs
+// it as a number, and so calls `isqrt` as the game does. This says what it is without that.
 pub spec fn is_gift(percent: Int, pattern: Pattern, reef: Reef) -> Bool {
   pearls = reef.corals.sum(coral => if coral.pattern == pattern { coral.pearls } else { 0 })
   percent >= 0 and percent * percent <= 25 * min(pearls, 1_000_000) < (percent + 1) * (percent + 1)

@@ -1,12 +1,12 @@
 // One piece in the making, with the buttons, the yarn and the kit that go with it.
 import json { Json }
-import ./amounts { total_speed, work_for }
+import ./amounts { gear_of, total_speed, work_for }
 import ./harms {
   begins_only_with_yarn, earns_only_by_closing, gets_no_free_yarn, keeps_closed_rounds,
   keeps_its_kit, keeps_its_offer, keeps_its_work, leaves_time_for_the_quote, shops_with_care,
   stops_as_planned,
 }
-import ./kit { Item, Kit, is_delivered, raised }
+import ./kit { Item, Kit, raised }
 import ./leaps
 import ./pattern { Pattern }
 import ./piece { Piece, pearls_for, ring_stitches }
@@ -165,7 +165,7 @@ pub fn Bench.buy(edit self, item: Item) -> Bool {
   claim result == (price is some(asked) and asked <= old @buttons)
   claim if result { price == old @buttons - @buttons } else { identical(self, old self) }
   claim if result {
-    is_delivered(item, old @kit, @kit)
+    gear_of(@kit) == gear_of(old @kit).with_another(item)
       and identical(self, Bench { ..old self, kit: @kit, buttons: @buttons })
   }
 

@@ -1,18 +1,18 @@
 // The whole game: the reef, which lasts, and the bench, which starts over with each piece.
 import json { Json }
-import ./amounts { earns, gear_of, is_starting_kit }
+import ./amounts { earns, gear_of }
 import ./bench { Bench }
 import ./colorway { Colorway }
 import ./harms {
   begins_only_with_yarn, earns_only_by_closing, keeps_closed_rounds, keeps_its_work,
   stitches_on_offer,
 }
-import ./kit { Item, is_delivered }
+import ./kit { Item }
 import ./pattern { Pattern }
 import ./plan { Plan }
 import ./reef { Coral, Reef }
 import ./rulebook { Tally, cast_on, is_within_limits, tally }
-import ./world { world_of }
+import ./world { finds_on, gear_beside, world_of }
 import ./world_leaps
 
 // Everything that a player can do. A move that isn't possible at the time does nothing. Unraveling
@@ -66,8 +66,7 @@ pub fn Game.play(edit self, move: Move) {
   claim if old @bench is none {
     if move is :cast_on(pattern) {
       @bench is some(bench)
-        and is_starting_kit(bench.kit, old @reef)
-        and identical(tally(bench), cast_on(pattern, gear_of(bench.kit), none))
+        and identical(tally(bench), cast_on(pattern, gear_beside(finds_on(old @reef)), none))
     } else {
       @bench is none
     }
@@ -99,13 +98,15 @@ pub fn Game.play(edit self, move: Move) {
   // A purchase that you can pay for costs its price and delivers its item. Any other does nothing.
   claim if move is :buy(item) and old @bench is some(earlier) {
     if earlier.kit.price(item) is some(price) and price <= earlier.buttons {
-      @bench is some(later)
-        and is_delivered(item, earlier.kit, later.kit)
-        and comes_to(
-          Tally { ..tally(earlier), kit: gear_of(later.kit), buttons: earlier.buttons - price },
-          old self,
-          self,
-        )
+      comes_to(
+        Tally {
+          ..tally(earlier),
+          kit: gear_of(earlier.kit).with_another(item),
+          buttons: earlier.buttons - price,
+        },
+        old self,
+        self,
+      )
     } else {
       identical(self, old self)
     }

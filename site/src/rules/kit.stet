@@ -1,7 +1,7 @@
 // What buttons can buy, and how fast it makes the work go. Speeds are in tenths of a stitch a
 // second, so that they can be whole numbers. The shop starts with shelf 0, and the reef opens more.
 import json { Json }
-import ./amounts { asking, costs, gear_of, hired, total_speed }
+import ./amounts { asking, gear_of, total_speed }
 
 pub const own_speed = 20
 pub const most_of_a_helper = 40
@@ -130,8 +130,7 @@ pub fn Kit.shelf(self, item: Item) -> Int? {
 
 // This is none if the item is sold out, or on a shelf that isn't open yet.
 pub fn Kit.price(self, item: Item) -> Int? {
-  claim if result is some(price) { price > 0 and costs(item, self, price) }
-  claim (result is not none) == is_on_sale(item, self)
+  claim if result is some(price) { price > 0 }
   claim (result else 0) == gear_of(self).price(item)
 
   if (try @shelf(item)) > @bonuses.top_shelf { return none }
@@ -140,17 +139,6 @@ pub fn Kit.price(self, item: Item) -> Int? {
     :next_fiber => bargained((try @fiber.next()).price, @bonuses.tool_bargain)
     :helper(helper) => bargained(wage(helper, @count(helper)), @bonuses.helper_bargain)
     :otter => bargained(otter_price, @bonuses.helper_bargain)
-  }
-}
-
-// The shop has another of the item, on a shelf that the reef has opened.
-pub spec fn is_on_sale(item: Item, kit: Kit) -> Bool {
-  top = kit.bonuses.top_shelf
-  match item {
-    :next_hook => any hook: Hook { Int(hook) == Int(kit.hook) + 1 and hook.shelf <= top }
-    :next_fiber => any fiber: Fiber { Int(fiber) == Int(kit.fiber) + 1 and fiber.shelf <= top }
-    :helper(helper) => hired(kit, helper) < 40 and helper.shelf <= top
-    :otter => not kit.has_otter and 0 <= top
   }
 }
 
@@ -171,7 +159,7 @@ pub fn Kit.dearest(self, buttons: Int, wants_fiber: Bool) -> Item? {
 
 pub fn Kit.add(edit self, item: Item) {
   require @price(item) is not none
-  claim is_delivered(item, old self, self) and gear_of(self) == gear_of(old self).with_another(item)
+  claim gear_of(self) == gear_of(old self).with_another(item)
 
   match item {
     :next_hook => @hook = @hook.next() else panic("there's no better hook")
@@ -179,21 +167,6 @@ pub fn Kit.add(edit self, item: Item) {
     :helper(helper) => @helpers[helper] = @count(helper) + 1
     :otter => @has_otter = true
   }
-}
-
-// The later kit has one more of the item, and is otherwise the same.
-pub spec fn is_delivered(item: Item, earlier: Kit, later: Kit) -> Bool {
-  Int(later.hook) == Int(earlier.hook) + one_if(item == :next_hook)
-    and Int(later.fiber) == Int(earlier.fiber) + one_if(item == :next_fiber)
-    and one_if(later.has_otter) == one_if(earlier.has_otter) + one_if(item == :otter)
-    and later.bonuses == earlier.bonuses
-    and every helper: Helper {
-      hired(later, helper) == hired(earlier, helper) + one_if(item == :helper(helper))
-    }
-}
-
-spec fn one_if(condition: Bool) -> Int {
-  if condition { 1 } else { 0 }
 }
 
 // Each helper asks a third more than the last of its kind.

@@ -1,6 +1,6 @@
 // The finished pieces, and what they give to every later one.
 import json { Json }
-import ./amounts { are_bonuses_of, gear_of, is_gift, is_starting_kit }
+import ./amounts { gear_of, is_gift }
 import ./colorway { Colorway }
 import ./kit { Bonuses, Kit }
 import ./pattern { Pattern }
@@ -63,7 +63,7 @@ pub fn Reef.gift(self, pattern: Pattern) -> Int {
 
 // Every pearl makes all the work one percent faster.
 pub fn Reef.bonuses(self) -> Bonuses {
-  claim are_bonuses_of(result, self) and could_come_from_a_reef(result)
+  claim result == gear_beside(finds_on(self)).bonuses and could_come_from_a_reef(result)
 
   Bonuses {
     speed: min(@pearls(), most_pearls_counted),
@@ -84,7 +84,6 @@ pub fn could_come_from_a_reef(bonuses: Bonuses) -> Bool {
 }
 
 pub fn Reef.starting_kit(self) -> Kit {
-  claim result.bonuses == @bonuses() and is_starting_kit(result, self)
   claim gear_of(result) == gear_beside(finds_on(self))
 
   var kit = Kit { bonuses: @bonuses(), has_otter: @has(:jellyfish) }

@@ -6,7 +6,7 @@ import ./game { Game }
 import ./kit { Bonuses }
 import ./pattern { Pattern }
 import ./plan { Plan }
-import ./reef { Coral, Reef }
+import ./reef { Reef }
 import ./rulebook { Tally, cast_on, tally }
 
 // A coral, with numbers of any size.
@@ -75,7 +75,7 @@ pub spec fn World.after(self, ms: Int) -> World {
   if ms <= 0 { self } else { @after(ms - 1).tick() }
 }
 
-// What a piece starts with, beside these corals.
+// A piece starts with the plainest hook and fiber, and with all that these corals give.
 pub spec fn gear_beside(finds: [Find]) -> Gear {
   opaque
 
