@@ -1,9 +1,33 @@
 import test_tabs { open_tab, css, role, wait }
-import ./helpers { card, open_saved }
+import ./helpers { card, cast_on, open_saved, purse }
 import ./rules/samples { game_of, game_with, kit_with, reef_of, reef_of_each }
 import ./views/painting { Painting, Unpainted }
 
 with test_tabs, Painting = Unpainted {}
+
+test "a first coral goes as README.md says" {
+  set_time_limit(120s)
+  tab = cast_on("Brain coral")
+  tab.click("Begin round 1")
+  wait(6100ms)
+  expect purse(tab)[0] == "7"
+  tab.click("Begin round 2")
+  wait(12_100ms)
+  for (round, time) in [(3, 24_100ms), (4, 48_100ms)] {
+    expect tab.is_visible("Comb the beach for scraps")
+    tab.press("y")
+    tab.click("Begin round {round}")
+    wait(time)
+  }
+
+  tab.click("Finish now")
+  tab.press("y")
+  tab.click("Begin the edging")
+  expect card(tab, "this-round")[0] == "The edging 2 min 24 s left"
+  wait(144_100ms)
+  expect tab.texts(css(".announcement > *"))
+    == ["Brain coral joins the reef", "1 pearl for 186 stitches, in 3 min 55 s."]
+}
 
 test "each pattern says how it grows, and the one that's chosen is the one that's cast on" {
   tab = open_tab("/")
