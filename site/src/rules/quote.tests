@@ -16,6 +16,13 @@ test "folds, fiber and the reef all raise the pay" {
   expect Quote(:ruffle, Piece.grown(:brain, 3), kit).pay == 96 * 225 / 100 * 150 / 100
 }
 
+test "the pay is rounded down to an eighth of a button before the reef raises it" {
+  kit = Kit { fiber: :wool, bonuses: Bonuses { pay: 5000 } }
+
+  // 13 stitches earn 65 eighths, and in wool 97.5. That last half would have come to 3 buttons.
+  expect Quote(:ruffle, Piece.grown(:cauliflower, 1), kit).pay == 97 * 51 / 8
+}
+
 test "an edging goes once around the edge, at three times the yarn and time, for no pay" {
   quote = Quote(:edging, Piece.grown(:brain, 3), Kit {})
   expect quote.round == Round { stitches: 48, increases: 0 }

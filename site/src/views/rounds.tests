@@ -27,6 +27,27 @@ test "a round's stitches, yarn, time and pay are shown before it begins, and are
     == ["Round 1 is closed", "9 stitches around the edge", "With no helpers, you begin each round."]
 }
 
+// Works the next round with nothing bought but yarn, and returns its stitches and what it paid.
+fn work_a_round(tab: BrowserTab, round: Int) -> (Int, Int) {
+  tab.press("y")
+  tab.click("Begin round {round}")
+  before = purse(tab)[0].to_int() else panic("the buttons can't be read")
+  while not tab.is_visible("Round {round} is closed") { wait(1s) }
+  after = purse(tab)[0].to_int() else panic("the buttons can't be read")
+  (stitches, _) = card(tab, "this-round")[1].cut(' ')
+  (stitches.to_int() else panic("the stitches can't be read"), after - before)
+}
+
+test "a stitch pays half a button, and an eighth more each time the ring doubles, rounded down" {
+  (pattern, rounds): (Str, List<(Int, Int)>) = each(
+    ("Trumpet coral", [(6, 3), (7, 3)]),
+    ("Cauliflower coral", [(9, 4), (13, 8), (20, 12)]),
+    ("Brain coral", [(12, 7), (24, 18), (48, 42), (96, 96)]),
+  )
+  tab = cast_on(pattern)
+  for index, expected in rounds { expect work_a_round(tab, index + 1) == expected }
+}
+
 test "the button and the picture both stitch, but dragging the picture doesn't" {
   tab = cast_on("Brain coral")
   tab.click("Begin round 1")
