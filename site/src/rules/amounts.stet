@@ -170,6 +170,21 @@ pub spec fn doublings(stitches: Int) -> Int {
   if stitches < 12 { 0 } else { 1 + doublings(stitches / 2) }
 }
 
+// However the rounding falls, a longer round never pays less in all.
+pub proof fn a_longer_round_pays_no_less(shorter: Int, longer: Int, fiber: Fiber, gift: Percent) {
+  require 0 <= shorter <= longer
+  claim buttons_for(shorter, fiber.percent, gift) <= buttons_for(longer, fiber.percent, gift)
+
+  doublings_never_fall(shorter, longer)
+}
+
+proof fn doublings_never_fall(shorter: Int, longer: Int) {
+  require shorter <= longer
+  claim doublings(shorter) <= doublings(longer)
+
+  if shorter >= 12 { doublings_never_fall(shorter / 2, longer / 2) }
+}
+
 // A piece earns the cube root of its stitches, rounded down, less four.
 pub spec fn earns(stitches: Int, pearls: Int) -> Bool {
   if stitches < 125 { return pearls == 0 }
