@@ -39,7 +39,8 @@ You choose how often to work two stitches into one, and that pattern lasts for t
 - **No round begins unless the yarn on hand can finish it,** whether a helper begins it or you do. Until the edging closes, all the yarn that was ever received is on hand, set aside for the round, or in the piece.
 - A piece starts with 5 m of yarn. More is either bought at its price or, when yarn is short, combed from the beach at a third of the stitching speed.
 - A round begins just as its quote says, counting the hook, the fiber, the helpers and the reef. Left alone, it closes when its time runs out, and no sooner. Its work is kept until then, unless you unravel it.
-- Buttons are earned only by closing a round, which pays what was quoted. Longer rounds pay more for each stitch.
+- Buttons are earned only by closing a round, which pays what was quoted.
+- A round pays half a button a stitch, and an eighth of a button more for each time that the ring of six has doubled to reach its length. That's raised by the fiber and rounded down to an eighth of a button, and then raised by the reef and rounded down to a whole one. With the same fiber and reef, a longer round never pays less in all. An edging pays nothing.
 - Helpers begin each round once they have its yarn and their pause is over. A pause of one second starts when a piece is cast on, when you unravel, and when you finish or keep growing between rounds. They also rest for a second after each round, unless a plan has them work straight on.
 - Every millisecond of a wait counts, so time has the same effect whether it passes all at once or in steps.
 

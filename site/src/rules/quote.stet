@@ -95,7 +95,7 @@ pub fn folds(stitches: Int) -> Int {
 }
 
 // A stitch earns half a button, and an eighth more for each fold. That's the reason to let a piece
-// grow: a longer round pays more for each second that it takes.
+// grow, though between one fold and the next, rounding can leave a stitch earning a little less.
 fn pay_for(stitches: Int, kit: Kit) -> Int {
   require stitches >= 0
   claim result >= 0 and result == buttons_for(stitches, kit.fiber.percent, kit.bonuses.pay)
