@@ -17,6 +17,13 @@ test "every pearl adds speed, and each kind of coral has its own gift" {
   }
 }
 
+test "the speed counts the reef's first million pearls, and each gift the first million of its kind" {
+  pattern = each(Pattern.all)
+  (pearls, gift) = each((100, 50), (999_999, 4999), (1_000_000, 5000), (2_000_000, 5000))
+  reef = reef_of(Pattern.all.map(it => (it, if it == pattern { pearls } else { 1_000_000 })))
+  expect reef.bonuses().speed == 1_000_000 and reef.gift(pattern) == gift
+}
+
 test "a visitor comes at exactly its number of pearls, and opens its shelf" {
   visitor = each(Visitor.all)
   expect reef_of([(:brain, visitor.pearls - 1)]).next_visitor() == visitor

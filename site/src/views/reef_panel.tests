@@ -37,6 +37,22 @@ test "the reef lists its bonuses, its visitors and its pieces, and the next piec
     and tab.has_text(css(".ware", showing: "Otter"), "Yours")
 }
 
+test "brain coral pearls past a million add nothing to the speed or to the pay" {
+  tab = open_saved(game_of(reef_of([(:brain, each(1_000_000, 2_000_000))]), none))
+  wait(200ms)
+  expect tab.texts(css(".gifts dd"))[0] == "5000% better pay"
+  tab.click("Cast on six stitches")
+  expect purse(tab)[2] == "30,003"
+}
+
+test "beside a million brain coral pearls, a trumpet coral still speeds up the helpers" {
+  tab = open_saved(game_of(reef_of([(:brain, 1_000_000), (:trumpet, 100)]), none))
+  wait(200ms)
+  expect tab.texts(css(".gifts dd"))[4] == "50% faster helpers"
+  tab.click("Cast on six stitches")
+  expect purse(tab)[2] == "35,003"
+}
+
 test "each visitor's promise names what's on its shelf" {
   for index, visitor in Visitor.all {
     titles = Hook.all.filter(it => it.shelf == index + 1).map(it => "{it.title}")
