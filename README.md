@@ -60,7 +60,8 @@ Each kind of coral has a gift of its own, and visitors to the reef bring new thi
 - You can unravel a round in order to finish sooner, or an edging in order to keep growing. Its yarn comes back, but its time doesn't.
 - Unraveling and starting over run only after a yes, though the proof doesn't say which question that answered. If a round closes before your yes, nothing is unraveled, and the edging follows whatever is underway. If its piece has gone to the reef, the yes does nothing.
 - A new piece starts with all the reef's bonuses, and nothing from the piece before it but what's left of the plan.
-- Each pearl makes all work 1% faster, and the trumpet's gift speeds up the helpers further. Everyone's speed together is rounded up to a tenth of a stitch a second, so you get at least those percentages. Pearls past a million add nothing.
+- The speed of all work counts the reef's first million pearls. Each adds 1% of the stitches a second that you and the helpers would make without any, and the trumpet's gift speeds up the helpers further. Everyone's speed together is rounded up to a tenth of a stitch a second, so you get at least those percentages.
+- Each gift counts the first million pearls of its own kind of coral, however many others the reef has.
 - Unless you start over, no move or wait removes or changes a coral on the reef. A new coral never shrinks a gift or drives off a visitor.
 
 It's only tested that you can still finish whatever you've spent, and that in each pattern a bot earns fewer pearls a minute by stopping early or late.

@@ -6,7 +6,8 @@ import ./kit { Bonuses, Kit }
 import ./pattern { Pattern }
 import ./world { finds_on, gear_beside }
 
-// Pearls beyond this many add nothing to a bonus, so that no speed outgrows an Int.
+// The speed counts this many of the reef's pearls, and each gift this many of its own kind's, so
+// that no speed outgrows an Int.
 pub const most_pearls_counted = 1_000_000
 const largest_gift = 5000
 
@@ -61,7 +62,7 @@ pub fn Reef.gift(self, pattern: Pattern) -> Int {
   (25 * min(@pearls_of(pattern), most_pearls_counted)).isqrt()
 }
 
-// Every pearl makes all the work one percent faster.
+// Each pearl that's counted adds one percent to the speed of all the work.
 pub fn Reef.bonuses(self) -> Bonuses {
   claim result == gear_beside(finds_on(self)).bonuses and could_come_from_a_reef(result)
 
