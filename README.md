@@ -99,7 +99,11 @@ These rules are only tested:
 
 ### The page
 
-None of these rules is proved:
+This rule is proved:
+
+- The game catches up only to a time that the clock gave.
+
+None of these is proved:
 
 - The game is saved in the browser. The page loads the newest save and catches up on all of an absence, which is tested up to 400 days. Two tabs play one game, and one that has missed the other's save doesn't overwrite it.
 - You're absent while the page is closed or hidden, or when it's held up for over a second. Rounds may then go unseen.
