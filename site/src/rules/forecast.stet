@@ -6,7 +6,7 @@ import ./game { Game, coral_from }
 import ./pattern { Pattern }
 import ./plan { Plan }
 import ./reef { Coral, Reef }
-import ./rulebook { cast_on, tally }
+import ./rulebook { cast_on, is_within_limits, tally }
 import ./world { World, finds_on, gear_beside, world_of }
 import ./world_leaps { are_alike }
 
@@ -86,6 +86,11 @@ pub fn first_piece(game: Game) -> FirstPiece {
 
 // The same, if this plan were set now.
 pub fn first_piece_under(plan: Plan, take game: Game) -> FirstPiece {
+  spec world = world_of(old game)
+  claim if world.bench is some(bench) and is_within_limits(plan, bench, world.pearls()) {
+    identical(result.world, world.with_bench(bench.set_plan(plan)))
+  }
+
   game.play(:set_plan(plan))
   first_piece(game)
 }
