@@ -4,7 +4,7 @@ import ./amounts { gear_of, total_speed, work_for }
 import ./harms {
   begins_only_with_yarn, earns_only_by_closing, gets_no_free_yarn, keeps_closed_rounds,
   keeps_its_kit, keeps_its_offer, keeps_its_work, leaves_time_for_the_quote, shops_with_care,
-  stops_as_planned,
+  stops_as_planned, stops_at_the_sea,
 }
 import ./kit { Item, Kit, raised }
 import ./leaps
@@ -73,6 +73,7 @@ pub type Bench {
   claim every method { keeps_closed_rounds(old self, self) }
   claim every method { earns_only_by_closing(old self, self) }
   claim every method { stops_as_planned(self) or not stops_as_planned(old self) }
+  claim every method { stops_at_the_sea(self) or not stops_at_the_sea(old self) }
   claim every method except [pass_time] { begins_only_with_yarn(old self, self) }
   claim every method except [pass_time] { leaves_time_for_the_quote(old self, self) }
   claim every pub method except [tap, pass_time] { gets_no_free_yarn(old self, self, 0) }

@@ -50,6 +50,17 @@ pub spec fn stops_as_planned(bench: Bench) -> Bool {
   bench.is_finishing or begun < plan.last_round or stitches_on_offer(bench) < 125
 }
 
+// Once a round that fills the sea has begun, only the edging can follow it.
+pub spec fn stops_at_the_sea(bench: Bench) -> Bool {
+  edge = if bench.stage is :working(underway) {
+    underway.quote.round.stitches
+  } else {
+    bench.piece.rounds[bench.piece.rounds.size - 1].stitches
+  }
+
+  bench.is_finishing or edge < 100_000_000_000
+}
+
 // No plan leaves a quote too little time: at the speed that it closes at, a round and its rest last
 // at least 200 ms. And only a plan to work straight on cuts the rest short of a second.
 pub spec fn leaves_time_for_the_quote(earlier: Bench, later: Bench) -> Bool {
