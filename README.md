@@ -20,14 +20,16 @@ Next time, buy a shrimp to begin the rounds for you, and let the piece grow larg
 
 ## What's proved, and what's only tested
 
-The game's sums are proved for every move and every wait. Each round has exactly the previous round's stitches plus its increases, and none begins unless the yarn on hand can finish it. Buttons and yarn never come from nowhere, the reef never loses a coral unless you start over, and a plan that's left alone brings just what was forecast.
+What each move and each wait does to the game is proved. Each round has exactly the previous round's stitches plus its increases, and none begins unless the yarn on hand can finish it. Buttons and yarn come only as the rules say, no move or wait takes a coral from the reef unless you start over, and a plan that's left alone brings just what was forecast.
 
-What the page shows, draws and plays is only tested, and so is which game it loads and stores. That includes the rule that a round's yarn and time are shown before it begins. The rules below say which of them are proved.
+What the page shows, draws and plays is only tested, including the rule that a round's yarn and time are shown before it begins. So are which move each button makes, and which game the page loads and stores. The rules below say which of them are proved.
 
 The proofs have these limits:
 
 - Most of them show that the game agrees with a second statement of its rules, in rulebook.stet, world.stet and amounts.stet, so they can't show that those are the right rules. The claims in harms.stet use only the last of these. The tables of patterns, hooks, fibers and helpers are taken as given.
-- They say nothing of a call that panics, as one does if a sum overflows. It's tested that none does, even with the richest reef or after ten years away.
+- They follow one game, by its own time. Starting over puts a new game in its place. A lost save or a clock that's put back can also undo or delay what's promised here, as "Limits" says.
+- They say nothing of a call that never ends, or that panics, as one does if a sum overflows. It's tested that neither happens, even with the richest reef or after ten years away.
+- The proofs about a yes and about the clock assume that the page runs as Stet's experimental model of pages says.
 
 ## The rules
 
@@ -35,52 +37,55 @@ The proofs have these limits:
 
 You choose how often to work two stitches into one, and that pattern lasts for the whole piece. A round stitches itself, and a tap on the piece, the Stitch button or **S** hurries it. Its *quote* is the stitches, yarn, time and pay that are worked out for it beforehand. These rules are proved:
 
-- **Each round has exactly the previous round's stitches plus its increases.** One in every so many stitches gets an increase, and that count carries over from round to round, so that a ring of six can grow at one in eight. A closed round never changes.
-- **No round begins unless the yarn on hand can finish it,** whether a helper begins it or you do. Until the edging closes, all the yarn that was ever received is on hand, set aside for the round, or in the piece.
+- **Each round has exactly the previous round's stitches plus its increases.** One in every so many stitches gets an increase, and that count carries over from round to round, so that a ring of six can grow at one in eight. An edging has no increases. A closed round never changes.
+- **No round begins unless the yarn on hand can finish it,** whether a helper begins it or you do. Until a piece's edging closes, all the yarn that was received for it is on hand, set aside for the round, or in the piece.
 - A piece starts with 5 m of yarn. More is either bought at its price or, when yarn is short, combed from the beach at a third of the stitching speed.
-- A round begins just as its quote says, counting the hook, the fiber, the helpers and the reef. Left alone, it closes when its time runs out, and no sooner. Its work is kept until then, unless you unravel it.
-- Buttons are earned only by closing a round, which pays what was quoted.
+- A round begins just as its quote says at that moment, counting the hook, the fiber, the helpers and the reef. Left alone, it closes when its time runs out, and no sooner. Its work is kept until then, unless you unravel it.
+- Buttons are earned only by closing a round, which pays what was quoted as it began.
 - A round pays half a button a stitch, and an eighth of a button more for each time that the ring of six has doubled to reach its length. That's raised by the fiber and rounded down to an eighth of a button, and then raised by the reef and rounded down to a whole one. With the same fiber and reef, a longer round never pays less in all. An edging pays nothing.
-- Helpers begin each round once they have its yarn and their pause is over. A pause of one second starts when a piece is cast on, when you unravel, and when you finish or keep growing between rounds. They also rest for a second after each round, unless a plan has them work straight on.
+- Helpers begin each round once they have its yarn and their pause is over, unless a tap has begun it first. A pause of one second starts when a piece is cast on, when you unravel, and when you finish or keep growing between rounds. They also rest for a second after each round, unless a plan has them work straight on.
 - Every millisecond of a wait counts, so time has the same effect whether it passes all at once or in steps.
 
 ### The shop
 
-The shop sells yarn, faster hooks, finer fibers, helpers, and an otter who buys each round's yarn. **Y** buys what the next round lacks. These rules are proved:
+The shop sells yarn, faster hooks, finer fibers, helpers, and an otter who buys each round's yarn. **Y** buys what the next round lacks, or as much of that as you can pay for. These rules are proved:
 
-- A purchase goes through just when it's on sale and you can pay. It costs its price, and delivers that item and no other. Buttons and yarn never go below zero.
+- A hook, a fiber, a helper or an otter can be bought just when it's on sale and you can pay, and any yarn that you're offered just when you can pay. A purchase costs its price, and delivers that item and no other. Buttons and yarn never go below zero.
 - The yarn on hand changes to a new fiber for nothing.
+
+What yarn you're offered is only tested. There's none once the edging has begun.
 
 ### Finishing and the reef
 
 Each kind of coral has a gift of its own, and visitors to the reef bring new things to the shop. The last of them is the whale. These rules are proved:
 
-- A piece is finished with an edging, which takes three times the yarn and work of the last round. An edge of 100 billion stitches "fills the sea", and the edging then has to come next.
-- A piece leaves the bench only for the reef. It earns the cube root of its stitches, less four, in pearls, and can't be finished for none. Once you've chosen to finish, you get the pearls that were on offer, unless you unravel or keep growing.
-- You can unravel a round in order to finish sooner, or an edging in order to keep growing. Its yarn comes back, but its time doesn't.
-- Unraveling and starting over run only after a yes, though the proof doesn't say which question that answered. If a round closes before your yes, nothing is unraveled, and the edging follows whatever is underway. If its piece has gone to the reef, the yes does nothing.
+- A piece is finished with an edging, which takes three times the yarn and work of the last round that closed. A round of 100 billion stitches or more "fills the sea", and only the edging can follow it.
+- Unless you start over, a piece leaves the bench only for the reef. It earns the cube root of its stitches, rounded down, less four, in pearls, and can't be finished for none. That counts the ring, but not the edging. Once you've chosen to finish, you get the pearls for the rounds that had begun by then, unless you unravel or keep growing.
+- You can unravel the round that's underway in order to finish sooner, if the piece earns a pearl without it. You can unravel an edging in order to keep growing, unless the sea is full. Its yarn comes back, but its time doesn't.
+- Unraveling and starting over run only after a yes, though the proof doesn't say which question that answered. If the round to be unraveled has closed by then, nothing is unraveled, and it's as if you had chosen to finish. If its piece has gone to the reef, nothing happens.
 - A new piece starts with all the reef's bonuses, and nothing from the piece before it but what's left of the plan.
 - The speed of all work counts the reef's first million pearls. Each adds 1% of the stitches a second that you and the helpers would make without any, and the trumpet's gift speeds up the helpers further. Everyone's speed together is rounded up to a tenth of a stitch a second, so you get at least those percentages.
 - Each gift counts the first million pearls of its own kind of coral, however many others the reef has.
 - Unless you start over, no move or wait removes or changes a coral on the reef. A new coral never shrinks a gift or drives off a visitor.
 
-It's only tested that you can still finish whatever you've spent, and that in each pattern a bot earns fewer pearls a minute by stopping early or late.
+It's only tested that a yes unravels the round and the piece that you were asked about, that you can still finish whatever you've spent, and that in each pattern a bot earns fewer pearls a minute by stopping early or late.
 
 ### Plans
 
 While a piece is on the bench, you can set, replace or drop a plan that tells the helpers when to stop. It's saved, and runs while the page is closed. These rules are proved:
 
 - A plan is set just when it's within the limits that are given here.
-- **The last round** is any from the first that earns a pearl to the one that fills the sea, though which rounds those are is only tested. As it begins, or at once if it has already begun or closed, it's just as if you had pressed Finish.
-- **There are 1 to 5 pieces,** counting this one, and more than one needs the jellyfish. As an edging closes, the next piece is cast on, in the same pattern and the next color, with the bonuses of the coral just finished. After the last, the plan is gone and you choose a pattern again.
-- **The otter can do the shopping,** if you have one. Without that choice, it buys only yarn. It shops when the plan is set, and as each round closes. First it buys what the next round's yarn lacks. If that's all on hand, it buys the dearest hook, fiber or helper that it can afford, until it can afford none. A tie goes to the one higher in the shop, and it buys no fiber for a piece that's finishing.
-- **The helpers can work straight on,** if you choose, in all of the plan's pieces. That needs no visitor or purchase. As a round closes they skip their rest, and go on to the next round, the edging, or combing for its yarn. But after a round that takes under 0.2 s at your speed, not counting taps, they wait out the remainder of that time.
+- **The last round** is from 4 to 34 for a brain coral, 6 to 59 for a cauliflower, 7 to 82 for a lettuce, 9 to 130 for a carnation, and 11 to 201 for a trumpet. As it begins, or at once if it has already begun or closed, it's just as if you had pressed Finish.
+- **There are 1 to 5 pieces,** counting this one, and more than one needs the jellyfish. As an edging closes, the next piece is cast on, in the same pattern and the next color, with the reef's bonuses, counting the coral just finished. After the last, the plan is gone and the bench is empty.
+- **The otter can do the shopping,** if you have one. Without that choice, it buys only yarn. It shops when the plan is set, and as each round closes. First it buys what the next round's yarn lacks, or as much of that as it can afford. If that's all on hand, it buys the dearest hook, fiber or helper that's on sale and that it can afford, until there's none. A tie goes to the hook, then the fiber, then the slower helper, and it buys no fiber for a piece that's finishing.
+- **The helpers can work straight on,** if you choose, in all of the plan's pieces. That needs no visitor or purchase. As a round closes they skip their rest, and go on to the next round, the edging, or combing for its yarn. But if the whole round would take under 0.2 s at the speed that it closes at, not counting taps, they wait out the remainder of that time.
 - Finishing sooner by hand ends only this piece early, and Keep growing drops the plan.
 - Setting, replacing or dropping a plan never calls off a finish. It leaves a pause to run out, unless it counts as pressing Finish.
 - **Left alone, a plan brings exactly the pearls forecast, and its last edging closes at the very millisecond forecast,** counting every pause, wait for scraps, purchase and new bonus. Any plan that would end within 30 million years has a forecast.
 
 These are only tested:
 
+- The last round's limits are the first round that earns a pearl, and the one that fills the sea.
 - Only the lack of a helper leaves a plan without a forecast. The page then says so, and gives no figures.
 - The strip above the cards shows the plan, whether it's straight on, and its forecast: the pearls still to come, the time left, and the pearls a minute, which also counts the time that this piece has taken.
 - The plan's form works by keyboard and on a phone's screen, and says why a plan can't be set.
